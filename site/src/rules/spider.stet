@@ -1,0 +1,115 @@
+// One spider's life, in whole numbers. Other modules can only change it through these methods.
+import ./heredity { Boldness, Mutation }
+import ./takeoff { Air, Lengths, Meals, full_belly, most_silk }
+
+// The world is a row of patches, from west to east.
+pub const patch_count = 48
+
+pub type Patch = Int where 0 <= it < patch_count
+
+pub const meals_per_egg = 2
+
+// `silk` is in its body, and `threads` are the lengths that it has let out on the air. `patch` is
+// where it stands, and is none from when it launches until it lands.
+pub type Spider {
+  pub readonly boldness: Boldness,
+  pub readonly generation: Int,
+  pub readonly meals: Meals,
+  pub readonly silk: Lengths = 0,
+  pub readonly threads: Lengths = 0,
+  pub readonly patch: Patch?,
+}
+  claim @silk + @threads <= most_silk
+
+pub fn Spider.founder(boldness: Boldness, patch: Patch) -> Spider {
+  Spider { boldness, generation: 1, meals: 0, patch }
+}
+
+pub fn Spider.is_aloft(self) -> Bool { @patch is none }
+
+pub fn Spider.wants_to_leave(self, neighbors: Size, air: Air) -> Bool {
+  takeoff.wants_to_leave(@boldness, @meals, neighbors, air)
+}
+
+// A meal also makes one length of silk, if there's room for it. Returns how many it made.
+pub fn Spider.eat(edit self) -> Lengths {
+  claim @meals == min(old @meals + 1, full_belly)
+  claim result == (if old @silk + @threads < most_silk { 1 } else { 0 })
+  claim @silk == old @silk + result
+  claim self == Spider { ..old self, meals: @meals, silk: @silk }
+
+  @meals = min(@meals + 1, full_belly)
+  if @silk + @threads == most_silk { return 0 }
+  @silk += 1
+  1
+}
+
+// Uses up a meal. Returns false if there was none left.
+pub fn Spider.digest(edit self) -> Bool {
+  claim result == (old @meals > 0)
+  claim @meals == max(old @meals - 1, 0)
+  claim self == Spider { ..old self, meals: @meals }
+
+  if @meals == 0 { return false }
+  @meals -= 1
+  true
+}
+
+// Lets one length out on the air, if the spider has any left.
+pub fn Spider.pay_out(edit self) {
+  claim @threads == old @threads + min(old @silk, 1)
+  claim @silk + @threads == old @silk + old @threads
+  claim self == Spider { ..old self, silk: @silk, threads: @threads }
+
+  if @silk == 0 { return }
+  @silk -= 1
+  @threads += 1
+}
+
+// This is the only way into the air. Returns whether the spider went.
+pub fn Spider.launch(edit self, neighbors: Size, air: Air) -> Bool {
+  spec is_willing =
+    takeoff.urge(old @boldness, old @meals, neighbors) > takeoff.fear(old @boldness, air)
+  spec is_able = takeoff.lift(old @threads, air) >= takeoff.weight(old @meals)
+
+  claim result == (not old @is_aloft() and is_willing and is_able)
+  claim if result { self == Spider { ..old self, patch: none } } else { self == old self }
+  claim if result { @threads > 0 and @boldness > 0 }
+
+  if @is_aloft() or not @wants_to_leave(neighbors, air) { return false }
+  if not takeoff.can_lift(@threads, @meals, air) { return false }
+  @patch = none
+  true
+}
+
+// Stands the spider on a patch, after a flight or a wait that came to nothing. Returns how many
+// threads it lets go of.
+pub fn Spider.settle(edit self, patch: Patch) -> Lengths {
+  claim result == old @threads
+  claim self == Spider { ..old self, threads: 0, patch }
+
+  @patch = patch
+  replace(edit @threads, 0)
+}
+
+// Spends meals on one spiderling, which hatches beside its mother and has no silk yet.
+pub fn Spider.breed(edit self, mutation: Mutation) -> Spider? {
+  claim (result is none) == (@is_aloft() or old @meals < meals_per_egg)
+  claim self == Spider { ..old self, meals: @meals }
+  claim @meals + (result?.meals else 0) == old @meals
+  claim if result is some(child) {
+    child.boldness == heredity.inherit(@boldness, mutation)
+      and child.generation == @generation + 1
+      and child.patch == @patch
+      and child.silk + child.threads == 0
+  }
+
+  if @is_aloft() or @meals < meals_per_egg { return none }
+  @meals -= meals_per_egg
+  Spider {
+    boldness: heredity.inherit(@boldness, mutation),
+    generation: @generation + 1,
+    meals: meals_per_egg,
+    patch: @patch,
+  }
+}
