@@ -1,0 +1,12 @@
+test "a patch is either dry all the way across, or all water" {
+  x = F32(each(0..240)) + 0.5
+  expect (height_at(x) > 0) == (places[patch_at(x)] is not none)
+}
+
+test "the islands get smaller toward the east" {
+  expect Place.all.map(place => places.count(other => other == place)) == [24, 5, 3, 2]
+}
+
+test "what leaves by one edge comes back at the other" {
+  expect (patch_at(wrap(-1)), patch_at(wrap(241))) == (47, 0)
+}
