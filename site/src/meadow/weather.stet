@@ -13,8 +13,12 @@ const balloon_reach = 30.0
 // The balloon's `charge` runs from 0 to 1.
 pub data Weather { time: F32, balloon_at: Vec2 = Vec2.zero(), balloon_charge: F32 = 0 }
 
-// Where the sun is on its circle. Its y is positive by day, and the world begins just after dawn.
-pub fn Weather.sun(self) -> Vec2 { direction(fract(@time / day_seconds) * tau + 0.05) }
+// Where the sun is on its round. Its y is 0 at the horizon and 1 at noon. The nights are short, and
+// the world begins at dawn.
+pub fn Weather.sun(self) -> Vec2 {
+  round = direction(fract(@time / day_seconds) * tau - 0.2)
+  vec2(round.x, (round.y + 0.4) / 1.4)
+}
 
 // The wind's speed toward the east. It turns about once a minute, and gusts roll through it.
 pub fn Weather.wind_at(self, x: F32) -> F32 {

@@ -1,0 +1,39 @@
+// Which part of the world the window shows.
+import shading { Vec2, clamp, vec2 }
+import ./meadow/land
+
+const ceiling: F32 = 140
+
+// The near water never fills more of the window than this, so whatever it reflects is in view too.
+const water_share: F32 = 0.22
+
+// `aspect` is the window's width over its height.
+pub type Camera { center: Vec2 = vec2(75, 0), pub readonly zoom: F32 = 1, aspect: F32 = 1.6 }
+
+pub fn Camera.new() -> Camera { Camera {} }
+
+// A wide window shows the whole world at first, and a tall one shows a part of it.
+pub fn Camera.size(self) -> Vec2 {
+  vec2(@aspect, 1) * min(land.width / @aspect, ceiling / (1 - water_share)) / @zoom
+}
+
+// The place in the world for a point in the window, which runs from (0, 0) at its top left to (1,
+// 1).
+pub fn Camera.to_world(self, point: Vec2) -> Vec2 {
+  @center + vec2(point.x - 0.5, 0.5 - point.y) * @size()
+}
+
+pub fn Camera.resize(edit self, aspect: F32) {
+  bottom = @center.y - @size().y * (0.5 - water_share)
+  @aspect = aspect
+  @look_at(vec2(@center.x, bottom + @size().y * (0.5 - water_share)))
+}
+
+// Goes as near to this place as the world's edges allow.
+fn Camera.look_at(edit self, place: Vec2) {
+  size = @size()
+  @center = vec2(
+    max(min(place.x, land.width - size.x / 2), size.x / 2),
+    max(min(place.y, ceiling - size.y / 2), size.y * (0.5 - water_share)),
+  )
+}

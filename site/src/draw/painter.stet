@@ -1,0 +1,47 @@
+// Draws a frame: the sky, then all that stands in front of it, and then the lake that mirrors both.
+import browser
+import graphics { Frame, RenderPass, Texture }
+import shading { Rgb, Vec2, black, exp, transparent }
+import ../camera { Camera }
+import ../meadow/weather { Weather }
+import ./hills
+import ./lake
+import ./scene { Scene }
+import ./sky
+
+pub fn draw(canvas: HTMLCanvasElement, camera: Camera, weather: Weather) {
+  var frame = Frame.new(canvas)
+  scene = Scene.new(camera, weather, frame.height)
+  far = frame.render_to_texture(frame.width, frame.height, transparent, (edit pass) => {
+    pass.camera = scene.camera
+    pass.fill(pixel => sky.color_at(pixel.position_2d(), scene))
+  })
+
+  near = frame.render_to_texture(frame.width, frame.height, transparent, (edit pass) => {
+    pass.camera = scene.camera
+    hills.draw(edit pass, scene)
+  })
+
+  frame.render_to_screen(black, (edit pass) => {
+    pass.camera = scene.camera
+    pass.fill(pixel => develop(compose(pixel.position_2d(), scene, far, near), pixel.uv))
+  })
+}
+
+fn compose(at: Vec2, scene: Scene, far: Texture, near: Texture) -> Rgb {
+  is_sky = sky.place_of(at, scene).y >= 0
+  behind = if is_sky {
+    far.sample(scene.to_picture(at)).rgb()
+  } else {
+    lake.color_at(at, scene, far, near)
+  }
+
+  front = near.sample(scene.to_picture(at))
+  behind * (1 - front.a) + front.rgb()
+}
+
+// Darkens the corners a little, and lets bright colors fade gently to white, as film does.
+fn develop(color: Rgb, uv: Vec2) -> Rgb {
+  exposure = 1.45 - (uv - 0.5).length_squared() * 0.7
+  color.map(amount => 1 - exp(-amount * exposure))
+}
