@@ -1,0 +1,37 @@
+// Where a spider is, and what it's doing. The rules' Spider has its meals, silk and boldness.
+import shading { Vec2, vec2 }
+
+const walking_speed = 1.6
+
+pub type Activity = hunting
+
+// `elapsed` is how many seconds it has spent on this activity, and `goal` is where it's walking to.
+pub data Body {
+  id: Int,
+  at: Vec2,
+  goal: Vec2,
+  lifespan: F32,
+  age: F32 = 0,
+  heading: Vec2 = vec2(0, 1),
+  activity: Activity = :hunting,
+  elapsed: F32 = 0,
+}
+
+// Takes a step toward its goal, and returns whether it's there.
+pub fn Body.walk(edit self, seconds: F32) -> Bool {
+  way = @goal - @at
+  stride = walking_speed * seconds
+  if way.length() <= stride {
+    @at = @goal
+    return true
+  }
+
+  @at += way.normalize_or_zero() * stride
+  @turn_toward(way, seconds)
+  false
+}
+
+pub fn Body.turn_toward(edit self, way: Vec2, seconds: F32) {
+  angle = @heading.cross(way).atan2(@heading.dot(way))
+  @heading = @heading.rotate(shading.direction(angle * min(seconds * 8, 1)))
+}

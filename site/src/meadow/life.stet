@@ -1,0 +1,52 @@
+// A spider's everyday life: it wanders, hunts, breeds and dies.
+import shading { clamp, vec2 }
+import ../rules/heredity { largest_mutation }
+import ./land
+import ./world { World }
+
+pub const adult_age: F32 = 6
+const meals_used_per_second = 0.3
+const meals_to_breed = 9
+const clutch_size = 3
+
+pub fn live(edit world: World, index: Size, seconds: F32) {
+  world.bodies[index].age += seconds
+  world.bodies[index].elapsed += seconds
+  match world.bodies[index].activity {
+    :hunting => hunt(edit world, index, seconds)
+  }
+}
+
+fn hunt(edit world: World, index: Size, seconds: F32) {
+  starves = world.happens(meals_used_per_second, seconds) and not world.colony.digest(index)
+  if starves or world.bodies[index].age > world.bodies[index].lifespan {
+    world.remove(index)
+    return
+  }
+
+  wander(edit world, index, seconds)
+  patch = land.patch_at(world.bodies[index].at.x)
+  if world.colony.spiders[index].patch != patch { world.colony.settle(index, patch) }
+  if world.pasture.hunt(patch, seconds, edit world.rng) { world.colony.feed(index) }
+
+  is_adult = world.bodies[index].age >= adult_age
+  if is_adult and world.colony.spiders[index].meals >= meals_to_breed { breed(edit world, index) }
+}
+
+// A spider rests, and now and then darts to somewhere near that's dry.
+fn wander(edit world: World, index: Size, seconds: F32) {
+  if not world.bodies[index].walk(seconds) or not world.happens(0.5, seconds) { return }
+  dart = vec2(world.between(-1.4, 1.4), world.between(-2, 2))
+  goal = world.bodies[index].at + dart
+  skyline = land.height_at(goal.x)
+  if skyline < 1 or goal.x < 0 or goal.x >= land.width { return }
+  world.bodies[index].goal = vec2(goal.x, clamp(goal.y, 1, skyline))
+}
+
+fn breed(edit world: World, mother: Size) {
+  nest = world.bodies[mother].at
+  for _ in 0..clutch_size {
+    mutation = world.rng.between(-largest_mutation, largest_mutation)
+    if world.colony.hatch(mother, mutation) { world.add_body(nest) }
+  }
+}

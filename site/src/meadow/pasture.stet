@@ -1,0 +1,41 @@
+// The midges that spiders live on. They hatch where the grass is lush.
+import random { Rng }
+import shading { noise, smoothstep, vec2 }
+import ../rules/spider { Patch, patch_count }
+import ./land
+
+pub const most_midges = 10
+const hatchings_per_second = 8.0
+const catches_per_midge_second = 0.16
+
+// It runs from 0 to 1. Stretches of the meadow flower and wither in turn, which rewards spiders that
+// move on. The lake keeps the islands green all the time.
+pub fn lushness(patch: Patch, time: F32) -> F32 {
+  match land.places[patch] {
+    none => 0
+    some(:meadow) => {
+      season = noise(vec2(F32(patch) * 0.3, time * 0.025 + 3))
+      0.08 + 0.92 * smoothstep(0.36, 0.54, season)
+    }
+    else => 0.8
+  }
+}
+
+pub type Pasture { pub readonly midges: List<Int> } where midges.size == patch_count
+
+pub fn Pasture.new() -> Pasture { Pasture { midges: List.filled(patch_count, 0) } }
+
+pub fn Pasture.step(edit self, time: F32, seconds: F32, edit rng: Rng) {
+  for patch in land.dry_patches {
+    hatches = rng.chance(lushness(patch, time) * hatchings_per_second * seconds)
+    if hatches and @midges[patch] < most_midges { @midges[patch] += 1 }
+  }
+}
+
+// One spider hunts for a moment. Returns whether it caught a midge.
+pub fn Pasture.hunt(edit self, patch: Patch, seconds: F32, edit rng: Rng) -> Bool {
+  if @midges[patch] == 0 { return false }
+  if not rng.chance(F32(@midges[patch]) * catches_per_midge_second * seconds) { return false }
+  @midges[patch] -= 1
+  true
+}

@@ -1,0 +1,30 @@
+// The rules can't see bodies, so nothing proves that each one stays with its own spider.
+fn expect_bodies_to_match(world: World) {
+  expect world.bodies.size == world.colony.spiders.size
+  for index, one in world.bodies {
+    expect 0 <= one.at.x <= land.width and one.at.y >= 0
+    expect world.colony.spiders[index].patch == land.patch_at(one.at.x)
+    expect land.places[land.patch_at(one.at.x)] is not none
+  }
+}
+
+test "generations pass, and the spiders neither die out nor overrun the meadow" {
+  var world = World.new(each(1, 2))
+  for _ in 0..200 {
+    world.advance(1)
+    expect_bodies_to_match(world)
+    expect 150 < world.bodies.size < 900
+  }
+
+  expect world.colony.spiders.all(one => one.generation >= 4)
+}
+
+test "silk that's left on the grass wears away" {
+  var world = World.new(1)
+  while not world.bodies.is_empty() { world.remove(0) }
+  left = world.colony.fallen.sum()
+  expect left == world.colony.made
+
+  world.advance(20)
+  expect left * 4 / 10 < world.colony.fallen.sum() < left * 6 / 10
+}
