@@ -1,9 +1,17 @@
 // Where a spider is, and what it's doing. The rules' Spider has its meals, silk and boldness.
 import shading { Vec2, vec2 }
+import ./stems { Stem }
 
 const walking_speed = 1.6
 
-pub type Activity = hunting
+pub type Activity =
+  | hunting
+  | approaching(Stem)
+  | climbing(Stem)
+  | tiptoeing(Stem)
+  | descending(Stem)
+  | flying(depth: F32)
+  | sailing
 
 // `elapsed` is how many seconds it has spent on this activity, and `goal` is where it's walking to.
 pub data Body {
@@ -13,9 +21,12 @@ pub data Body {
   lifespan: F32,
   age: F32 = 0,
   heading: Vec2 = vec2(0, 1),
+  velocity: Vec2 = Vec2.zero(),
   activity: Activity = :hunting,
   elapsed: F32 = 0,
 }
+
+pub fn Body.begin(edit self, activity: Activity) { (@activity, @elapsed) = (activity, 0) }
 
 // Takes a step toward its goal, and returns whether it's there.
 pub fn Body.walk(edit self, seconds: F32) -> Bool {

@@ -56,3 +56,5 @@ pub const places: List<Place?> = List.filled_by(patch_count, patch => {
 
 pub const dry_patches: List<Patch> =
   List.filled_by(patch_count, patch => Patch(patch)).filter(patch => places[patch] is not none)
+
+pub fn is_dry(x: F32) -> Bool { places[patch_at(x)] is not none }

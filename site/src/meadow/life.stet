@@ -1,11 +1,12 @@
 // A spider's everyday life: it wanders, hunts, breeds and dies.
 import shading { clamp, vec2 }
 import ../rules/heredity { largest_mutation }
+import ./flight
 import ./land
 import ./world { World }
 
 pub const adult_age: F32 = 6
-const meals_used_per_second = 0.3
+const meals_used_per_second = 0.4
 const meals_to_breed = 9
 const clutch_size = 3
 
@@ -14,9 +15,16 @@ pub fn live(edit world: World, index: Size, seconds: F32) {
   world.bodies[index].elapsed += seconds
   match world.bodies[index].activity {
     :hunting => hunt(edit world, index, seconds)
+    :approaching(stem) => flight.approach(edit world, index, stem, seconds)
+    :climbing(stem) => flight.climb(edit world, index, stem, seconds)
+    :tiptoeing(stem) => flight.tiptoe(edit world, index, stem, seconds)
+    :descending(stem) => flight.descend(edit world, index, stem, seconds)
+    :flying(depth) => flight.fly(edit world, index, depth, seconds)
+    :sailing => flight.sail(edit world, index, seconds)
   }
 }
 
+// A spider only starves or dies of age while it hunts, so none drops dead in the middle of a journey.
 fn hunt(edit world: World, index: Size, seconds: F32) {
   starves = world.happens(meals_used_per_second, seconds) and not world.colony.digest(index)
   if starves or world.bodies[index].age > world.bodies[index].lifespan {
@@ -31,12 +39,13 @@ fn hunt(edit world: World, index: Size, seconds: F32) {
 
   is_adult = world.bodies[index].age >= adult_age
   if is_adult and world.colony.spiders[index].meals >= meals_to_breed { breed(edit world, index) }
+  flight.consider(edit world, index, seconds)
 }
 
 // A spider rests, and now and then darts to somewhere near that's dry.
 fn wander(edit world: World, index: Size, seconds: F32) {
   if not world.bodies[index].walk(seconds) or not world.happens(0.5, seconds) { return }
-  dart = vec2(world.between(-1.4, 1.4), world.between(-2, 2))
+  dart = vec2(world.between(-1, 1), world.between(-2, 2))
   goal = world.bodies[index].at + dart
   skyline = land.height_at(goal.x)
   if skyline < 1 or goal.x < 0 or goal.x >= land.width { return }

@@ -1,10 +1,11 @@
 // The midges that spiders live on. They hatch where the grass is lush.
 import random { Rng }
-import shading { noise, smoothstep, vec2 }
+import shading { sin, smoothstep }
 import ../rules/spider { Patch, patch_count }
 import ./land
 
 pub const most_midges = 10
+const patches_per_stretch = 2
 const hatchings_per_second = 8.0
 const catches_per_midge_second = 0.16
 
@@ -14,8 +15,9 @@ pub fn lushness(patch: Patch, time: F32) -> F32 {
   match land.places[patch] {
     none => 0
     some(:meadow) => {
-      season = noise(vec2(F32(patch) * 0.3, time * 0.025 + 3))
-      0.08 + 0.92 * smoothstep(0.36, 0.54, season)
+      stretch = patch / patches_per_stretch
+      season = sin(time * (0.09 + shading.random(stretch) * 0.04) + F32(stretch) * 2.6)
+      smoothstep(-0.55, 0, season)
     }
     else => 0.8
   }

@@ -2,9 +2,19 @@
 fn expect_bodies_to_match(world: World) {
   expect world.bodies.size == world.colony.spiders.size
   for index, one in world.bodies {
-    expect 0 <= one.at.x <= land.width and one.at.y >= 0
-    expect world.colony.spiders[index].patch == land.patch_at(one.at.x)
-    expect land.places[land.patch_at(one.at.x)] is not none
+    patch = world.colony.spiders[index].patch
+    is_inside = 0 <= one.at.x <= land.width
+    expect one.at.y >= 0
+    match one.activity {
+      :hunting => expect is_inside and patch == land.patch_at(one.at.x) and land.is_dry(one.at.x)
+      :flying(_) | :sailing => expect is_inside and patch is none
+      :approaching(stem) => expect is_inside and patch == land.patch_at(stem.foot.x)
+      :climbing(stem) | :tiptoeing(stem) | :descending(stem) => {
+        // A stem may lean over the next patch, or over the edge of the world.
+        expect patch == land.patch_at(stem.foot.x)
+        expect (one.at - stem.foot).length() < stem.length * 1.01
+      }
+    }
   }
 }
 

@@ -22,7 +22,7 @@ pub fn urge(boldness: Boldness, meals: Meals, neighbors: Size) -> Int {
 // A hard wind makes leaving riskier, and charged air promises a clean start. A spider can't see
 // what lies downwind, so only its ancestry can teach it that it lives on an island.
 pub fn fear(boldness: Boldness, air: Air) -> Int {
-  risk = 110 + air.breeze / 4 - air.charge * 4 / 5
+  risk = 85 + air.breeze / 4 - air.charge * 2 / 5
   risk * (100 - boldness)
 }
 

@@ -1,11 +1,11 @@
 const fair = Air { breeze: 20, charge: 5 }
 
 test "a spider stays unless its urge is greater than its fear" {
-  // At a boldness of 50 the two sides count equally, and the risk here is 110 + 5 - 4.
-  expect fear(50, fair) == 111 * 50
-  expect urge(50, 3, 38) == 111 * 50
-  expect not wants_to_leave(50, 3, 38, fair)
-  expect wants_to_leave(50, 3, 39, fair)
+  // At a boldness of 50 the two sides count equally, and the risk here is 85 + 5 - 2.
+  expect fear(50, fair) == 88 * 50
+  expect urge(50, 4, 29) == 88 * 50
+  expect not wants_to_leave(50, 4, 29, fair)
+  expect wants_to_leave(50, 4, 30, fair)
 }
 
 test "strong charge coaxes an ordinary spider, but not a timid one" {

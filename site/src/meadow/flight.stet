@@ -1,0 +1,125 @@
+// A spider's journey: up a stem, into the air, and down on grass or on water.
+import shading { Vec2, clamp, exp, noise, smoothstep, vec2 }
+import ../rules/takeoff
+import ./land
+import ./stems { Stem }
+import ./weather { Weather }
+import ./world { World }
+
+const climbing_speed = 5.0
+const threads_per_second = 3.5
+const patience_seconds = 4.5
+const sailing_seconds = 3.0
+
+// Threads tangle and lose their charge over about this long, so what goes up comes down.
+const tangling_seconds = 6.0
+
+// A spider thinks about leaving now and then, and sooner when charge makes its hairs stand on end.
+pub fn consider(edit world: World, index: Size, seconds: F32) {
+  (at, weather) = (world.bodies[index].at, world.weather())
+  if not world.happens(0.15 + weather.charge_at(at) * 1.5, seconds) { return }
+  if world.colony.spiders[index].silk < 2
+      or not world.colony.wants_to_leave(index, weather.air_at(at)) {
+    return
+  }
+
+  stem = stems.nearest(at) else panic("every dry patch has stems")
+  world.bodies[index].goal = stem.foot
+  world.bodies[index].begin(:approaching(stem))
+}
+
+pub fn approach(edit world: World, index: Size, stem: Stem, seconds: F32) {
+  edit body = world.bodies[index]
+  if body.walk(seconds * 3) { body.begin(:climbing(stem)) }
+}
+
+pub fn climb(edit world: World, index: Size, stem: Stem, seconds: F32) {
+  weather = world.weather()
+  edit body = world.bodies[index]
+  along = min(body.elapsed * climbing_speed / stem.length, 1)
+  body.at = stem.point_at(along, weather)
+  body.turn_toward(vec2(0, 1), seconds)
+  if along == 1 { body.begin(:tiptoeing(stem)) }
+}
+
+// At the tip it lets out one thread after another, until they lift it or it runs out of patience.
+pub fn tiptoe(edit world: World, index: Size, stem: Stem, seconds: F32) {
+  weather = world.weather()
+  at = stem.tip(weather)
+  air = weather.air_at(at)
+  world.bodies[index].at = at
+  world.bodies[index].turn_toward(-streaming(at, weather), seconds)
+
+  if world.colony.launch(index, air) {
+    world.bodies[index].velocity = Vec2.zero()
+    depth = clamp(stem.foot.y / land.height_at(stem.foot.x) + world.between(-0.25, 0.15), 0.15, 1)
+    world.bodies[index].begin(:flying(depth))
+  } else if world.bodies[index].elapsed > patience_seconds {
+    world.colony.settle(index, land.patch_at(stem.foot.x))
+    world.bodies[index].begin(:descending(stem))
+  } else if world.colony.wants_to_leave(index, air) and world.happens(threads_per_second, seconds) {
+    world.colony.pay_out(index)
+  }
+}
+
+pub fn descend(edit world: World, index: Size, stem: Stem, seconds: F32) {
+  weather = world.weather()
+  edit body = world.bodies[index]
+  along = max(1 - body.elapsed * climbing_speed / stem.length, 0)
+  body.at = stem.point_at(along, weather)
+  body.turn_toward(vec2(0, -1), seconds)
+  if along == 0 { body.begin(:hunting) }
+}
+
+// It can't steer. It comes down on the hillside at its own `depth`, or else on the lake.
+pub fn fly(edit world: World, index: Size, depth: F32, seconds: F32) {
+  weather = world.weather()
+  spider = world.colony.spiders[index]
+  edit body = world.bodies[index]
+  support =
+    F32(takeoff.lift(spider.threads, weather.air_at(body.at))) / F32(takeoff.weight(spider.meals))
+  rise = (min(support, 1.5) * 2.3 * exp(-body.elapsed / tangling_seconds) - 1) * 6
+  drift =
+    vec2(weather.wind_at(body.at.x) * (0.5 + body.at.y * 0.006), rise) + eddies(body.id, weather)
+  body.velocity = body.velocity.mix(drift, seconds * 2.5)
+  moved = body.at + body.velocity * seconds
+  body.at = vec2(land.wrap(moved.x), moved.y)
+  body.turn_toward(-streaming(body.at, weather) - vec2(0, 0.7), seconds * 0.4)
+
+  ground = land.slope_at(body.at.x, depth)
+  if body.at.y > ground.y or (body.velocity.y > 0 and body.elapsed < 2) { return }
+  body.at = ground
+  if land.is_dry(ground.x) { touch_down(edit world, index) } else { body.begin(:sailing) }
+}
+
+// On the water its threads make a sail. It has a few seconds to reach a shore before a fish finds
+// it.
+pub fn sail(edit world: World, index: Size, seconds: F32) {
+  weather = world.weather()
+  edit body = world.bodies[index]
+  body.at.x += weather.wind_at(body.at.x) * 0.2 * seconds
+  body.turn_toward(-streaming(body.at, weather), seconds)
+  if land.is_dry(body.at.x) {
+    touch_down(edit world, index)
+  } else if body.elapsed > sailing_seconds {
+    world.remove(index)
+  }
+}
+
+fn touch_down(edit world: World, index: Size) {
+  at = world.bodies[index].at
+  world.colony.settle(index, land.patch_at(at.x))
+  world.bodies[index].goal = at
+  world.bodies[index].begin(:hunting)
+}
+
+// The way that threads stream from a spider, which faces the other way.
+fn streaming(at: Vec2, weather: Weather) -> Vec2 {
+  vec2(weather.wind_at(at.x) * 0.2, 0.6 + weather.charge_at(at) * 0.5) + weather.pull_at(at) * 3
+}
+
+// Each spider meets eddies of its own, so those that leave together still scatter.
+fn eddies(id: Int, weather: Weather) -> Vec2 {
+  course = vec2(F32(id % 1000) * 3.7, weather.time * 0.2)
+  vec2(noise(course) - 0.5, noise(course + 50) - 0.5) * 5
+}

@@ -1,0 +1,52 @@
+import random
+
+// A world with one hungry spider in it, which has all the silk that it can hold.
+fn lone_spider(boldness: Int, x: F32) -> World {
+  var world = World { rng: random.new(1) }
+  world.colony.add_founder(boldness, land.patch_at(x))
+  world.add_body(land.slope_at(x, 0.9))
+  for _ in 0..6 { world.colony.feed(0) }
+  world
+}
+
+fn stand_on_tiptoe(edit world: World) {
+  stem = stems.nearest(world.bodies[0].at) else panic("it's on dry land")
+  world.bodies[0].begin(:tiptoeing(stem))
+}
+
+test "a bold spider climbs a stem, flies downwind, and leaves its threads where it lands" {
+  var world = lone_spider(100, 20)
+  while not world.colony.spiders[0].is_aloft() { world.advance(0.1) }
+  start = world.bodies[0].at
+  flier = copy world.colony.spiders[0]
+  expect stems.all.any(stem => stem.tip(world.weather()) == start)
+  expect takeoff.can_lift(flier.threads, flier.meals, world.weather().air_at(start))
+
+  world.advance(3)
+  expect world.bodies[0].at.y > start.y + 3
+
+  while world.colony.spiders[0].is_aloft() { world.advance(0.1) }
+  expect world.bodies[0].at.x > start.x + 5
+  expect world.colony.fallen[land.patch_at(world.bodies[0].at.x)] == flier.threads
+}
+
+test "a spider that doesn't want to go spends no silk, and climbs down again" {
+  var world = lone_spider(5, 20)
+  stand_on_tiptoe(edit world)
+  world.advance(10)
+  expect world.bodies[0].activity is :hunting
+  expect world.colony.spiders[0].silk == 6
+}
+
+test "a spider on the water is saved only if the wind sails it to a shore" {
+  (x, survivors) = each((F32(109.5), 1), (F32(136), 0))
+  var world = lone_spider(100, 20)
+  for _ in 0..3 { world.colony.pay_out(0) }
+  expect world.colony.launch(0, takeoff.Air { breeze: 50, charge: 50 })
+  world.bodies[0].at = vec2(x, 0)
+  world.bodies[0].begin(:sailing)
+
+  world.advance(3.5)
+  expect world.bodies.size == survivors
+  expect world.colony.crowds.sum() == survivors
+}

@@ -1,0 +1,49 @@
+// The tall stems that spiders climb.
+import shading { Vec2, random, sin, vec2 }
+import ./land
+import ./weather { Weather }
+
+pub data Stem { foot: Vec2, length: F32, lean: F32 }
+
+// They go from far to near, and a higher hillside has room for more of them.
+pub const all: List<Stem> = plant()
+
+fn plant() -> List<Stem> {
+  var planted = List<Stem>()
+  for patch in land.dry_patches {
+    count = (3 + land.height_at(land.x_in(patch, 0.5)) / 7).to_int_clamped()
+    for k in 0..count {
+      seed = planted.size * 4
+      x = land.x_in(patch, (F32(k) + 0.2 + random(seed) * 0.6) / F32(count))
+
+      // Every third one stands on the skyline, where its climbers show against the sky.
+      depth: F32 = if k % 3 == 1 { 0.98 } else { 0.15 + random(seed + 1) * 0.8 }
+      length = 4.5 + random(seed + 2) * 3 + depth * depth * 2.5
+      planted.push(Stem { foot: land.slope_at(x, depth), length, lean: (random(seed + 3) - 0.5) * 0.5 })
+    }
+  }
+
+  planted.sorted_by(stem => (stem.foot.y * -100).to_int_clamped())
+}
+
+// The nearest stem on the same patch. Only open water has none.
+pub fn nearest(at: Vec2) -> Stem? {
+  all
+    .filter(stem => land.patch_at(stem.foot.x) == land.patch_at(at.x))
+    .min_by(stem => ((stem.foot - at).length() * 100).to_int_clamped())
+}
+
+// A stem is a curve that sets out toward this point, and then bends over to its tip.
+pub fn Stem.knee(self) -> Vec2 { @foot + vec2(@lean * 0.2, 0.55) * @length }
+
+pub fn Stem.tip(self, weather: Weather) -> Vec2 {
+  nod = sin(weather.time * 2.1 - @foot.x * 0.35 + @lean * 9)
+  sway = weather.wind_at(@foot.x) * (0.13 + nod * 0.03) + nod * 0.04
+  bent = vec2(@lean * 1.6 + sway, 1) + weather.pull_at(@knee()) * 0.7
+  @knee() + bent.normalize_or_zero() * (@length * 0.45)
+}
+
+// `along` runs from 0 at the foot to 1 at the tip.
+pub fn Stem.point_at(self, along: F32, weather: Weather) -> Vec2 {
+  @foot.mix(@knee(), along).mix(@knee().mix(@tip(weather), along), along)
+}
