@@ -2,9 +2,11 @@
 import browser
 import gpu
 import graphics
-import ./camera { Camera }
-import ./draw/painter
-import ./meadow/weather { Weather }
+import ./draw/painter { Painter }
+import ./session
+
+// A hidden tab gets no frames, so the gap between two is limited.
+const longest_frame_ms = 100.0
 
 var screen: HTMLCanvasElement? = none
 var has_gpu: Bool? = none
@@ -25,12 +27,17 @@ task find_gpu {
 task play {
   run while @has_gpu == true and @screen is some(canvas)
 
-  var camera = Camera()
+  painter = Painter()
+  var last_frame = await Window.next_frame()
   loop {
     now = await Window.next_frame()
     graphics.resize_to_display(canvas)
-    camera.resize(F32(canvas.width) / F32(max(canvas.height, 1)))
-    painter.draw(canvas, camera, Weather { time: F32(now / 1000.0) })
+    session.tick(
+      F32(min(now - last_frame, longest_frame_ms) / 1000.0),
+      F32(canvas.width) / F32(max(canvas.height, 1)),
+    )
+    painter.draw(canvas, session.camera, session.world)
+    last_frame = now
   }
 }
 

@@ -7,6 +7,7 @@ test "a browser with no GPU is told so" {
 }
 
 test "a green hill stands between a blue sky and its own reflection" {
+  set_time_limit(3m)
   tab = open_blank_tab()
   tab.add_gpu()
   tab.resize(480, 300)

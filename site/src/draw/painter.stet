@@ -1,17 +1,29 @@
 // Draws a frame: the sky, then all that stands in front of it, and then the lake that mirrors both.
 import browser
+import gpu { Buffer }
 import graphics { Frame, RenderPass, Texture }
 import shading { Rgb, Vec2, black, exp, transparent }
 import ../camera { Camera }
-import ../meadow/weather { Weather }
+import ../meadow/stems { Stem }
+import ../meadow/world { World }
+import ./flowers
+import ./grass { Blade }
 import ./hills
 import ./lake
 import ./scene { Scene }
 import ./sky
+import ./turf
 
-pub fn draw(canvas: HTMLCanvasElement, camera: Camera, weather: Weather) {
+// It holds what stays on the GPU from one frame to the next.
+pub type Painter { blades: Buffer<Blade>, plants: Buffer<Stem> }
+
+pub fn Painter.new() -> Painter {
+  Painter { blades: grass.sow(), plants: Buffer.of(stems.all) }
+}
+
+pub fn Painter.draw(self, canvas: HTMLCanvasElement, camera: Camera, world: World) {
   var frame = Frame.new(canvas)
-  scene = Scene.new(camera, weather, frame.height)
+  scene = Scene.new(camera, world.weather(), frame.height)
   far = frame.render_to_texture(frame.width, frame.height, transparent, (edit pass) => {
     pass.camera = scene.camera
     pass.fill(pixel => sky.color_at(pixel.position_2d(), scene))
@@ -19,13 +31,20 @@ pub fn draw(canvas: HTMLCanvasElement, camera: Camera, weather: Weather) {
 
   near = frame.render_to_texture(frame.width, frame.height, transparent, (edit pass) => {
     pass.camera = scene.camera
-    hills.draw(edit pass, scene)
+    @draw_meadow(edit pass, scene, world)
   })
 
   frame.render_to_screen(black, (edit pass) => {
     pass.camera = scene.camera
     pass.fill(pixel => develop(compose(pixel.position_2d(), scene, far, near), pixel.uv))
   })
+}
+
+fn Painter.draw_meadow(self, edit pass: RenderPass, scene: Scene, world: World) {
+  ground = turf.survey(world)
+  hills.draw(edit pass, scene)
+  grass.draw(edit pass, scene, @blades, ground)
+  flowers.draw(edit pass, scene, @plants, ground)
 }
 
 fn compose(at: Vec2, scene: Scene, far: Texture, near: Texture) -> Rgb {

@@ -1,5 +1,5 @@
 // What every shader needs to know about the frame that's being drawn.
-import shading { Camera2d, Vec2, smoothstep, vec2 }
+import shading { Camera2d, Rgb, Vec2, rgb, smoothstep, vec2 }
 import ../camera { Camera }
 import ../meadow/weather { Weather }
 import ./light { Light }
@@ -25,3 +25,8 @@ pub fn Scene.to_picture(self, at: Vec2) -> Vec2 { (at - @camera.top_left) / @cam
 
 // How much of a pixel is covered by a shape whose edge is this far from it. Inside is negative.
 pub fn Scene.cover(self, distance: F32) -> F32 { smoothstep(@pixel * 0.7, @pixel * -0.7, distance) }
+
+// Silk shines by moonlight almost as it does by day.
+pub fn Scene.silk_color(self) -> Rgb {
+  rgb(0.6, 0.75, 1) + @light.direct * 0.3 + @light.ambient * 0.5
+}

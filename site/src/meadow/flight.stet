@@ -6,7 +6,7 @@ import ./stems { Stem }
 import ./weather { Weather }
 import ./world { World }
 
-const climbing_speed = 5.0
+const climbing_speed = 6.0
 const threads_per_second = 3.5
 const patience_seconds = 4.5
 const sailing_seconds = 3.0
@@ -51,6 +51,7 @@ pub fn tiptoe(edit world: World, index: Size, stem: Stem, seconds: F32) {
   world.bodies[index].turn_toward(-streaming(at, weather), seconds)
 
   if world.colony.launch(index, air) {
+    world.bodies[index].at.x = land.wrap(at.x)
     world.bodies[index].velocity = Vec2.zero()
     depth = clamp(stem.foot.y / land.height_at(stem.foot.x) + world.between(-0.25, 0.15), 0.15, 1)
     world.bodies[index].begin(:flying(depth))

@@ -17,12 +17,12 @@ pub data Hill { place: Place, west: F32, east: F32, height: F32 }
 
 // These go from far to near, and every shore is on the edge of a patch.
 pub const hills: [Hill; _] = [
-  Hill { place: :meadow, west: -45, east: 65, height: 38 },
-  Hill { place: :meadow, west: 210, east: 285, height: 30 },
-  Hill { place: :meadow, west: 15, east: 90, height: 21 },
-  Hill { place: :holm, west: 110, east: 135, height: 9 },
-  Hill { place: :tussock, west: 150, east: 165, height: 7 },
-  Hill { place: :pebble, west: 180, east: 190, height: 5 },
+  Hill { place: :meadow, west: -45, east: 65, height: 46 },
+  Hill { place: :meadow, west: 210, east: 285, height: 36 },
+  Hill { place: :meadow, west: 15, east: 90, height: 25 },
+  Hill { place: :holm, west: 110, east: 135, height: 8 },
+  Hill { place: :tussock, west: 150, east: 165, height: 5.5 },
+  Hill { place: :pebble, west: 180, east: 190, height: 3.8 },
 ]
 
 // It's negative beyond the hill's shores.

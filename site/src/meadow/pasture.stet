@@ -9,8 +9,8 @@ const patches_per_stretch = 2
 const hatchings_per_second = 8.0
 const catches_per_midge_second = 0.16
 
-// It runs from 0 to 1. Stretches of the meadow flower and wither in turn, which rewards spiders that
-// move on. The lake keeps the islands green all the time.
+// It runs from 0 to 1. Stretches of the meadow flower and wither in turn, which rewards spiders
+// that move on. The lake keeps the islands green all the time.
 pub fn lushness(patch: Patch, time: F32) -> F32 {
   match land.places[patch] {
     none => 0

@@ -18,8 +18,12 @@ fn plant() -> List<Stem> {
 
       // Every third one stands on the skyline, where its climbers show against the sky.
       depth: F32 = if k % 3 == 1 { 0.98 } else { 0.15 + random(seed + 1) * 0.8 }
-      length = 4.5 + random(seed + 2) * 3 + depth * depth * 2.5
-      planted.push(Stem { foot: land.slope_at(x, depth), length, lean: (random(seed + 3) - 0.5) * 0.5 })
+      length = 5 + random(seed + 2) * 4 + depth * depth * 4
+      planted.push(Stem {
+        foot: land.slope_at(x, depth),
+        length,
+        lean: (random(seed + 3) - 0.5) * 0.5,
+      })
     }
   }
 

@@ -14,9 +14,9 @@ const balloon_reach = 30.0
 pub data Weather { time: F32, balloon_at: Vec2 = Vec2.zero(), balloon_charge: F32 = 0 }
 
 // Where the sun is on its round. Its y is 0 at the horizon and 1 at noon. The nights are short, and
-// the world begins at dawn.
+// the world begins just before dawn.
 pub fn Weather.sun(self) -> Vec2 {
-  round = direction(fract(@time / day_seconds) * tau - 0.2)
+  round = direction(fract(@time / day_seconds) * tau - 0.93)
   vec2(round.x, (round.y + 0.4) / 1.4)
 }
 

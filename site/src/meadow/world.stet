@@ -11,6 +11,7 @@ import ./weather { Weather }
 
 // Chances are worked out once a step, so a step has to be short.
 const longest_step: F32 = 0.1
+const opening_seconds = 14.0
 const founders_per_patch = 12
 const silk_lasts_seconds = 28.0
 
@@ -42,6 +43,14 @@ pub fn World.new(seed: Int) -> World {
     }
   }
 
+  world
+}
+
+// The world that the page opens on, which has been going just long enough for some to be in the
+// air.
+pub fn World.opening() -> World {
+  var world = World.new(1)
+  world.advance(opening_seconds)
   world
 }
 
