@@ -1,23 +1,102 @@
-import test_tabs { css, open_blank_tab, open_tab, wait }
+// These open the page in a browser with a GPU, and look at the picture. That browser asks for less
+// motion, so the page starts paused on World.opening(), and a test can work out where things are.
+import shading { Vec2, vec2 }
+import test_tabs { BrowserTab, TestColor, css, open_blank_tab, open_tab, wait }
+import ./camera { Camera }
+import ./meadow/body { Body }
+import ./meadow/pasture
+import ./meadow/stems
+import ./meadow/world { World }
 
 with test_tabs
 
-test "a browser with no GPU is told so" {
-  expect open_tab("/").is_visible("This page needs WebGPU.")
-}
+const window = vec2(1280, 800)
 
-test "a green hill stands between a blue sky and its own reflection" {
-  set_time_limit(3m)
+fn open_meadow() -> BrowserTab {
   tab = open_blank_tab()
   tab.add_gpu()
-  tab.resize(480, 300)
+  tab.resize(1280, 800)
+  tab.set_reduced_motion(true)
+  tab.set_frame_rate(10)
+  tab.set_gpu_drawing(false)
   tab.visit("/")
-  wait(50ms)
-  sky = tab.color_at(css("canvas"), 200.0, 20.0)
-  hill = tab.color_at(css("canvas"), 30.0, 200.0)
-  mirrored_hill = tab.color_at(css("canvas"), 30.0, 260.0)
-  water = tab.color_at(css("canvas"), 200.0, 260.0)
+  wait(300ms)
+  tab
+}
+
+// The tests' GPU is slow, so it only draws the frames that they look at.
+fn draw_frame(tab: BrowserTab) {
+  tab.set_gpu_drawing(true)
+  wait(100ms)
+  tab.set_gpu_drawing(false)
+}
+
+fn color(tab: BrowserTab, place: Vec2, camera: Camera = Camera()) -> TestColor {
+  point = (camera.to_window(place) * window).to_f64()
+  tab.color_at(css("canvas"), point.x, point.y)
+}
+
+fn brightness(seen: TestColor) -> Int { seen.r + seen.g + seen.b }
+
+// The middle value of a measure over a few points near a place, which a stray spider can't sway.
+fn typical(tab: BrowserTab, place: Vec2, measure: fn(TestColor) -> Int) -> Int {
+  List.filled_by(7, k => measure(color(tab, place + shading.direction(F32(k)) * 2))).sorted()[3]
+}
+
+// The grown spider of this kind that's farthest from any other, and isn't at the window's edge.
+fn loneliest(world: World, is_wanted: fn(Int) -> Bool) -> Body {
+  var found = List<Body>()
+  for index, one in world.bodies {
+    if one.age > 6 and 10 < one.at.x < 225 and is_wanted(index) { found.push(one) }
+  }
+
+  found.max_by(one => room_around(one, world)) else panic("there's no such spider")
+}
+
+fn room_around(one: Body, world: World) -> Int {
+  world.bodies.map(other => ((other.at - one.at).length() * 100).to_int_clamped()).sorted()[1]
+}
+
+fn abdomen(one: Body) -> Vec2 { one.at - one.heading * 0.4 }
+
+fn expect_landscape(tab: BrowserTab, world: World) {
+  sky = color(tab, vec2(110, 105))
   expect sky.b > sky.g > sky.r
-  expect hill.g > hill.b
-  expect water.b > mirrored_hill.b + 30
+  expect brightness(color(tab, vec2(165, 25))) > 750  // The sun is here.
+  expect typical(tab, vec2(100, -12), brightness) > typical(tab, vec2(10, -12), brightness) + 80
+
+  expect pasture.lushness(0, world.weather().time) == 1
+    and pasture.lushness(2, world.weather().time) == 0
+  expect typical(tab, vec2(4, 14), seen => seen.g - seen.r) > 15
+  expect typical(tab, vec2(15, 14), seen => seen.g - seen.r) < 0
+
+  stem = stems.all.first_where(stem => 150 < stem.foot.x < 165) else panic("Tussock has stems")
+  on_stem = stem.point_at(0.7, world.weather())
+  expect color(tab, on_stem).b < color(tab, vec2(143, on_stem.y)).b - 25
+}
+
+fn expect_spiders(tab: BrowserTab, world: World) {
+  spiders = world.colony.spiders
+  timid = color(tab, abdomen(loneliest(world, index => spiders[index].boldness < 42)))
+  expect timid.b > timid.r + 30
+
+  flier = loneliest(world, index => spiders[index].boldness > 60 and world.bodies[index].at.y > 65)
+  bold = color(tab, abdomen(flier))
+  expect bold.r > bold.b + 60
+
+  on_threads = flier.at - flier.heading * 2
+  expect color(tab, on_threads).r
+    > color(tab, on_threads + flier.heading.perpendicular() * 2).r + 30
+}
+
+test "the first picture has the land, the lake and the spiders where the world has them" {
+  set_time_limit(5m)
+  (tab, world) = (open_meadow(), World.opening())
+  draw_frame(tab)
+  expect_landscape(tab, world)
+  expect_spiders(tab, world)
+}
+
+test "a browser with no GPU is told so" {
+  expect open_tab("/").is_visible("This page needs WebGPU.")
 }

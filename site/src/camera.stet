@@ -8,9 +8,13 @@ const ceiling: F32 = 140
 const water_share: F32 = 0.22
 
 // `aspect` is the window's width over its height.
-pub type Camera { center: Vec2 = vec2(75, 0), pub readonly zoom: F32 = 1, aspect: F32 = 1.6 }
+pub type Camera { center: Vec2 = Vec2.zero(), pub readonly zoom: F32 = 1, aspect: F32 = 1.6 }
 
-pub fn Camera.new() -> Camera { Camera {} }
+pub fn Camera.new() -> Camera {
+  var camera = Camera {}
+  camera.look_at(vec2(land.width / 2, 0))
+  camera
+}
 
 // A wide window shows the whole world at first, and a tall one shows a part of it.
 pub fn Camera.size(self) -> Vec2 {
@@ -22,6 +26,8 @@ pub fn Camera.size(self) -> Vec2 {
 pub fn Camera.to_world(self, point: Vec2) -> Vec2 {
   @center + vec2(point.x - 0.5, 0.5 - point.y) * @size()
 }
+
+pub fn Camera.to_window(self, place: Vec2) -> Vec2 { (place - @center) / @size() * vec2(1, -1) + 0.5 }
 
 pub fn Camera.resize(edit self, aspect: F32) {
   bottom = @center.y - @size().y * (0.5 - water_share)

@@ -11,7 +11,9 @@ import ./grass { Blade }
 import ./hills
 import ./lake
 import ./scene { Scene }
+import ./silk
 import ./sky
+import ./spiders
 import ./turf
 
 // It holds what stays on the GPU from one frame to the next.
@@ -44,7 +46,10 @@ fn Painter.draw_meadow(self, edit pass: RenderPass, scene: Scene, world: World) 
   ground = turf.survey(world)
   hills.draw(edit pass, scene)
   grass.draw(edit pass, scene, @blades, ground)
+  silk.draw_fallen(edit pass, scene, world)
   flowers.draw(edit pass, scene, @plants, ground)
+  silk.draw_airborne(edit pass, scene, world)
+  spiders.draw(edit pass, scene, world)
 }
 
 fn compose(at: Vec2, scene: Scene, far: Texture, near: Texture) -> Rgb {

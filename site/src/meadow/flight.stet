@@ -115,7 +115,7 @@ fn touch_down(edit world: World, index: Size) {
 }
 
 // The way that threads stream from a spider, which faces the other way.
-fn streaming(at: Vec2, weather: Weather) -> Vec2 {
+pub fn streaming(at: Vec2, weather: Weather) -> Vec2 {
   vec2(weather.wind_at(at.x) * 0.2, 0.6 + weather.charge_at(at) * 0.5) + weather.pull_at(at) * 3
 }
 

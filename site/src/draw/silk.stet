@@ -1,0 +1,104 @@
+// Each length of silk that's in the air or on the grass is drawn as one thread.
+import gpu { Buffer }
+import graphics { RenderPass }
+import shading { Rgb, Vec2, cos, direction, random, rgb, saturate, sin, vec2 }
+import ../meadow/flight
+import ../meadow/land
+import ../meadow/world { World }
+import ./scene { Scene }
+import ./spiders
+import ./stroke { Stroke }
+
+// `fan` counts from the middle one of a spider's threads, and `unwound` runs from 0 to 1.
+data Thread { spinneret: Vec2, backward: Vec2, fan: F32, unwound: F32, phase: F32 }
+
+// `west` is the edge of its patch, and `seed` decides where on the patch it lies.
+data Strand { west: F32, seed: u32 }
+
+pub fn draw_airborne(edit pass: RenderPass, scene: Scene, world: World) {
+  var threads = List<Thread>()
+  for index, body in world.bodies {
+    count = world.colony.spiders[index].threads
+    for k in 0..count {
+      threads.push(Thread {
+        spinneret: body.at - body.heading * (spiders.size_of(body) * 0.5),
+        backward: -body.heading,
+        // They go to either side in turn, so a new one doesn't move the others.
+        fan: F32(if k % 2 == 0 { k / 2 } else { -(k + 1) / 2 }),
+        unwound: match body.activity {
+          :tiptoeing(_) => 0.2 + saturate(body.elapsed) * 0.4
+          :sailing => saturate(1.2 - body.elapsed * 0.33)
+          else => saturate(0.6 + body.elapsed * 0.4)
+        },
+        phase: random(body.id * 6 + k) * 100,
+      })
+    }
+  }
+
+  stroke.draw(edit pass, scene, Buffer.of(threads), 8, thread => thread.shape(scene))
+}
+
+// Charged threads repel each other, so they fan out wider in charged air.
+fn Thread.shape(self, scene: Scene) -> Stroke {
+  weather = scene.weather
+  spread = @fan * (0.09 + saturate(weather.charge_at(@spinneret)) * 0.14)
+  flutter = weather.time * 1.7 + @phase
+  way = flight.streaming(@spinneret, weather).normalize_or_zero()
+  length = (15 + sin(@phase) * 4) * @unwound
+  bend = @spinneret + @backward.rotate(direction(spread * 0.65 + sin(flutter) * 0.1)) * (length * 0.5)
+  color = sheen(scene, flutter * 0.6)
+  Stroke {
+    from: @spinneret,
+    bend,
+    to: bend + way.rotate(direction(spread * 1.6 - cos(flutter) * 0.4)) * (length * 0.5),
+    width: thread_width(scene),
+    end_width: thread_width(scene) * 0.7,
+    color: color.with_alpha(0.62),
+    end_color: color.with_alpha(0.08),
+  }
+}
+
+pub fn draw_fallen(edit pass: RenderPass, scene: Scene, world: World) {
+  var strands = List<Strand>()
+  for patch, lengths in world.colony.fallen {
+    for k in 0..lengths { strands.push(Strand { west: land.x_in(patch, 0), seed: u32.wrap(patch * 100_000 + k * 5) }) }
+  }
+
+  stroke.draw(edit pass, scene, Buffer.of(strands), 4, strand => strand.shape(scene))
+}
+
+// It hangs between two tips of grass and billows in the wind, or else lies flat on the lake.
+fn Strand.shape(self, scene: Scene) -> Stroke {
+  middle = @west + random(@seed) * land.patch_width
+  reach = 1 + random(@seed +% 1) * 2.4
+  depth = random(@seed +% 2)
+  phase = random(@seed +% 3) * 100
+  from = anchor(middle - reach, depth, 1.8 + sin(phase) * 0.9)
+  to = anchor(middle + reach, depth, 1.8 + cos(phase) * 0.9)
+
+  billow = vec2(scene.weather.wind_at(middle) * 0.15, sin(scene.weather.time * 1.5 + phase) * 0.2 - 0.8)
+  glint = saturate(sin(scene.weather.time * 0.8 - middle * 0.15 + phase * 0.04)).powi(6)
+  color = sheen(scene, phase)
+  Stroke {
+    from,
+    bend: (from + to) / 2 + billow * saturate(land.height_at(middle) + 0.15),
+    to,
+    width: thread_width(scene) * 0.6,
+    end_width: thread_width(scene) * 0.6,
+    color: color.with_alpha(0.2 + glint * 0.55),
+    end_color: color.with_alpha(0.08),
+  }
+}
+
+fn anchor(x: F32, depth: F32, above_grass: F32) -> Vec2 {
+  afloat = vec2(x, -0.1 - depth * depth * 3)
+  afloat.mix(land.slope_at(x, depth) + vec2(0, above_grass), saturate(land.height_at(x)))
+}
+
+// Real silk is too fine to see except by its gleam, so it hardly thickens as the viewer zooms in.
+fn thread_width(scene: Scene) -> F32 { 0.02 + min(scene.pixel * 0.45, 0.09) }
+
+// Silk splits the light a little, into colors that depend on its angle.
+fn sheen(scene: Scene, angle: F32) -> Rgb {
+  scene.silk_color() * (rgb(sin(angle), sin(angle + 2.1), sin(angle + 4.2)) * 0.25 + 1.25)
+}
