@@ -27,7 +27,9 @@ pub fn Camera.to_world(self, point: Vec2) -> Vec2 {
   @center + vec2(point.x - 0.5, 0.5 - point.y) * @size()
 }
 
-pub fn Camera.to_window(self, place: Vec2) -> Vec2 { (place - @center) / @size() * vec2(1, -1) + 0.5 }
+pub fn Camera.to_window(self, place: Vec2) -> Vec2 {
+  (place - @center) / @size() * vec2(1, -1) + 0.5
+}
 
 pub fn Camera.resize(edit self, aspect: F32) {
   bottom = @center.y - @size().y * (0.5 - water_share)

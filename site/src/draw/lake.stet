@@ -32,7 +32,7 @@ fn waves_at(place: Vec2, time: F32) -> Vec2 {
 
 // The path of sparkles under the sun or the moon.
 fn glitter(place: Vec2, waves: Vec2, scene: Scene) -> Rgb {
-  source = if scene.weather.sun().y > 0 { sky.sun_place(scene) } else { sky.moon_place(scene) }
+  source = if scene.weather.sun.y > 0 { sky.sun_place(scene) } else { sky.moon_place(scene) }
   across = (place.x - source.x) / (0.02 - place.y * 0.25)
   risen = smoothstep(0.02, 0.08, source.y) * smoothstep(0.75, 0.1, source.y)
   scene.light.direct * (exp(-across * across) * smoothstep(0.2, 0.7, waves.y) * risen * 1.1)

@@ -25,7 +25,7 @@ pub fn Painter.new() -> Painter {
 
 pub fn Painter.draw(self, canvas: HTMLCanvasElement, camera: Camera, world: World) {
   var frame = Frame.new(canvas)
-  scene = Scene.new(camera, world.weather(), frame.height)
+  scene = Scene.new(camera, world.weather, frame.height)
   far = frame.render_to_texture(frame.width, frame.height, transparent, (edit pass) => {
     pass.camera = scene.camera
     pass.fill(pixel => sky.color_at(pixel.position_2d(), scene))

@@ -13,8 +13,8 @@ pub fn Scene.new(camera: Camera, weather: Weather, pixels_high: Int) -> Scene {
     camera: Camera2d { top_left: camera.to_world(Vec2.zero()), size: camera.size() * vec2(1, -1) },
     pixel: camera.size().y / F32(pixels_high),
     weather,
-    light: Light.new(weather.sun().y),
-    night: smoothstep(0, -0.25, weather.sun().y),
+    light: Light.new(weather.sun.y),
+    night: smoothstep(0, -0.25, weather.sun.y),
   }
 }
 

@@ -45,7 +45,8 @@ fn Thread.shape(self, scene: Scene) -> Stroke {
   flutter = weather.time * 1.7 + @phase
   way = flight.streaming(@spinneret, weather).normalize_or_zero()
   length = (15 + sin(@phase) * 4) * @unwound
-  bend = @spinneret + @backward.rotate(direction(spread * 0.65 + sin(flutter) * 0.1)) * (length * 0.5)
+  bend =
+    @spinneret + @backward.rotate(direction(spread * 0.65 + sin(flutter) * 0.1)) * (length * 0.5)
   color = sheen(scene, flutter * 0.6)
   Stroke {
     from: @spinneret,
@@ -61,7 +62,9 @@ fn Thread.shape(self, scene: Scene) -> Stroke {
 pub fn draw_fallen(edit pass: RenderPass, scene: Scene, world: World) {
   var strands = List<Strand>()
   for patch, lengths in world.colony.fallen {
-    for k in 0..lengths { strands.push(Strand { west: land.x_in(patch, 0), seed: u32.wrap(patch * 100_000 + k * 5) }) }
+    for k in 0..lengths {
+      strands.push(Strand { west: land.x_in(patch, 0), seed: u32.wrap(patch * 100_000 + k * 5) })
+    }
   }
 
   stroke.draw(edit pass, scene, Buffer.of(strands), 4, strand => strand.shape(scene))
@@ -76,7 +79,8 @@ fn Strand.shape(self, scene: Scene) -> Stroke {
   from = anchor(middle - reach, depth, 1.8 + sin(phase) * 0.9)
   to = anchor(middle + reach, depth, 1.8 + cos(phase) * 0.9)
 
-  billow = vec2(scene.weather.wind_at(middle) * 0.15, sin(scene.weather.time * 1.5 + phase) * 0.2 - 0.8)
+  billow =
+    vec2(scene.weather.wind_at(middle) * 0.15, sin(scene.weather.time * 1.5 + phase) * 0.2 - 0.8)
   glint = saturate(sin(scene.weather.time * 0.8 - middle * 0.15 + phase * 0.04)).powi(6)
   color = sheen(scene, phase)
   Stroke {

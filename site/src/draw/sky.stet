@@ -15,7 +15,7 @@ pub fn place_of(at: Vec2, scene: Scene) -> Vec2 {
 
 // The sun keeps to a narrower arc in a narrow window, so that it stays in view.
 pub fn sun_place(scene: Scene) -> Vec2 {
-  scene.weather.sun() * vec2(scene.camera.size.x / scene.height() * 0.19, 0.6)
+  scene.weather.sun * vec2(scene.camera.size.x / scene.height() * 0.19, 0.6)
 }
 
 pub fn moon_place(scene: Scene) -> Vec2 { sun_place(scene) * vec2(-0.8, -1.6) }

@@ -11,14 +11,29 @@ import ./scene { Scene }
 
 // `size` is the reach of its legs, and `gait` is the angle that they've come to in their cycle.
 // `plumpness` and `tiptoe` run from 0 to 1.
-data Figure { at: Vec2, heading: Vec2, size: F32, color: Rgb, plumpness: F32, gait: F32, tiptoe: F32 }
+data Figure {
+  at: Vec2,
+  heading: Vec2,
+  size: F32,
+  color: Rgb,
+  plumpness: F32,
+  gait: F32,
+  tiptoe: F32,
+}
 
 pub fn draw(edit pass: RenderPass, scene: Scene, world: World) {
-  figures = List.filled_by(world.bodies.size, index => Figure.new(world.colony.spiders[index], world.bodies[index]))
+  figures = List.filled_by(
+    world.bodies.size,
+    index => Figure.new(world.colony.spiders[index], world.bodies[index]),
+  )
   pass.draw_quads(
     Buffer.of(figures),
     :alpha,
-    figure => Quad { center: figure.at, across: figure.heading * figure.size, down: figure.heading.perpendicular() * figure.size },
+    figure => Quad {
+      center: figure.at,
+      across: figure.heading * figure.size,
+      down: figure.heading.perpendicular() * figure.size,
+    },
     (pixel, figure) => figure.color_at(pixel.uv * 2 - 1, scene),
   )
 }
@@ -26,7 +41,9 @@ pub fn draw(edit pass: RenderPass, scene: Scene, world: World) {
 pub fn size_of(body: Body) -> F32 { mix(0.45, 1.35, saturate(body.age / life.adult_age)) }
 
 fn color_of(boldness: F32) -> Rgb {
-  rgb(0.02, 0.35, 1.6).mix(rgb(1.3, 1.05, 0.5), smoothstep(38, 50, boldness)).mix(rgb(2, 0.2, 0.02), smoothstep(47, 58, boldness))
+  rgb(0.02, 0.35, 1.6)
+    .mix(rgb(1.3, 1.05, 0.5), smoothstep(38, 50, boldness))
+    .mix(rgb(2, 0.2, 0.02), smoothstep(47, 58, boldness))
 }
 
 fn Figure.new(spider: Spider, body: Body) -> Figure {
@@ -55,10 +72,13 @@ fn Figure.color_at(self, at: Vec2, scene: Scene) -> Rgba {
   head = (at - vec2(0.16, 0)).length() - 0.18
   eyes = (vec2(at.x, at.y.abs()) - vec2(0.25, 0.07)).length() - 0.035
 
-  chevrons = smoothstep(0.3, 0.8, sin(on_abdomen.x * 11 + on_abdomen.y.abs() * 8)) * smoothstep(0.6, 0.3, on_abdomen.y.abs())
+  chevrons = smoothstep(0.3, 0.8, sin(on_abdomen.x * 11 + on_abdomen.y.abs() * 8))
+    * smoothstep(0.6, 0.3, on_abdomen.y.abs())
   coat = @color * ((1 - saturate(on_abdomen.length()).powi(4) * 0.75) * (1 - chevrons * 0.55))
   limbs = rgb(0.02, 0.012, 0.012) + @color * (0.025 + scene.night * 0.06)
-  color = limbs.mix(coat, scene.cover(abdomen * @size)).mix(rgb(1, 1, 1), scene.cover(eyes * @size) * saturate(0.04 / scene.pixel))
+  color = limbs
+    .mix(coat, scene.cover(abdomen * @size))
+    .mix(rgb(1, 1, 1), scene.cover(eyes * @size) * saturate(0.04 / scene.pixel))
   color.with_alpha(scene.cover(min(min(abdomen, head), @distance_to_legs(at)) * @size))
 }
 
@@ -71,7 +91,13 @@ fn Figure.distance_to_legs(self, at: Vec2) -> F32 {
     angle = mix(0.7 + F32(leg) * 0.5, 0.4 + F32(leg) * 0.35, @tiptoe) + stride
     knee = direction(angle) * 0.48
     foot = knee + direction(angle + mix((F32(leg) - 1.5) * 0.45, -0.7, @tiptoe)) * 0.4
-    nearest = min(nearest, min(distance_to_line(mirrored, Vec2.zero(), knee), distance_to_line(mirrored, knee, foot) + 0.008))
+    nearest = min(
+      nearest,
+      min(
+        distance_to_line(mirrored, Vec2.zero(), knee),
+        distance_to_line(mirrored, knee, foot) + 0.008,
+      ),
+    )
   }
 
   nearest - 0.028

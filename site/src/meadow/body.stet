@@ -43,6 +43,7 @@ pub fn Body.walk(edit self, seconds: F32) -> Bool {
 }
 
 pub fn Body.turn_toward(edit self, way: Vec2, seconds: F32) {
-  angle = @heading.cross(way).atan2(@heading.dot(way))
-  @heading = @heading.rotate(shading.direction(angle * min(seconds * 8, 1)))
+  side = @heading.cross(way.normalize_or_zero())
+  turn: F32 = if @heading.dot(way) >= 0 { side } else if side < 0 { -1 } else { 1 }
+  @heading = @heading.rotate(vec2(1, turn * seconds * 9)).normalize_or_zero()
 }

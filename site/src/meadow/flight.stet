@@ -1,9 +1,9 @@
 // A spider's journey: up a stem, into the air, and down on grass or on water.
-import shading { Vec2, clamp, exp, noise, smoothstep, vec2 }
+import shading { Vec2, clamp, exp, sin, smoothstep, vec2 }
 import ../rules/takeoff
 import ./land
 import ./stems { Stem }
-import ./weather { Weather }
+import ./weather { Weather, wave }
 import ./world { World }
 
 const climbing_speed = 6.0
@@ -16,8 +16,8 @@ const tangling_seconds = 6.0
 
 // A spider thinks about leaving now and then, and sooner when charge makes its hairs stand on end.
 pub fn consider(edit world: World, index: Size, seconds: F32) {
-  (at, weather) = (world.bodies[index].at, world.weather())
-  if not world.happens(0.15 + weather.charge_at(at) * 1.5, seconds) { return }
+  (at, weather) = (world.bodies[index].at, world.weather)
+  if not world.dice.happens(0.15 + weather.charge_at(at) * 1.5, seconds) { return }
   if world.colony.spiders[index].silk < 2
       or not world.colony.wants_to_leave(index, weather.air_at(at)) {
     return
@@ -34,7 +34,7 @@ pub fn approach(edit world: World, index: Size, stem: Stem, seconds: F32) {
 }
 
 pub fn climb(edit world: World, index: Size, stem: Stem, seconds: F32) {
-  weather = world.weather()
+  weather = world.weather
   edit body = world.bodies[index]
   along = min(body.elapsed * climbing_speed / stem.length, 1)
   body.at = stem.point_at(along, weather)
@@ -44,7 +44,7 @@ pub fn climb(edit world: World, index: Size, stem: Stem, seconds: F32) {
 
 // At the tip it lets out one thread after another, until they lift it or it runs out of patience.
 pub fn tiptoe(edit world: World, index: Size, stem: Stem, seconds: F32) {
-  weather = world.weather()
+  weather = world.weather
   at = stem.tip(weather)
   air = weather.air_at(at)
   world.bodies[index].at = at
@@ -53,18 +53,20 @@ pub fn tiptoe(edit world: World, index: Size, stem: Stem, seconds: F32) {
   if world.colony.launch(index, air) {
     world.bodies[index].at.x = land.wrap(at.x)
     world.bodies[index].velocity = Vec2.zero()
-    depth = clamp(stem.foot.y / land.height_at(stem.foot.x) + world.between(-0.25, 0.15), 0.15, 1)
+    depth =
+      clamp(stem.foot.y / land.height_at(stem.foot.x) + world.dice.between(-0.25, 0.15), 0.15, 1)
     world.bodies[index].begin(:flying(depth))
   } else if world.bodies[index].elapsed > patience_seconds {
     world.colony.settle(index, land.patch_at(stem.foot.x))
     world.bodies[index].begin(:descending(stem))
-  } else if world.colony.wants_to_leave(index, air) and world.happens(threads_per_second, seconds) {
+  } else if world.colony.wants_to_leave(index, air)
+      and world.dice.happens(threads_per_second, seconds) {
     world.colony.pay_out(index)
   }
 }
 
 pub fn descend(edit world: World, index: Size, stem: Stem, seconds: F32) {
-  weather = world.weather()
+  weather = world.weather
   edit body = world.bodies[index]
   along = max(1 - body.elapsed * climbing_speed / stem.length, 0)
   body.at = stem.point_at(along, weather)
@@ -74,7 +76,7 @@ pub fn descend(edit world: World, index: Size, stem: Stem, seconds: F32) {
 
 // It can't steer. It comes down on the hillside at its own `depth`, or else on the lake.
 pub fn fly(edit world: World, index: Size, depth: F32, seconds: F32) {
-  weather = world.weather()
+  weather = world.weather
   spider = world.colony.spiders[index]
   edit body = world.bodies[index]
   support =
@@ -96,7 +98,7 @@ pub fn fly(edit world: World, index: Size, depth: F32, seconds: F32) {
 // On the water its threads make a sail. It has a few seconds to reach a shore before a fish finds
 // it.
 pub fn sail(edit world: World, index: Size, seconds: F32) {
-  weather = world.weather()
+  weather = world.weather
   edit body = world.bodies[index]
   body.at.x += weather.wind_at(body.at.x) * 0.2 * seconds
   body.turn_toward(-streaming(body.at, weather), seconds)
@@ -121,6 +123,6 @@ pub fn streaming(at: Vec2, weather: Weather) -> Vec2 {
 
 // Each spider meets eddies of its own, so those that leave together still scatter.
 fn eddies(id: Int, weather: Weather) -> Vec2 {
-  course = vec2(F32(id % 1000) * 3.7, weather.time * 0.2)
-  vec2(noise(course) - 0.5, noise(course + 50) - 0.5) * 5
+  phase = F32(id % 1000)
+  vec2(wave(weather.time * 0.07 + phase * 0.382), wave(weather.time * 0.1 + phase * 0.653)) * 1.7
 }

@@ -1,8 +1,8 @@
-import random
+import ./dice { Dice }
 
 // A world with one hungry spider in it, which has all the silk that it can hold.
 fn lone_spider(boldness: Int, x: F32) -> World {
-  var world = World { rng: random.new(1) }
+  var world = World { dice: Dice(1) }
   world.colony.add_founder(boldness, land.patch_at(x))
   world.add_body(land.slope_at(x, 0.9))
   for _ in 0..6 { world.colony.feed(0) }
@@ -19,8 +19,8 @@ test "a bold spider climbs a stem, flies downwind, and leaves its threads where 
   while not world.colony.spiders[0].is_aloft() { world.advance(0.1) }
   start = world.bodies[0].at
   flier = copy world.colony.spiders[0]
-  expect stems.all.any(stem => stem.tip(world.weather()) == start)
-  expect takeoff.can_lift(flier.threads, flier.meals, world.weather().air_at(start))
+  expect stems.all.any(stem => stem.tip(world.weather) == start)
+  expect takeoff.can_lift(flier.threads, flier.meals, world.weather.air_at(start))
 
   world.advance(3)
   expect world.bodies[0].at.y > start.y + 3

@@ -27,7 +27,7 @@ pub fn live(edit world: World, index: Size, seconds: F32) {
 // A spider only starves or dies of age while it hunts, so none drops dead in the middle of a
 // journey.
 fn hunt(edit world: World, index: Size, seconds: F32) {
-  starves = world.happens(meals_used_per_second, seconds) and not world.colony.digest(index)
+  starves = world.dice.happens(meals_used_per_second, seconds) and not world.colony.digest(index)
   if starves or world.bodies[index].age > world.bodies[index].lifespan {
     world.remove(index)
     return
@@ -36,7 +36,7 @@ fn hunt(edit world: World, index: Size, seconds: F32) {
   wander(edit world, index, seconds)
   patch = land.patch_at(world.bodies[index].at.x)
   if world.colony.spiders[index].patch != patch { world.colony.settle(index, patch) }
-  if world.pasture.hunt(patch, seconds, edit world.rng) { world.colony.feed(index) }
+  if world.pasture.hunt(patch, seconds, edit world.dice) { world.colony.feed(index) }
 
   is_adult = world.bodies[index].age >= adult_age
   if is_adult and world.colony.spiders[index].meals >= meals_to_breed { breed(edit world, index) }
@@ -45,8 +45,8 @@ fn hunt(edit world: World, index: Size, seconds: F32) {
 
 // A spider rests, and now and then darts to somewhere near that's dry.
 fn wander(edit world: World, index: Size, seconds: F32) {
-  if not world.bodies[index].walk(seconds) or not world.happens(0.5, seconds) { return }
-  dart = vec2(world.between(-1, 1), world.between(-2, 2))
+  if not world.bodies[index].walk(seconds) or not world.dice.happens(0.5, seconds) { return }
+  dart = vec2(world.dice.between(-1, 1), world.dice.between(-2, 2))
   goal = world.bodies[index].at + dart
   skyline = land.height_at(goal.x)
   if skyline < 1 or goal.x < 0 or goal.x >= land.width { return }
@@ -56,7 +56,7 @@ fn wander(edit world: World, index: Size, seconds: F32) {
 fn breed(edit world: World, mother: Size) {
   nest = world.bodies[mother].at
   for _ in 0..clutch_size {
-    mutation = world.rng.between(-largest_mutation, largest_mutation)
+    mutation = world.dice.roll(-largest_mutation, largest_mutation)
     if world.colony.hatch(mother, mutation) { world.add_body(nest) }
   }
 }

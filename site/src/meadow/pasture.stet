@@ -1,7 +1,7 @@
 // The midges that spiders live on. They hatch where the grass is lush.
-import random { Rng }
 import shading { sin, smoothstep }
 import ../rules/spider { Patch, patch_count }
+import ./dice { Dice }
 import ./land
 
 pub const most_midges = 10
@@ -27,17 +27,17 @@ pub type Pasture { pub readonly midges: List<Int> } where midges.size == patch_c
 
 pub fn Pasture.new() -> Pasture { Pasture { midges: List.filled(patch_count, 0) } }
 
-pub fn Pasture.step(edit self, time: F32, seconds: F32, edit rng: Rng) {
+pub fn Pasture.step(edit self, time: F32, seconds: F32, edit dice: Dice) {
   for patch in land.dry_patches {
-    hatches = rng.chance(lushness(patch, time) * hatchings_per_second * seconds)
+    hatches = dice.happens(lushness(patch, time) * hatchings_per_second, seconds)
     if hatches and @midges[patch] < most_midges { @midges[patch] += 1 }
   }
 }
 
 // One spider hunts for a moment. Returns whether it caught a midge.
-pub fn Pasture.hunt(edit self, patch: Patch, seconds: F32, edit rng: Rng) -> Bool {
+pub fn Pasture.hunt(edit self, patch: Patch, seconds: F32, edit dice: Dice) -> Bool {
   if @midges[patch] == 0 { return false }
-  if not rng.chance(F32(@midges[patch]) * catches_per_midge_second * seconds) { return false }
+  if not dice.happens(F32(@midges[patch]) * catches_per_midge_second, seconds) { return false }
   @midges[patch] -= 1
   true
 }

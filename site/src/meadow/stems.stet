@@ -1,5 +1,6 @@
 // The tall stems that spiders climb.
 import shading { Vec2, random, sin, vec2 }
+import ../rules/spider { patch_count }
 import ./land
 import ./weather { Weather }
 
@@ -30,11 +31,12 @@ fn plant() -> List<Stem> {
   planted.sorted_by(stem => (stem.foot.y * -100).to_int_clamped())
 }
 
+const by_patch: List<List<Stem>> =
+  List.filled_by(patch_count, patch => all.filter(stem => land.patch_at(stem.foot.x) == patch))
+
 // The nearest stem on the same patch. Only open water has none.
 pub fn nearest(at: Vec2) -> Stem? {
-  all
-    .filter(stem => land.patch_at(stem.foot.x) == land.patch_at(at.x))
-    .min_by(stem => ((stem.foot - at).length() * 100).to_int_clamped())
+  by_patch[land.patch_at(at.x)].min_by(stem => ((stem.foot - at).length() * 100).to_int_clamped())
 }
 
 // A stem is a curve that sets out toward this point, and then bends over to its tip.

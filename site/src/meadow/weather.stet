@@ -1,7 +1,7 @@
 // The wind, the air's charge and the time of day. They're formulas of the time and the balloon, so
 // the spiders on the CPU and the grass on the GPU feel the very same gusts.
 import math { tau }
-import shading { Vec2, direction, exp, fract, noise, sin, smoothstep, vec2 }
+import shading { Vec2, direction, fract, smoothstep, vec2 }
 import ../rules/takeoff { Air }
 import ./land
 
@@ -10,26 +10,46 @@ pub const cloud_altitude: F32 = 78
 const cloud_seconds = 75.0
 const balloon_reach = 30.0
 
-// The balloon's `charge` runs from 0 to 1.
-pub data Weather { time: F32, balloon_at: Vec2 = Vec2.zero(), balloon_charge: F32 = 0 }
-
-// Where the sun is on its round. Its y is 0 at the horizon and 1 at noon. The nights are short, and
-// the world begins just before dawn.
-pub fn Weather.sun(self) -> Vec2 {
-  round = direction(fract(@time / day_seconds) * tau - 0.93)
-  vec2(round.x, (round.y + 0.4) / 1.4)
+// `sun` is where the sun is on its round, with a y of 0 at the horizon and 1 at noon. `wind` is the
+// prevailing one, which is positive toward the east. The balloon's charge runs from 0 to 1.
+pub data Weather {
+  time: F32,
+  sun: Vec2,
+  wind: F32,
+  gust_drift: F32,
+  cloud_x: F32,
+  balloon_at: Vec2,
+  balloon_charge: F32,
 }
 
-// The wind's speed toward the east. It turns about once a minute, and gusts roll through it.
+// The world begins just before dawn, and its nights are short. The wind turns about once a minute,
+// and a thundercloud crosses the sky now and then.
+pub fn Weather.new(time: F32, balloon_at: Vec2 = Vec2.zero(), balloon_charge: F32 = 0) -> Weather {
+  round = direction(fract(time / day_seconds) * tau - 0.93)
+  sun = vec2(round.x, (round.y + 0.4) / 1.4)
+  veer = direction(time * 0.055 + 0.3)
+  Weather {
+    time,
+    sun,
+    wind: (veer.y * 2.5).tanh() * (0.85 + 0.25 * sun.y),
+    gust_drift: veer.x * 230,
+    cloud_x: fract(time / cloud_seconds + 0.1) * land.width * 2 - land.width / 2,
+    balloon_at,
+    balloon_charge,
+  }
+}
+
+// It's much like a sine with a period of 1, and far cheaper in a browser.
+pub fn wave(phase: F32) -> F32 {
+  ramp = fract(phase) * 2 - 1
+  4 * ramp * (ramp.abs() - 1)
+}
+
+// The wind's speed toward the east, with the gusts that roll along it.
 pub fn Weather.wind_at(self, x: F32) -> F32 {
-  turn = @time * 0.055 + 0.3
-  gust = noise(vec2(x * 0.03 + turn.cos() * 7, @time * 0.16))
-  (sin(turn) * 2.5).tanh() * (1.5 + gust * gust * 7) * (0.85 + 0.25 * @sun().y)
-}
-
-// A thundercloud crosses the sky now and then.
-pub fn Weather.cloud_x(self) -> F32 {
-  fract(@time / cloud_seconds + 0.1) * land.width * 2 - land.width / 2
+  along = x + @gust_drift
+  gust = 0.5 + wave(along / 120 + @time * 0.02) * 0.27 + wave(along / 48 - @time * 0.05) * 0.18
+  @wind * (1.5 + gust * gust * 7)
 }
 
 // How much of the air's charge here comes from the balloon.
@@ -41,8 +61,8 @@ pub fn Weather.balloon_field(self, at: Vec2) -> F32 {
 // A charge of 1 is as much as a spider can feel.
 pub fn Weather.charge_at(self, at: Vec2) -> F32 {
   fair_weather = 0.08 + 0.05 * smoothstep(0, 60, at.y)
-  from_cloud = (at.x - @cloud_x()) / 24
-  fair_weather + 0.42 * exp(-from_cloud * from_cloud) + @balloon_field(at)
+  from_cloud = 0.42 * smoothstep(42, 0, (at.x - @cloud_x).abs())
+  fair_weather + from_cloud + @balloon_field(at)
 }
 
 pub fn Weather.air_at(self, at: Vec2) -> Air {

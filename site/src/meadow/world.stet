@@ -1,9 +1,9 @@
 // The living meadow. It knows nothing of the page or the GPU, and can only touch a spider's meals,
 // silk or boldness by asking the colony.
-import random { Rng }
 import shading { Vec2, mix }
 import ../rules/colony { Colony }
 import ./body { Body }
+import ./dice { Dice }
 import ./land
 import ./life
 import ./pasture { Pasture }
@@ -20,26 +20,27 @@ const weather_cycle_seconds = 100.0 * weather.day_seconds
 
 // Each of the colony's spiders has the body at the same index. `time` is in seconds.
 pub data World {
-  rng: Rng,
+  dice: Dice,
   colony: Colony = Colony(),
   bodies: List<Body> = [],
   pasture: Pasture = Pasture(),
+  weather: Weather = Weather(0),
   time: F64 = 0.0,
   last_id: Int = 0,
 }
 
 // Every place starts with the same mix of spiders, so any difference later on has evolved.
-pub fn World.new(seed: Int) -> World {
-  var world = World { rng: random.new(seed) }
+pub fn World.new(seed: u32) -> World {
+  var world = World { dice: Dice(seed) }
   for patch in land.dry_patches {
     for _ in 0..founders_per_patch {
       index = world.bodies.size
-      world.colony.add_founder(world.rng.between(40, 85), patch)
+      world.colony.add_founder(world.dice.roll(40, 85), patch)
       world.add_body(
-        land.slope_at(land.x_in(patch, world.between(0.1, 0.9)), world.between(0.15, 1))
+        land.slope_at(land.x_in(patch, world.dice.between(0.1, 0.9)), world.dice.between(0.15, 1))
       )
-      world.bodies[index].age = world.between(0, 25)
-      for _ in 0..world.rng.between(3, 9) { world.colony.feed(index) }
+      world.bodies[index].age = world.dice.between(0, 25)
+      for _ in 0..world.dice.roll(3, 9) { world.colony.feed(index) }
     }
   }
 
@@ -54,8 +55,6 @@ pub fn World.opening() -> World {
   world
 }
 
-pub fn World.weather(self) -> Weather { Weather { time: F32(@time % weather_cycle_seconds) } }
-
 pub fn World.advance(edit self, seconds: F32) {
   steps = (seconds / longest_step).ceil().to_int_clamped()
   for _ in 0..steps { @step(seconds / F32(steps)) }
@@ -63,21 +62,23 @@ pub fn World.advance(edit self, seconds: F32) {
 
 fn World.step(edit self, seconds: F32) {
   @time += seconds
-  now = @weather().time
-  @pasture.step(now, seconds, edit @rng)
+  @weather = Weather(F32(@time % weather_cycle_seconds))
+  @pasture.step(@weather.time, seconds, edit @dice)
 
   // Going backward means that a death, which moves the last spider, never skips one.
   for index in reverse 0..@bodies.size { life.live(edit self, index, seconds) }
 
   for patch in 0..@colony.fallen.size {
-    if @happens(F32(@colony.fallen[patch]) / silk_lasts_seconds, seconds) { @colony.weather(patch) }
+    if @dice.happens(F32(@colony.fallen[patch]) / silk_lasts_seconds, seconds) {
+      @colony.weather(patch)
+    }
   }
 }
 
 // Gives a body to the spider that the colony has just gained.
 pub fn World.add_body(edit self, at: Vec2) {
   @last_id += 1
-  lifespan = @between(35, 55)
+  lifespan = @dice.between(35, 55)
   @bodies.push(Body { id: @last_id, at, goal: at, lifespan })
 }
 
@@ -85,10 +86,3 @@ pub fn World.remove(edit self, index: Size) {
   dead = @bodies.swap_remove(index)
   @colony.remove(index, land.patch_at(dead.at.x))
 }
-
-// Whether something that happens `per_second` times on average happens in this step.
-pub fn World.happens(edit self, per_second: F32, seconds: F32) -> Bool {
-  @rng.float() < F64(per_second * seconds)
-}
-
-pub fn World.between(edit self, low: F32, high: F32) -> F32 { mix(low, high, F32(@rng.float())) }
