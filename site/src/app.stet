@@ -47,6 +47,11 @@ view Page() {
       role="img"
       aria-label="A meadow by a lake with three islands."
       on.mount={@screen = element}
+      on.pointerdown={session.press(event)}
+      on.pointermove={session.move(event)}
+      on.pointerup={session.lift()}
+      on.pointercancel={session.leave()}
+      on.pointerleave={session.leave()}
     ></canvas>
     if @has_gpu == false { <p>"This page needs WebGPU."</p> }
   </main>

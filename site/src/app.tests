@@ -36,6 +36,11 @@ fn color(tab: BrowserTab, place: Vec2, camera: Camera = Camera()) -> TestColor {
   tab.color_at(css("canvas"), point.x, point.y)
 }
 
+fn point_at(tab: BrowserTab, place: Vec2) {
+  point = (Camera().to_window(place) * window).to_f64()
+  tab.point_at(css("canvas"), point.x, point.y)
+}
+
 fn brightness(seen: TestColor) -> Int { seen.r + seen.g + seen.b }
 
 // The middle value of a measure over a few points near a place, which a stray spider can't sway.
@@ -99,4 +104,17 @@ test "the first picture has the land, the lake and the spiders where the world h
 
 test "a browser with no GPU is told so" {
   expect open_tab("/").is_visible("This page needs WebGPU.")
+}
+
+test "the balloon is under the pointer, and glows when it's pressed" {
+  set_time_limit(5m)
+  tab = open_meadow()
+  place = vec2(120, 90)
+  point_at(tab, place)
+  tab.pointer_down()
+  wait(1s)
+  draw_frame(tab)
+  rubber = color(tab, place)
+  expect rubber.r > rubber.b + 100
+  expect color(tab, place + vec2(8, 0)).b > color(tab, place + vec2(36, 0)).b + 25
 }

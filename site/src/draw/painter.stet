@@ -6,6 +6,7 @@ import shading { Rgb, Vec2, black, exp, transparent }
 import ../camera { Camera }
 import ../meadow/stems { Stem }
 import ../meadow/world { World }
+import ./balloon
 import ./flowers
 import ./grass { Blade }
 import ./hills
@@ -50,6 +51,7 @@ fn Painter.draw_meadow(self, edit pass: RenderPass, scene: Scene, world: World) 
   flowers.draw(edit pass, scene, @plants, ground)
   silk.draw_airborne(edit pass, scene, world)
   spiders.draw(edit pass, scene, world)
+  balloon.draw(edit pass, scene, world.balloon)
 }
 
 fn compose(at: Vec2, scene: Scene, far: Texture, near: Texture) -> Rgb {

@@ -1,6 +1,7 @@
 // A spider's journey: up a stem, into the air, and down on grass or on water.
-import shading { Vec2, clamp, exp, sin, smoothstep, vec2 }
+import shading { Vec2, clamp, exp, smoothstep, vec2 }
 import ../rules/takeoff
+import ./body { Body }
 import ./land
 import ./stems { Stem }
 import ./weather { Weather, wave }
@@ -82,8 +83,9 @@ pub fn fly(edit world: World, index: Size, depth: F32, seconds: F32) {
   support =
     F32(takeoff.lift(spider.threads, weather.air_at(body.at))) / F32(takeoff.weight(spider.meals))
   rise = (min(support, 1.5) * 2.3 * exp(-body.elapsed / tangling_seconds) - 1) * 6
-  drift =
-    vec2(weather.wind_at(body.at.x) * (0.5 + body.at.y * 0.006), rise) + eddies(body.id, weather)
+  drift = vec2(weather.wind_at(body.at.x) * (0.5 + body.at.y * 0.006), rise)
+    + eddies(body.id, weather)
+    + tow(body, weather)
   body.velocity = body.velocity.mix(drift, seconds * 2.5)
   moved = body.at + body.velocity * seconds
   body.at = vec2(land.wrap(moved.x), moved.y)
@@ -125,4 +127,12 @@ pub fn streaming(at: Vec2, weather: Weather) -> Vec2 {
 fn eddies(id: Int, weather: Weather) -> Vec2 {
   phase = F32(id % 1000)
   vec2(wave(weather.time * 0.07 + phase * 0.382), wave(weather.time * 0.1 + phase * 0.653)) * 1.7
+}
+
+// The balloon draws fliers in, but their threads repel each other, so they circle it at different
+// distances. Its hold fails in the end, so nobody can keep a spider up for ever.
+fn tow(body: Body, weather: Weather) -> Vec2 {
+  pull = weather.pull_at(body.at) * smoothstep(45, 25, body.elapsed)
+  gap = (weather.balloon_at - body.at).length() - 10 - F32(body.id % 16)
+  pull * clamp(gap * 3, -20, 30) + pull.perpendicular() * F32(body.id % 7 - 3) * 2
 }

@@ -2,6 +2,7 @@
 // silk or boldness by asking the colony.
 import shading { Vec2, mix }
 import ../rules/colony { Colony }
+import ./balloon { Balloon }
 import ./body { Body }
 import ./dice { Dice }
 import ./land
@@ -25,6 +26,7 @@ pub data World {
   bodies: List<Body> = [],
   pasture: Pasture = Pasture(),
   weather: Weather = Weather(0),
+  balloon: Balloon = Balloon {},
   time: F64 = 0.0,
   last_id: Int = 0,
 }
@@ -62,7 +64,7 @@ pub fn World.advance(edit self, seconds: F32) {
 
 fn World.step(edit self, seconds: F32) {
   @time += seconds
-  @weather = Weather(F32(@time % weather_cycle_seconds))
+  @weather = Weather(F32(@time % weather_cycle_seconds), @balloon.at, @balloon.charge)
   @pasture.step(@weather.time, seconds, edit @dice)
 
   // Going backward means that a death, which moves the last spider, never skips one.

@@ -38,3 +38,44 @@ test "silk that's left on the grass wears away" {
   world.advance(20)
   expect left * 4 / 10 < world.colony.fallen.sum() < left * 6 / 10
 }
+
+fn fliers_near(world: World, at: Vec2) -> Int {
+  world.bodies.count(one => one.activity is :flying(_) and (one.at - at).length() < 35)
+}
+
+test "a rubbed balloon coaxes a hillside into the air, and tows it over the lake" {
+  var plain = World.new(1)
+  plain.advance(55)
+  var coaxed = copy plain
+  coaxed.balloon = Balloon { at: shading.vec2(50, 42), charge: 1 }
+  plain.advance(6)
+  coaxed.advance(6)
+  expect fliers_near(coaxed, coaxed.balloon.at) > fliers_near(plain, coaxed.balloon.at) + 40
+
+  for _ in 0..100 {
+    coaxed.balloon.at.x += 1
+    coaxed.advance(0.1)
+  }
+
+  expect fliers_near(coaxed, coaxed.balloon.at) > 40
+}
+
+test "a viewer who keeps dropping spiders in the lake can't empty the meadow" {
+  var world = World.new(1)
+  for second in 0..300 {
+    world.balloon = Balloon { at: shading.vec2(F32(second % 25) * 6, 40), charge: 1 }
+    world.advance(1)
+    expect_bodies_to_match(world)
+    expect world.bodies.size > 50
+  }
+}
+
+test "every flight ends, even under a balloon that's never let go" {
+  var world = World.new(1)
+  world.balloon = Balloon { at: shading.vec2(5, 70), charge: 1 }
+  for _ in 0..150 {
+    world.advance(1)
+    expect_bodies_to_match(world)
+    expect world.bodies.all(one => one.elapsed < 75)
+  }
+}
