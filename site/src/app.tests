@@ -3,6 +3,7 @@
 import shading { Vec2, vec2 }
 import test_tabs { BrowserTab, TestColor, css, open_blank_tab, open_tab, wait }
 import ./camera { Camera }
+import ./draw/specks
 import ./meadow/body { Body }
 import ./meadow/pasture
 import ./meadow/stems
@@ -94,11 +95,27 @@ fn expect_spiders(tab: BrowserTab, world: World) {
     > color(tab, on_threads + flier.heading.perpendicular() * 2).r + 30
 }
 
-test "the first picture has the land, the lake and the spiders where the world has them" {
+fn expect_air(tab: BrowserTab, world: World) {
+  weather = world.weather
+  expect typical(tab, vec2(weather.cloud_x - 13, 88), seen => seen.b)
+    < typical(tab, vec2(95, 87), seen => seen.b) - 15
+
+  sparks = List.filled_by(1600, k => specks.spark_place(u32(k * 3), weather))
+  spark = sparks.first_where(at => (at.x - weather.cloud_x).abs() < 5 and 72 < at.y < 79)
+    else panic("no spark")
+  expect color(tab, spark).b > 225
+
+  midges = specks.midges(world.pasture).map(number => specks.midge_place(number, weather.time))
+  midge = color(tab, midges.first_where(at => at.x > 110) else panic("no midge"))
+  expect midge.r > 240 and midge.r > midge.b + 60
+}
+
+test "the first picture has the land, the weather and the spiders where the world has them" {
   set_time_limit(5m)
   (tab, world) = (open_meadow(), World.opening())
   draw_frame(tab)
   expect_landscape(tab, world)
+  expect_air(tab, world)
   expect_spiders(tab, world)
 }
 

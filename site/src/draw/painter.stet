@@ -14,14 +14,16 @@ import ./lake
 import ./scene { Scene }
 import ./silk
 import ./sky
+import ./specks
 import ./spiders
+import ./thundercloud
 import ./turf
 
 // It holds what stays on the GPU from one frame to the next.
-pub type Painter { blades: Buffer<Blade>, plants: Buffer<Stem> }
+pub type Painter { blades: Buffer<Blade>, plants: Buffer<Stem>, sparks: Buffer<u32> }
 
 pub fn Painter.new() -> Painter {
-  Painter { blades: grass.sow(), plants: Buffer.of(stems.all) }
+  Painter { blades: grass.sow(), plants: Buffer.of(stems.all), sparks: specks.scatter_sparks() }
 }
 
 pub fn Painter.draw(self, canvas: HTMLCanvasElement, camera: Camera, world: World) {
@@ -45,10 +47,13 @@ pub fn Painter.draw(self, canvas: HTMLCanvasElement, camera: Camera, world: Worl
 
 fn Painter.draw_meadow(self, edit pass: RenderPass, scene: Scene, world: World) {
   ground = turf.survey(world)
+  specks.draw_sparks(edit pass, scene, @sparks)
+  thundercloud.draw(edit pass, scene)
   hills.draw(edit pass, scene)
   grass.draw(edit pass, scene, @blades, ground)
   silk.draw_fallen(edit pass, scene, world)
   flowers.draw(edit pass, scene, @plants, ground)
+  specks.draw_midges(edit pass, scene, world.pasture)
   silk.draw_airborne(edit pass, scene, world)
   spiders.draw(edit pass, scene, world)
   balloon.draw(edit pass, scene, world.balloon)

@@ -6,7 +6,7 @@ import ../rules/takeoff { Air }
 import ./land
 
 pub const day_seconds = 120.0
-pub const cloud_altitude: F32 = 78
+pub const cloud_altitude: F32 = 88
 const cloud_seconds = 75.0
 const balloon_reach = 30.0
 
