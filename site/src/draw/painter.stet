@@ -7,6 +7,7 @@ import ../camera { Camera }
 import ../meadow/stems { Stem }
 import ../meadow/world { World }
 import ./balloon
+import ./fish
 import ./flowers
 import ./grass { Blade }
 import ./hills
@@ -49,6 +50,7 @@ fn Painter.draw_meadow(self, edit pass: RenderPass, scene: Scene, world: World) 
   ground = turf.survey(world)
   specks.draw_sparks(edit pass, scene, @sparks)
   thundercloud.draw(edit pass, scene)
+  fish.draw(edit pass, scene, Buffer.of(world.leaps))
   hills.draw(edit pass, scene)
   grass.draw(edit pass, scene, @blades, ground)
   silk.draw_fallen(edit pass, scene, world)

@@ -3,6 +3,7 @@ import shading { Vec2, clamp, exp, smoothstep, vec2 }
 import ../rules/takeoff
 import ./body { Body }
 import ./land
+import ./leap { Leap }
 import ./stems { Stem }
 import ./weather { Weather, wave }
 import ./world { World }
@@ -107,6 +108,9 @@ pub fn sail(edit world: World, index: Size, seconds: F32) {
   if land.is_dry(body.at.x) {
     touch_down(edit world, index)
   } else if body.elapsed > sailing_seconds {
+    x = body.at.x
+    way: F32 = if body.id % 2 == 0 { 1 } else { -1 }
+    world.leaps.push(Leap { x, span: way * world.dice.between(3, 6) })
     world.remove(index)
   }
 }

@@ -49,4 +49,5 @@ test "a spider on the water is saved only if the wind sails it to a shore" {
   world.advance(3.5)
   expect world.bodies.size == survivors
   expect world.colony.crowds.sum() == survivors
+  expect world.leaps.size == 1 - survivors
 }

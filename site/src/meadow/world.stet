@@ -6,6 +6,7 @@ import ./balloon { Balloon }
 import ./body { Body }
 import ./dice { Dice }
 import ./land
+import ./leap { Leap }
 import ./life
 import ./pasture { Pasture }
 import ./weather { Weather }
@@ -27,6 +28,7 @@ pub data World {
   pasture: Pasture = Pasture(),
   weather: Weather = Weather(0),
   balloon: Balloon = Balloon {},
+  leaps: List<Leap> = [],
   time: F64 = 0.0,
   last_id: Int = 0,
 }
@@ -66,6 +68,9 @@ fn World.step(edit self, seconds: F32) {
   @time += seconds
   @weather = Weather(F32(@time % weather_cycle_seconds), @balloon.at, @balloon.charge)
   @pasture.step(@weather.time, seconds, edit @dice)
+
+  for edit fish in @leaps { fish.age += seconds }
+  @leaps.retain(fish => fish.age < leap.lasts_seconds)
 
   // Going backward means that a death, which moves the last spider, never skips one.
   for index in reverse 0..@bodies.size { life.live(edit self, index, seconds) }
