@@ -3,6 +3,7 @@ import browser
 import gpu
 import graphics
 import ./draw/painter { Painter }
+import ./panels/controls { Controls }
 import ./session
 
 // A hidden tab gets no frames, so the gap between two is limited.
@@ -42,17 +43,28 @@ task play {
 }
 
 view Page() {
-  <main>
+  <main class="dark" on.keydown={controls.press_key(event)}>
     <canvas
       role="img"
-      aria-label="A meadow by a lake with three islands."
+      aria-label="Spiders drift on silk between a meadow and three islands in a lake."
       on.mount={@screen = element}
       on.pointerdown={session.press(event)}
       on.pointermove={session.move(event)}
-      on.pointerup={session.lift()}
-      on.pointercancel={session.leave()}
-      on.pointerleave={session.leave()}
+      on.pointerup={session.lift(event)}
+      on.pointercancel={session.leave(event)}
+      on.pointerleave={session.leave(event)}
+      on.wheel.prevent={session.turn_wheel(event)}
     ></canvas>
-    if @has_gpu == false { <p>"This page needs WebGPU."</p> }
+    <header>
+      <h1>"Spiderlings on the Air"</h1>
+      if @has_gpu == false {
+        <p>"This page needs WebGPU."</p>
+      } else {
+        <p>"Press and hold over a hillside to rub the balloon."</p>
+      }
+    </header>
+    <footer>
+      <Controls/>
+    </footer>
   </main>
 }

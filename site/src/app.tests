@@ -5,6 +5,7 @@ import test_tabs { BrowserTab, TestColor, css, open_blank_tab, open_tab, wait }
 import ./camera { Camera }
 import ./draw/specks
 import ./meadow/body { Body }
+import ./meadow/land
 import ./meadow/pasture
 import ./meadow/stems
 import ./meadow/world { World }
@@ -134,4 +135,51 @@ test "the balloon is under the pointer, and glows when it's pressed" {
   rubber = color(tab, place)
   expect rubber.r > rubber.b + 100
   expect color(tab, place + vec2(8, 0)).b > color(tab, place + vec2(36, 0)).b + 25
+}
+
+// Plays the page and the test's own world alike, a frame at a time, until `is_done`.
+fn play_until(tab: BrowserTab, edit world: World, is_done: fn(World) -> Bool) {
+  tab.click("Play")
+  while not is_done(world) {
+    world.advance(0.1)
+    wait(100ms)
+  }
+
+  tab.click("Pause")
+}
+
+fn high_fish(world: World) -> Vec2? {
+  world.leaps
+    .map(fish => fish.place_at(fish.age))
+    .first_where(at => at.y > 3 and not land.is_dry(at.x - 3) and not land.is_dry(at.x + 3))
+}
+
+test "the world plays on, and the viewer zooms in on a leaping fish" {
+  set_time_limit(5m)
+  tab = open_meadow()
+  var world = World.opening(), camera = Camera()
+  play_until(tab, edit world, now => high_fish(now) is not none)
+  fish = high_fish(world) else panic("it played until there was one")
+
+  for _ in 0..3 { tab.click("Zoom in") }
+  expect tab.is_disabled("Zoom in")
+  camera.zoom_by(8, vec2(0.5, 0.78))
+  while (camera.to_window(fish).x - 0.5).abs() > 0.3 {
+    is_east = camera.to_window(fish).x > 0.5
+    tab.press(if is_east { "right" } else { "left" })
+    camera.drag(vec2(if is_east { -0.1 } else { 0.1 }, 0))
+  }
+
+  draw_frame(tab)
+  expect brightness(color(tab, fish + vec2(0, 0.15), camera)) < 250
+  expect brightness(color(tab, fish + vec2(0, 4), camera)) > 400
+}
+
+test "the wheel zooms in and out" {
+  tab = open_tab("/")
+  expect tab.is_disabled("Zoom out")
+  tab.scroll_by(css("canvas"), 0.0, -200.0)
+  expect tab.is_enabled("Zoom out")
+  tab.scroll_by(css("canvas"), 0.0, 400.0)
+  expect tab.is_disabled("Zoom out")
 }

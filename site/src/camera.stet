@@ -2,6 +2,7 @@
 import shading { Vec2, clamp, vec2 }
 import ./meadow/land
 
+pub const closest_zoom: F32 = 8
 const ceiling: F32 = 140
 
 // The near water never fills more of the window than this, so whatever it reflects is in view too.
@@ -35,6 +36,16 @@ pub fn Camera.resize(edit self, aspect: F32) {
   bottom = @center.y - @size().y * (0.5 - water_share)
   @aspect = aspect
   @look_at(vec2(@center.x, bottom + @size().y * (0.5 - water_share)))
+}
+
+// `by` is a share of the window, and the picture moves with it.
+pub fn Camera.drag(edit self, by: Vec2) { @look_at(@to_world(vec2(0.5, 0.5) - by)) }
+
+// What's under this point of the window stays under it, as far as the edges allow.
+pub fn Camera.zoom_by(edit self, factor: F32, point: Vec2) {
+  anchor = @to_world(point)
+  @zoom = (@zoom * factor).clamp(1, closest_zoom)
+  @look_at(@center + anchor - @to_world(point))
 }
 
 // Goes as near to this place as the world's edges allow.

@@ -1,33 +1,80 @@
 // What the page knows: the world, and how the viewer is looking at it.
-import shading { Vec2, vec2 }
+import shading { Vec2, sign, smoothstep, vec2 }
+import extra/gestures
 import ./camera { Camera }
 import ./meadow/world { World }
 
 pub var world = World.opening()
 pub var camera = Camera()
+pub var speed = 1
 pub var is_paused = Window.matches_media("(prefers-reduced-motion: reduce)")
 
 // The pointer's point in the window, which is none while it's off the picture.
 var hand: Vec2? = none
-var is_pressed = false
+var pointers = gestures.Pointers.new()
 
 // `seconds` have passed since the last frame, and `aspect` is the window's width over its height.
 pub fn tick(seconds: F32, aspect: F32) {
   @camera.resize(aspect)
-  @world.balloon.follow(@hand.map(point => @camera.to_world(point)), @is_pressed, seconds)
-  if not @is_paused { @world.advance(seconds) }
+  is_pressed = @pointers.count() == 1
+  if is_pressed and @hand is some(point) { scroll_toward(point, seconds) }
+  @world.balloon.follow(@hand.map(point => @camera.to_world(point)), is_pressed, seconds)
+  if not @is_paused { @world.advance(seconds * F32(@speed)) }
 }
 
 // ## The pointer
 
-fn point_of(event: PointerEvent) -> Vec2 {
-  vec2(F32(event.x / max(event.width, 1.0)), F32(event.y / max(event.height, 1.0)))
+// Turns pixels into a share of the picture's width and height.
+fn share_of(x: F64, y: F64, event: PointerEvent) -> Vec2 {
+  vec2(F32(x / max(event.width, 1.0)), F32(y / max(event.height, 1.0)))
 }
 
-pub fn press(event: PointerEvent) { (@hand, @is_pressed) = (point_of(event), true) }
+fn point_of(event: PointerEvent) -> Vec2 { share_of(event.x, event.y, event) }
 
-pub fn move(event: PointerEvent) { @hand = point_of(event) }
+pub fn press(event: PointerEvent) {
+  @pointers.press(event)
+  @hand = point_of(event)
+}
 
-pub fn lift() { @is_pressed = false }
+// One finger or the mouse holds the balloon, and two fingers move the picture.
+pub fn move(event: PointerEvent) {
+  @hand = if @pointers.count() > 1 { none } else { point_of(event) }
+  if @pointers.move(event) is some(motion) and motion.pointer_count > 1 {
+    move_camera(motion, event)
+  }
+}
 
-pub fn leave() { (@hand, @is_pressed) = (none, false) }
+pub fn lift(event: PointerEvent) { @pointers.lift(event) }
+
+pub fn leave(event: PointerEvent) {
+  @pointers.cancel(event)
+  @hand = none
+}
+
+pub fn turn_wheel(event: PointerEvent) {
+  move_camera(gestures.wheel(event, always_zooms: true), event)
+}
+
+// ## The camera
+
+fn move_camera(motion: gestures.Motion, event: PointerEvent) {
+  pan(share_of(motion.dx, motion.dy, event))
+  @camera.zoom_by(F32(motion.scale), share_of(motion.x, motion.y, event))
+}
+
+pub fn pan(by: Vec2) { @camera.drag(by) }
+
+// The buttons zoom in on a point just above the shore, since the middle of the window is only sky.
+pub fn zoom_by(factor: F32) { @camera.zoom_by(factor, vec2(0.5, 0.78)) }
+
+// Holding the balloon near an edge of the window scrolls the picture that way.
+fn scroll_toward(point: Vec2, seconds: F32) {
+  push = (point - 0.5).map(offset => sign(offset) * smoothstep(0.38, 0.5, offset.abs()))
+  @camera.drag(push * (seconds * -0.5))
+}
+
+// ## Time
+
+pub fn toggle_pause() { @is_paused = not @is_paused }
+
+pub fn set_speed(times: Int) { (@speed, @is_paused) = (times, false) }

@@ -1,0 +1,75 @@
+// The buttons and keys for time and the camera.
+import icons { Icon }
+import shading { vec2 }
+import widgets/shortcuts { Command }
+import widgets/tooltips
+import ../camera { closest_zoom }
+import ../session
+
+const speeds = [1, 3, 10]
+
+type Action = pause | speed(Int) | zoom_in | zoom_out | west | east | up | down
+
+const commands: List<Command<Action>> = [
+  Command { id: Action.pause, label: "Pause or play", keys: "p" },
+  Command { id: Action.speed(1), label: "Real time", keys: "1" },
+  Command { id: Action.speed(3), label: "Faster", keys: "2" },
+  Command { id: Action.speed(10), label: "Fastest", keys: "3" },
+  Command { id: Action.zoom_in, label: "Zoom in", keys: "i" },
+  Command { id: Action.zoom_out, label: "Zoom out", keys: "o" },
+  Command { id: Action.west, label: "Look west", keys: "left" },
+  Command { id: Action.east, label: "Look east", keys: "right" },
+  Command { id: Action.up, label: "Look up", keys: "up" },
+  Command { id: Action.down, label: "Look down", keys: "down" },
+]
+
+var listener = shortcuts.Listener()
+
+pub fn press_key(event: KeyEvent) {
+  if @listener.press(event, commands) is some(chosen) { perform(chosen) }
+}
+
+fn perform(chosen: Action) {
+  match chosen {
+    :pause => session.toggle_pause()
+    :speed(times) => session.set_speed(times)
+    :zoom_in => session.zoom_by(2)
+    :zoom_out => session.zoom_by(0.5)
+    :west => session.pan(vec2(0.1, 0))
+    :east => session.pan(vec2(-0.1, 0))
+    :up => session.pan(vec2(0, 0.1))
+    :down => session.pan(vec2(0, -0.1))
+  }
+}
+
+pub view Controls() {
+  <div class="panel controls" role="group" aria-label="Controls">
+    <IconButton label={if session.is_paused { "Play" } else { "Pause" }} on.click={perform(:pause)}>
+      if session.is_paused { <Icon name={icons.play}/> } else { <Icon name={icons.pause}/> }
+    </IconButton>
+    for times in speeds {
+      <button
+        class="ghost small"
+        aria-pressed={session.speed == times}
+        on.click={perform(:speed(times))}
+      >
+        "{times}×"
+      </button>
+    }
+    <IconButton
+      label="Zoom in"
+      disabled={session.camera.zoom == closest_zoom}
+      on.click={perform(:zoom_in)}
+    >
+      <Icon name={icons.zoom_in}/>
+    </IconButton>
+    <IconButton label="Zoom out" disabled={session.camera.zoom == 1} on.click={perform(:zoom_out)}>
+      <Icon name={icons.zoom_out}/>
+    </IconButton>
+    <tooltips.Tooltips/>
+  </div>
+}
+
+view IconButton(label: Str, children: view(), ...button) {
+  <button class="ghost icon small" aria-label={label} data-tip={label} ...>children()</button>
+}
