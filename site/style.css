@@ -15,3 +15,20 @@ main > footer { inset: auto 0.6rem 0.6rem; display: flex; flex-wrap: wrap; gap: 
 .panel { pointer-events: auto; padding: 0.45rem 0.75rem; border-radius: 0.7rem; color: #eef2fb; background: #0b1428b8; font-size: 0.8rem; }
 .controls { display: flex; gap: 2px; margin-left: auto; padding: 0.25rem; }
 .controls [aria-pressed="true"] { background: #ffffff2e; }
+
+.timid { color: #7dbcff; }
+.wary { color: #f3e6c0; }
+.bold { color: #ff9a5c; }
+
+.island-name { position: fixed; translate: -50% 0.3rem; white-space: nowrap; pointer-events: none; user-select: none; font: italic 0.85rem var(--font-heading); color: white; text-shadow: 0 0 5px #0b1733, 0 0 2px #0b1733; }
+
+.census { display: flex; gap: 0.2rem 1rem; align-items: end; font-variant-numeric: tabular-nums; }
+.census :is(div, table, thead, tr, th, td) { height: auto; border: 0; background: none; box-shadow: none; font-size: inherit; }
+.census :is(th, td) { padding: 0 0.4rem; line-height: 1.5; white-space: nowrap; }
+.census td:last-child { min-width: 9rem; }
+.census dl { margin: 0; }
+.census dl > div { display: flex; justify-content: space-between; width: 8.6rem; line-height: 1.5; }
+.census :is(th, dt) { color: #aebbd6; font-weight: normal; }
+.census dd { margin: 0; }
+.trend { display: inline-block; width: 4rem; height: 1rem; margin-right: 0.5rem; vertical-align: middle; overflow: visible; }
+.trend polyline { fill: none; stroke: currentColor; stroke-width: 1.3; vector-effect: non-scaling-stroke; }

@@ -3,6 +3,7 @@ import browser
 import gpu
 import graphics
 import ./draw/painter { Painter }
+import ./panels/places { CensusPanel, IslandNames }
 import ./panels/controls { Controls }
 import ./session
 
@@ -63,7 +64,9 @@ view Page() {
         <p>"Press and hold over a hillside to rub the balloon."</p>
       }
     </header>
+    <IslandNames/>
     <footer>
+      <CensusPanel/>
       <Controls/>
     </footer>
   </main>

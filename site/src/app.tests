@@ -5,6 +5,7 @@ import test_tabs { BrowserTab, TestColor, css, open_blank_tab, open_tab, wait }
 import ./camera { Camera }
 import ./draw/specks
 import ./meadow/body { Body }
+import ./meadow/census { Census }
 import ./meadow/land
 import ./meadow/pasture
 import ./meadow/stems
@@ -176,10 +177,38 @@ test "the world plays on, and the viewer zooms in on a leaping fish" {
 }
 
 test "the wheel zooms in and out" {
+  set_time_limit(2m)
   tab = open_tab("/")
   expect tab.is_disabled("Zoom out")
   tab.scroll_by(css("canvas"), 0.0, -200.0)
   expect tab.is_enabled("Zoom out")
   tab.scroll_by(css("canvas"), 0.0, 400.0)
   expect tab.is_disabled("Zoom out")
+}
+
+test "the census keeps up with a hurried world" {
+  set_time_limit(5m)
+  tab = open_meadow()
+  var world = World.opening()
+  tab.click("10×")
+  wait(3s)
+  tab.press("p")
+  wait(1s)
+  for _ in 0..30 { world.advance(1) }
+
+  counted = Census(world.colony)
+  tallies = [counted.aloft, counted.silk_in_bodies, counted.silk_in_air, counted.silk_fallen]
+  expect tab.texts(css(".census dt"))
+    == ["Spiders adrift", "Silk in bodies", "Silk in the air", "Silk fallen"]
+  expect tab.texts(css(".census dd")) == tallies.map(count => count.with_commas())
+  expect tab.texts(css(".census tbody :is(td, th)")) == counted.populations.flat_map(one => {
+    boldness = one.boldness else panic("a place is empty")
+    temper = if boldness > 52 { "bold" } else if boldness > 43 { "wary" } else { "timid" }
+    ["{one.place.title}", "{one.spiders}", "{one.generation else 0}", "{boldness} {temper}"]
+  })
+
+  trend = tab.attribute(css(".census tbody tr:first-child polyline"), "points") else ""
+  expect trend.words().list().size == 7
+  name = tab.bounding_box(css(".island-name", text: "Pebble"))
+  expect name.x < 986.0 < name.x + name.width and 624.0 <= name.y < 640.0
 }

@@ -2,12 +2,22 @@
 import shading { Vec2, sign, smoothstep, vec2 }
 import extra/gestures
 import ./camera { Camera }
+import ./meadow/census { Census }
 import ./meadow/world { World }
+
+const census_seconds = 0.5
+const history_seconds = 5.0
+const history_size = 180
 
 pub var world = World.opening()
 pub var camera = Camera()
 pub var speed = 1
 pub var is_paused = Window.matches_media("(prefers-reduced-motion: reduce)")
+
+// `history` has a census from every few seconds of the world's last quarter of an hour.
+pub var latest = Census(@world.colony)
+pub var history: List<Census> = [@latest]
+var census_age: F32 = 0
 
 // The pointer's point in the window, which is none while it's off the picture.
 var hand: Vec2? = none
@@ -19,7 +29,19 @@ pub fn tick(seconds: F32, aspect: F32) {
   is_pressed = @pointers.count() == 1
   if is_pressed and @hand is some(point) { scroll_toward(point, seconds) }
   @world.balloon.follow(@hand.map(point => @camera.to_world(point)), is_pressed, seconds)
-  if not @is_paused { @world.advance(seconds * F32(@speed)) }
+  if not @is_paused { advance(seconds * F32(@speed)) }
+
+  // Figures that changed at every frame would be unreadable.
+  @census_age += seconds
+  if @census_age >= census_seconds { (@latest, @census_age) = (Census(@world.colony), 0) }
+}
+
+fn advance(seconds: F32) {
+  period = (@world.time / history_seconds).floor()
+  @world.advance(seconds)
+  if (@world.time / history_seconds).floor() == period { return }
+  @history.push(Census(@world.colony))
+  if @history.size > history_size { _ = @history.remove(0) }
 }
 
 // ## The pointer

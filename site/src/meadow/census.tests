@@ -1,0 +1,35 @@
+import ../rules/takeoff { Air }
+import ./world { World }
+
+test "a census counts each spider where it stands, and a flier nowhere" {
+  var colony = Colony()
+  for (boldness, patch) in [(90, 0), (60, 1), (71, 47), (20, 36)] {
+    colony.add_founder(boldness, patch)
+  }
+
+  for _ in 0..5 { colony.feed(0) }
+  for _ in 0..3 { colony.pay_out(0) }
+  expect colony.launch(0, Air { breeze: 30, charge: 50 })
+
+  census = Census(colony)
+  expect census.populations.map(one => one.spiders) == [2, 0, 0, 1]
+  expect census.populations.map(one => one.boldness) == [some(66), none, none, some(20)]
+  expect (census.aloft, census.silk_in_bodies, census.silk_in_air, census.silk_fallen)
+    == (1, 2, 3, 0)
+}
+
+// The meadow's average swings with each thundercloud, so this looks over two whole minutes.
+test "within ten minutes, the islands' spiders have grown more timid than the meadow's" {
+  set_time_limit(5m)
+  var world = World.new(each(1, 2, 3)), meadow = 0, islands = 0
+  world.advance(480)
+  for _ in 0..12 {
+    world.advance(10)
+    boldness =
+      Census(world.colony).populations.map(one => one.boldness else panic("a place is empty"))
+    meadow += boldness[0]
+    islands += boldness[1..].sum() / 3
+  }
+
+  expect islands / 12 <= meadow / 12 - 8
+}

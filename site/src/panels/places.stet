@@ -1,0 +1,81 @@
+// The table of who lives where, and the names under the islands.
+import shading { vec2 }
+import extra/data_table { column }
+import ../meadow/census { Population }
+import ../meadow/land { Place }
+import ../session
+
+const columns = [
+  column("place", "Place", sortable: false),
+  column("spiders", "Spiders", sortable: false, numeric: true),
+  column("generation", "Gen.", sortable: false, numeric: true),
+  column("boldness", "Boldness", sortable: false),
+]
+
+pub view CensusPanel() {
+  live rows = data_table.table(session.latest.populations, one => one.place.name, columns)
+
+  <section class="panel census">
+    <data_table.Table table={@rows} label="Spiders by place" cards={false}>
+      view cell(population, field) {
+        match field {
+          "place" => "{population.place.title}"
+          "spiders" => "{population.spiders}"
+          "generation" => if population.generation is some(number) { "{number}" } else { "–" }
+          else => <Boldness population={population}/>
+        }
+      }
+    </data_table.Table>
+    <dl>
+      <Tally label="Spiders adrift" count={session.latest.aloft}/>
+      <Tally label="Silk in bodies" count={session.latest.silk_in_bodies}/>
+      <Tally label="Silk in the air" count={session.latest.silk_in_air}/>
+      <Tally label="Silk fallen" count={session.latest.silk_fallen}/>
+    </dl>
+  </section>
+}
+
+view Tally(label: Str, count: Int) {
+  <div><dt>{label}</dt><dd>{count.with_commas()}</dd></div>
+}
+
+// These bands match the spiders' colors.
+pub table temper(boldness: Int) -> Literal {
+  0..=43  => "timid"
+  44..=52 => "wary"
+  else    => "bold"
+}
+
+view Boldness(population: Population) {
+  if population.boldness is some(boldness) {
+    <span class={temper(boldness)}>
+      <Trend place={population.place}/>"{boldness} {temper(boldness)}"
+    </span>
+  } else {
+    "–"
+  }
+}
+
+// A small graph of a place's boldness, from 10 at its bottom to 70 at its top.
+view Trend(place: Place) {
+  live values = session.history.filter_map(past => past.populations[Int(place)].boldness)
+  live points = List.filled_by(@values.size, k => "{k},{70 - @values[k]}").join(" ")
+
+  <svg
+    class="trend"
+    viewBox="0 0 {max(@values.size - 1, 1)} 60"
+    preserveAspectRatio="none"
+    aria-hidden="true"
+  >
+    <polyline points={@points}/>
+  </svg>
+}
+
+pub view IslandNames() {
+  for hill in land.hills.filter(hill => hill.place != :meadow) key hill.place.name {
+    point = session.camera.to_window(vec2((hill.west + hill.east) / 2, 0)).to_f64() * 100.0
+    <span class="island-name" style.left="{point.x}%" style.top="{point.y}%">
+      {hill.place.title}
+    </span>
+  }
+}
