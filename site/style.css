@@ -32,3 +32,17 @@ main > footer { inset: auto 0.6rem 0.6rem; display: flex; flex-wrap: wrap; gap: 
 .census dd { margin: 0; }
 .trend { display: inline-block; width: 4rem; height: 1rem; margin-right: 0.5rem; vertical-align: middle; overflow: visible; }
 .trend polyline { fill: none; stroke: currentColor; stroke-width: 1.3; vector-effect: non-scaling-stroke; }
+
+.marker { position: fixed; aspect-ratio: 1; translate: -50% -50%; border: 1.5px solid #ffffffd0; border-radius: 50%; box-shadow: 0 0 6px #0b1733; pointer-events: none; }
+
+.followed { width: 18rem; padding-top: 0.1rem; font-variant-numeric: tabular-nums; }
+.followed p { margin: 0; }
+.followed > :is(div, label) { display: flex; justify-content: space-between; align-items: center; font: inherit; }
+
+/* A balance is a meter with a mark at its middle, and it lights up when it tips. */
+.balance { position: relative; display: flex; --bar: #8496b8; }
+.balance.tipped { --bar: #ffc46b; }
+.balance::after { content: ""; position: absolute; inset: -2px auto -2px 50%; border-left: 2px solid white; }
+.balance meter { width: 8rem; height: 0.5rem; }
+.balance meter::-webkit-meter-optimum-value { background: var(--bar); }
+.balance meter::-moz-meter-bar { background: var(--bar); }

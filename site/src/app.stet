@@ -5,6 +5,7 @@ import graphics
 import ./draw/painter { Painter }
 import ./panels/places { CensusPanel, IslandNames }
 import ./panels/controls { Controls }
+import ./panels/followed { Marker, SpiderCard }
 import ./session
 
 // A hidden tab gets no frames, so the gap between two is limited.
@@ -65,8 +66,10 @@ view Page() {
       }
     </header>
     <IslandNames/>
+    if session.followed is some(subject) and subject.is_alive { <Marker subject={subject}/> }
     <footer>
       <CensusPanel/>
+      if session.followed is some(subject) { <SpiderCard subject={subject}/> }
       <Controls/>
     </footer>
   </main>

@@ -10,6 +10,7 @@ import ./meadow/land
 import ./meadow/pasture
 import ./meadow/stems
 import ./meadow/world { World }
+import ./rules/takeoff
 
 with test_tabs
 
@@ -211,4 +212,43 @@ test "the census keeps up with a hurried world" {
   expect trend.words().list().size == 7
   name = tab.bounding_box(css(".island-name", text: "Pebble"))
   expect name.x < 986.0 < name.x + name.width and 624.0 <= name.y < 640.0
+}
+
+test "a tap on a spider shows what it's weighing up, and a long press doesn't" {
+  set_time_limit(5m)
+  (tab, world) = (open_meadow(), World.opening())
+  flier = loneliest(
+    world,
+    index => world.bodies[index].at.y > 65 and world.colony.spiders[index].meals > 1,
+  )
+  one = world.colony.spiders[world.bodies.find(flier) else panic("it's in the world")]
+  point_at(tab, flier.at)
+  for press in [1s, 100ms] {
+    expect tab.count(css(".followed")) == 0
+    tab.pointer_down()
+    wait(press)
+    tab.pointer_up()
+  }
+
+  expect tab.texts(css(".followed :is(strong, p)")) == [
+    "Adrift on the air",
+    "Boldness {one.boldness}, generation {one.generation}",
+    "{one.meals} meals, 0 neighbors, {one.threads} of {one.silk + one.threads} lengths out",
+  ]
+  air = world.weather.air_at(flier.at)
+  lift = takeoff.lift(one.threads, air)
+  expect tab.attribute(css("label:last-child meter"), "value") == "{lift}"
+  expect tab.attribute(css("label:last-child meter"), "max") == "{lift + takeoff.weight(one.meals)}"
+  expect (marked_point(tab) - Camera().to_window(flier.at) * window).length() < 1
+
+  tab.click("Follow one")
+  wait(3s)
+  expect tab.is_visible("Climbing a stem") and tab.is_enabled("Zoom out")
+  tab.click("Stop following")
+  expect tab.count(css(".followed, .marker")) == 0
+}
+
+fn marked_point(tab: BrowserTab) -> Vec2 {
+  ring = tab.bounding_box(css(".marker"))
+  vec2(F32(ring.x + ring.width / 2.0), F32(ring.y + ring.height / 2.0))
 }

@@ -48,6 +48,11 @@ pub fn Camera.zoom_by(edit self, factor: F32, point: Vec2) {
   @look_at(@center + anchor - @to_world(point))
 }
 
+// Moves `share` of the way toward a place.
+pub fn Camera.glide_toward(edit self, place: Vec2, share: F32) {
+  @look_at(@center.mix(place, share))
+}
+
 // Goes as near to this place as the world's edges allow.
 fn Camera.look_at(edit self, place: Vec2) {
   size = @size()

@@ -3,14 +3,20 @@ import shading { Vec2, sign, smoothstep, vec2 }
 import extra/gestures
 import ./camera { Camera }
 import ./meadow/census { Census }
+import ./meadow/portrait { Portrait }
 import ./meadow/world { World }
 
+const longest_tap_ms = 300.0
+const following_zoom: F32 = 3
 const census_seconds = 0.5
 const history_seconds = 5.0
 const history_size = 180
 
 pub var world = World.opening()
 pub var camera = Camera()
+pub var followed: Portrait? = none
+var is_closing_in = false
+
 pub var speed = 1
 pub var is_paused = Window.matches_media("(prefers-reduced-motion: reduce)")
 
@@ -22,6 +28,7 @@ var census_age: F32 = 0
 // The pointer's point in the window, which is none while it's off the picture.
 var hand: Vec2? = none
 var pointers = gestures.Pointers.new()
+var pressed_at_ms = 0.0
 
 // `seconds` have passed since the last frame, and `aspect` is the window's width over its height.
 pub fn tick(seconds: F32, aspect: F32) {
@@ -30,6 +37,7 @@ pub fn tick(seconds: F32, aspect: F32) {
   if is_pressed and @hand is some(point) { scroll_toward(point, seconds) }
   @world.balloon.follow(@hand.map(point => @camera.to_world(point)), is_pressed, seconds)
   if not @is_paused { advance(seconds * F32(@speed)) }
+  keep_following(is_pressed, seconds)
 
   // Figures that changed at every frame would be unreadable.
   @census_age += seconds
@@ -55,6 +63,7 @@ fn point_of(event: PointerEvent) -> Vec2 { share_of(event.x, event.y, event) }
 
 pub fn press(event: PointerEvent) {
   @pointers.press(event)
+  @pressed_at_ms = event.time_stamp
   @hand = point_of(event)
 }
 
@@ -66,7 +75,13 @@ pub fn move(event: PointerEvent) {
   }
 }
 
-pub fn lift(event: PointerEvent) { @pointers.lift(event) }
+// A quick tap picks a spider to follow. A longer press was only rubbing the balloon.
+pub fn lift(event: PointerEvent) {
+  if @pointers.lift(event) and event.time_stamp - @pressed_at_ms < longest_tap_ms {
+    @followed =
+      portrait.nearest(@world, @camera.to_world(point_of(event)), 1 + @camera.size().y * 0.02)
+  }
+}
 
 pub fn leave(event: PointerEvent) {
   @pointers.cancel(event)
@@ -84,7 +99,11 @@ fn move_camera(motion: gestures.Motion, event: PointerEvent) {
   @camera.zoom_by(F32(motion.scale), share_of(motion.x, motion.y, event))
 }
 
-pub fn pan(by: Vec2) { @camera.drag(by) }
+// Looking elsewhere lets go of the spider, or the camera would only swing back to it.
+pub fn pan(by: Vec2) {
+  if by != Vec2.zero() { stop_following() }
+  @camera.drag(by)
+}
 
 // The buttons zoom in on a point just above the shore, since the middle of the window is only sky.
 pub fn zoom_by(factor: F32) { @camera.zoom_by(factor, vec2(0.5, 0.78)) }
@@ -93,6 +112,27 @@ pub fn zoom_by(factor: F32) { @camera.zoom_by(factor, vec2(0.5, 0.78)) }
 fn scroll_toward(point: Vec2, seconds: F32) {
   push = (point - 0.5).map(offset => sign(offset) * smoothstep(0.38, 0.5, offset.abs()))
   @camera.drag(push * (seconds * -0.5))
+}
+
+// ## Following a spider
+
+pub fn follow_a_climber() {
+  (@followed, @is_closing_in) = (portrait.promising(@world), true)
+}
+
+pub fn stop_following() { (@followed, @is_closing_in) = (none, false) }
+
+// The camera holds still during a press, so that the balloon stays where it's put.
+fn keep_following(is_pressed: Bool, seconds: F32) {
+  subject = (@followed else return).refreshed(@world)
+  @followed = subject
+  @is_closing_in = @is_closing_in and @camera.zoom < following_zoom
+  if is_pressed or not subject.is_alive { return }
+  if @is_closing_in {
+    @camera.zoom_by(1 + seconds * 1.5, @camera.to_window(subject.body.at))
+  }
+
+  @camera.glide_toward(subject.body.at + vec2(0, 3), seconds * 3)
 }
 
 // ## Time

@@ -8,13 +8,14 @@ import ../session
 
 const speeds = [1, 3, 10]
 
-type Action = pause | speed(Int) | zoom_in | zoom_out | west | east | up | down
+type Action = pause | speed(Int) | follow | zoom_in | zoom_out | west | east | up | down
 
 const commands: List<Command<Action>> = [
   Command { id: Action.pause, label: "Pause or play", keys: "p" },
   Command { id: Action.speed(1), label: "Real time", keys: "1" },
   Command { id: Action.speed(3), label: "Faster", keys: "2" },
   Command { id: Action.speed(10), label: "Fastest", keys: "3" },
+  Command { id: Action.follow, label: "Follow a spider", keys: "f" },
   Command { id: Action.zoom_in, label: "Zoom in", keys: "i" },
   Command { id: Action.zoom_out, label: "Zoom out", keys: "o" },
   Command { id: Action.west, label: "Look west", keys: "left" },
@@ -33,6 +34,7 @@ fn perform(chosen: Action) {
   match chosen {
     :pause => session.toggle_pause()
     :speed(times) => session.set_speed(times)
+    :follow => session.follow_a_climber()
     :zoom_in => session.zoom_by(2)
     :zoom_out => session.zoom_by(0.5)
     :west => session.pan(vec2(0.1, 0))
@@ -66,10 +68,11 @@ pub view Controls() {
     <IconButton label="Zoom out" disabled={session.camera.zoom == 1} on.click={perform(:zoom_out)}>
       <Icon name={icons.zoom_out}/>
     </IconButton>
+    <button class="ghost small" on.click={perform(:follow)}>"Follow one"</button>
     <tooltips.Tooltips/>
   </div>
 }
 
-view IconButton(label: Str, children: view(), ...button) {
+pub view IconButton(label: Str, children: view(), ...button) {
   <button class="ghost icon small" aria-label={label} data-tip={label} ...>children()</button>
 }

@@ -1,0 +1,75 @@
+// What one spider is doing and weighing up, for a viewer who follows it.
+import shading { Vec2 }
+import ../rules/spider { Spider }
+import ../rules/takeoff
+import ./body { Body }
+import ./world { World }
+
+pub data Portrait {
+  body: Body,
+  spider: Spider,
+  neighbors: Int,
+  urge: Int,
+  fear: Int,
+  lift: Int,
+  weight: Int,
+  is_alive: Bool = true,
+}
+
+pub fn Portrait.of(world: World, id: Int) -> Portrait? {
+  index = try world.bodies.find_where(one => one.id == id)
+  (one, neighbors) = (world.colony.spiders[index], world.colony.neighbors(index))
+  air = world.weather.air_at(world.bodies[index].at)
+  Portrait {
+    body: world.bodies[index],
+    spider: one,
+    neighbors,
+    urge: takeoff.urge(one.boldness, one.meals, neighbors),
+    fear: takeoff.fear(one.boldness, air),
+    lift: takeoff.lift(one.threads, air),
+    weight: takeoff.weight(one.meals),
+  }
+}
+
+pub fn nearest(world: World, place: Vec2, reach: F32) -> Portrait? {
+  found = try world.bodies.min_by(one => ((one.at - place).length() * 100).to_int_clamped())
+  if (found.at - place).length() > reach { none } else { Portrait.of(world, found.id) }
+}
+
+// A spider that's worth watching: the boldest that's on its way up a stem, if any is.
+pub fn promising(world: World) -> Portrait? {
+  scores = List.filled_by(world.bodies.size, index => {
+    (
+      world.bodies[index].activity is :climbing(_),
+      world.colony.spiders[index].boldness,
+      world.bodies[index].id,
+    )
+  })
+
+  Portrait.of(world, (try scores.max()).2)
+}
+
+// A spider that has died keeps its last portrait.
+pub fn Portrait.refreshed(self, world: World) -> Portrait {
+  Portrait.of(world, @body.id) else Portrait { ..self, is_alive: false }
+}
+
+pub fn Portrait.story(self) -> Literal {
+  if not @is_alive {
+    return if @body.activity is :sailing { "Taken by a fish" } else { "Died in the grass" }
+  }
+
+  match @body.activity {
+    :hunting => if @urge > @fear { "Hunting, and restless" } else { "Hunting, and content to stay" }
+    :approaching(_) => "Looking for a stem"
+    :climbing(_) => "Climbing a stem"
+    :tiptoeing(_) => if @urge > @fear {
+      "On tiptoe, waiting for lift"
+    } else {
+      "Having second thoughts"
+    }
+    :descending(_) => "Giving up, for now"
+    :flying(_) => "Adrift on the air"
+    :sailing => "On the lake, sailing for its life"
+  }
+}
