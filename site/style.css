@@ -28,7 +28,7 @@ main > footer { inset: auto 0.6rem 0.6rem; display: flex; flex-wrap: wrap; gap: 
 .census td:last-child { min-width: 9rem; }
 .census dl { margin: 0; }
 .census dl > div { display: flex; justify-content: space-between; width: 8.6rem; line-height: 1.5; }
-.census :is(th, dt) { color: #aebbd6; font-weight: normal; }
+.census :is(th, dt) { color: #aebbd6; font: inherit; }
 .census dd { margin: 0; }
 .trend { display: inline-block; width: 4rem; height: 1rem; margin-right: 0.5rem; vertical-align: middle; overflow: visible; }
 .trend polyline { fill: none; stroke: currentColor; stroke-width: 1.3; vector-effect: non-scaling-stroke; }
@@ -44,5 +44,26 @@ main > footer { inset: auto 0.6rem 0.6rem; display: flex; flex-wrap: wrap; gap: 
 .balance.tipped { --bar: #ffc46b; }
 .balance::after { content: ""; position: absolute; inset: -2px auto -2px 50%; border-left: 2px solid white; }
 .balance meter { width: 8rem; height: 0.5rem; }
+.balance meter::-webkit-meter-bar { height: 0.5rem; background: #ffffff24; }
 .balance meter::-webkit-meter-optimum-value { background: var(--bar); }
 .balance meter::-moz-meter-bar { background: var(--bar); }
+
+dialog { pointer-events: auto; user-select: text; background: #111c33; }
+dialog p { color: inherit; }
+
+/* On a small screen the panels shrink, so that they stay on the water. */
+@media (max-width: 640px), (max-height: 560px) {
+  .panel { font-size: 0.68rem; }
+  .census { padding: 0.3rem 0.5rem 0.3rem 0.2rem; gap: 0.4rem; }
+  .census :is(th, td) { padding: 0 0.25rem; }
+  .census td:last-child { min-width: 0; }
+  .census dl > div { width: 6.6rem; }
+  .trend { display: none; }
+  .controls { gap: 0; }
+  .controls button:not(.icon) { padding-inline: 0.4rem; font-size: 0.8rem; }
+}
+
+/* Where there's no room for both, a followed spider's card takes the place of the census. */
+@media (max-width: 1240px) {
+  footer:has(.followed) .census { display: none; }
+}

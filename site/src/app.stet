@@ -37,7 +37,7 @@ task play {
     graphics.resize_to_display(canvas)
     session.tick(
       F32(min(now - last_frame, longest_frame_ms) / 1000.0),
-      F32(canvas.width) / F32(max(canvas.height, 1)),
+      F32(max(canvas.width, 1)) / F32(max(canvas.height, 1)),
     )
     painter.draw(canvas, session.camera, session.world)
     last_frame = now
@@ -61,6 +61,8 @@ view Page() {
       <h1>"Spiderlings on the Air"</h1>
       if @has_gpu == false {
         <p>"This page needs WebGPU."</p>
+      } else if session.is_paused {
+        <p>"The meadow is paused."</p>
       } else {
         <p>"Press and hold over a hillside to rub the balloon."</p>
       }

@@ -126,9 +126,11 @@ test "a browser with no GPU is told so" {
   expect open_tab("/").is_visible("This page needs WebGPU.")
 }
 
-test "the balloon is under the pointer, and glows when it's pressed" {
+test "the balloon is under the pointer, and glows when it's pressed, even after the GPU was lost" {
   set_time_limit(5m)
   tab = open_meadow()
+  tab.lose_gpu(1s)
+  wait(5s)
   place = vec2(120, 90)
   point_at(tab, place)
   tab.pointer_down()
@@ -191,7 +193,9 @@ test "the census keeps up with a hurried world" {
   set_time_limit(5m)
   tab = open_meadow()
   var world = World.opening()
+  expect tab.texts(css("main > header > *")) == ["Spiderlings on the Air", "The meadow is paused."]
   tab.click("10×")
+  expect tab.is_visible("Press and hold over a hillside to rub the balloon.")
   wait(3s)
   tab.press("p")
   wait(1s)
@@ -251,4 +255,29 @@ test "a tap on a spider shows what it's weighing up, and a long press doesn't" {
 fn marked_point(tab: BrowserTab) -> Vec2 {
   ring = tab.bounding_box(css(".marker"))
   vec2(F32(ring.x + ring.width / 2.0), F32(ring.y + ring.height / 2.0))
+}
+
+test "the field guide opens and closes" {
+  set_time_limit(2m)
+  tab = open_tab("/")
+  tab.click("Field guide")
+  expect tab.is_visible("Orange spiders are bold")
+  tab.click("Back to the meadow")
+  expect not tab.is_visible("Orange spiders are bold")
+}
+
+test "the panels fit a phone, where two fingers zoom" {
+  set_time_limit(2m)
+  tab = open_blank_tab()
+  tab.add_touch_screen()
+  tab.resize(375, 740)
+  tab.visit("/")
+  expect tab.bounding_boxes(css(".panel"))
+    .all(box => box.x >= 0.0 and box.x + box.width <= 375.0 and box.y > 540.0)
+
+  expect tab.is_disabled("Zoom out")
+  tab.finger_down(css("canvas"), 150.0, 400.0, finger: 1)
+  tab.finger_down(css("canvas"), 200.0, 400.0, finger: 2)
+  tab.finger_move(css("canvas"), 300.0, 400.0, finger: 2)
+  expect tab.is_enabled("Zoom out")
 }

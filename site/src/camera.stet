@@ -9,11 +9,12 @@ const ceiling: F32 = 140
 const water_share: F32 = 0.22
 
 // `aspect` is the window's width over its height.
-pub type Camera { center: Vec2 = Vec2.zero(), pub readonly zoom: F32 = 1, aspect: F32 = 1.6 }
+pub type Camera { center: Vec2 = Vec2.zero(), pub readonly zoom: F32 = 1, aspect: F32 }
 
-pub fn Camera.new() -> Camera {
-  var camera = Camera {}
-  camera.look_at(vec2(land.width / 2, 0))
+// A window that's too narrow for it all starts between the meadow and the first island.
+pub fn Camera.new(aspect: F32 = 1.6) -> Camera {
+  var camera = Camera { aspect }
+  camera.look_at(vec2(land.width * 0.4, 0))
   camera
 }
 

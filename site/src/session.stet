@@ -13,7 +13,7 @@ const history_seconds = 5.0
 const history_size = 180
 
 pub var world = World.opening()
-pub var camera = Camera()
+pub var camera = Camera(F32(max(Window.size().0, 1)) / F32(max(Window.size().1, 1)))
 pub var followed: Portrait? = none
 var is_closing_in = false
 

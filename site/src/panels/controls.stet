@@ -1,10 +1,12 @@
 // The buttons and keys for time and the camera.
 import icons { Icon }
 import shading { vec2 }
+import widgets/dialog
 import widgets/shortcuts { Command }
 import widgets/tooltips
 import ../camera { closest_zoom }
 import ../session
+import ./guide { Guide }
 
 const speeds = [1, 3, 10]
 
@@ -45,6 +47,8 @@ fn perform(chosen: Action) {
 }
 
 pub view Controls() {
+  var shows_guide = false
+
   <div class="panel controls" role="group" aria-label="Controls">
     <IconButton label={if session.is_paused { "Play" } else { "Pause" }} on.click={perform(:pause)}>
       if session.is_paused { <Icon name={icons.play}/> } else { <Icon name={icons.pause}/> }
@@ -69,8 +73,21 @@ pub view Controls() {
       <Icon name={icons.zoom_out}/>
     </IconButton>
     <button class="ghost small" on.click={perform(:follow)}>"Follow one"</button>
+    <IconButton label="Field guide" on.click={@shows_guide = true}>
+      <Icon name={icons.info}/>
+    </IconButton>
     <tooltips.Tooltips/>
   </div>
+  if @shows_guide {
+    <dialog.Dialog aria-label="A field guide" on.close={@shows_guide = false}>
+      <Guide/>
+      <details>
+        <summary>"Keys"</summary>
+        <shortcuts.Sheet commands={commands}/>
+      </details>
+      <button on.click={@shows_guide = false}>"Back to the meadow"</button>
+    </dialog.Dialog>
+  }
 }
 
 pub view IconButton(label: Str, children: view(), ...button) {
