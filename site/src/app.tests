@@ -3,6 +3,8 @@
 import shading { Vec2, vec2 }
 import test_tabs { BrowserTab, TestColor, css, open_blank_tab, open_tab, wait }
 import ./camera { Camera }
+import ./draw/scene { Scene }
+import ./draw/silk
 import ./draw/specks
 import ./meadow/body { Body }
 import ./meadow/census { Census }
@@ -113,6 +115,19 @@ fn expect_air(tab: BrowserTab, world: World) {
   expect midge.r > 240 and midge.r > midge.b + 60
 }
 
+// Grass has almost no blue in it, and silk has plenty. A strand is finer than a pixel and may be
+// behind a spider, so this adds up several.
+fn expect_fallen_silk(tab: BrowserTab, world: World) {
+  var bluer = 0
+  for strand in silk.fallen_strands(world).filter(one => one.west >= 5)[..10] {
+    curve = strand.shape(Scene(Camera(), world.weather, 800))
+    on_strand = curve.from.mix(curve.bend, 0.15)
+    bluer += color(tab, on_strand).b - color(tab, on_strand - vec2(0, 0.6)).b
+  }
+
+  expect bluer > 250
+}
+
 test "the first picture has the land, the weather and the spiders where the world has them" {
   set_time_limit(5m)
   (tab, world) = (open_meadow(), World.opening())
@@ -120,6 +135,7 @@ test "the first picture has the land, the weather and the spiders where the worl
   expect_landscape(tab, world)
   expect_air(tab, world)
   expect_spiders(tab, world)
+  expect_fallen_silk(tab, world)
 }
 
 test "a browser with no GPU is told so" {

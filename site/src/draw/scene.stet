@@ -28,5 +28,5 @@ pub fn Scene.cover(self, distance: F32) -> F32 { smoothstep(@pixel * 0.7, @pixel
 
 // Silk shines by moonlight almost as it does by day.
 pub fn Scene.silk_color(self) -> Rgb {
-  rgb(0.6, 0.75, 1) + @light.direct * 0.3 + @light.ambient * 0.5
+  rgb(0.36, 0.62, 1) + @light.direct * 0.4 + @light.ambient * 0.6
 }

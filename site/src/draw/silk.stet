@@ -13,7 +13,7 @@ import ./stroke { Stroke }
 data Thread { spinneret: Vec2, backward: Vec2, fan: F32, unwound: F32, phase: F32 }
 
 // `west` is the edge of its patch, and `seed` decides where on the patch it lies.
-data Strand { west: F32, seed: u32 }
+pub data Strand { west: F32, is_afloat: Bool, seed: u32 }
 
 pub fn draw_airborne(edit pass: RenderPass, scene: Scene, world: World) {
   var threads = List<Thread>()
@@ -60,43 +60,50 @@ fn Thread.shape(self, scene: Scene) -> Stroke {
 }
 
 pub fn draw_fallen(edit pass: RenderPass, scene: Scene, world: World) {
+  stroke.draw(edit pass, scene, Buffer.of(fallen_strands(world)), 4, strand => strand.shape(scene))
+}
+
+pub fn fallen_strands(world: World) -> List<Strand> {
   var strands = List<Strand>()
   for patch, lengths in world.colony.fallen {
+    (west, is_afloat) = (land.x_in(patch, 0), land.places[patch] is none)
     for k in 0..lengths {
-      strands.push(Strand { west: land.x_in(patch, 0), seed: u32.wrap(patch * 100_000 + k * 5) })
+      strands.push(Strand { west, is_afloat, seed: u32.wrap(patch * 100_000 + k * 5) })
     }
   }
 
-  stroke.draw(edit pass, scene, Buffer.of(strands), 4, strand => strand.shape(scene))
+  strands
 }
 
 // It hangs between two tips of grass and billows in the wind, or else lies flat on the lake.
-fn Strand.shape(self, scene: Scene) -> Stroke {
+pub fn Strand.shape(self, scene: Scene) -> Stroke {
+  time = scene.weather.time
   middle = @west + random(@seed) * land.patch_width
-  reach = 1 + random(@seed +% 1) * 2.4
-  depth = random(@seed +% 2)
+  reach = 0.8 + random(@seed +% 1) * 2
   phase = random(@seed +% 3) * 100
-  from = anchor(middle - reach, depth, 1.8 + sin(phase) * 0.9)
-  to = anchor(middle + reach, depth, 1.8 + cos(phase) * 0.9)
+  (from, to) = (@anchor(middle - reach, sin(phase)), @anchor(middle + reach, cos(phase)))
+  billow = vec2(scene.weather.wind_at(middle) * 0.15, sin(time * 1.5 + phase) * 0.2 - 0.7)
 
-  billow =
-    vec2(scene.weather.wind_at(middle) * 0.15, sin(scene.weather.time * 1.5 + phase) * 0.2 - 0.8)
-  glint = saturate(sin(scene.weather.time * 0.8 - middle * 0.15 + phase * 0.04)).powi(6)
-  color = sheen(scene, phase)
+  // Waves of light run across the hillsides.
+  glint = saturate(sin(time * 0.8 - middle * 0.15 - from.y * 0.1 + phase * 0.04)).powi(10)
+  color = sheen(scene, phase) * (1 + glint)
   Stroke {
     from,
-    bend: (from + to) / 2 + billow * saturate(land.height_at(middle) + 0.15),
+    bend: (from + to) / 2 + billow * (if @is_afloat { 0.15 } else { 1 }),
     to,
     width: thread_width(scene) * 0.6,
     end_width: thread_width(scene) * 0.6,
     color: color.with_alpha(0.2 + glint * 0.55),
-    end_color: color.with_alpha(0.08),
+    end_color: color.with_alpha(0.06),
   }
 }
 
-fn anchor(x: F32, depth: F32, above_grass: F32) -> Vec2 {
-  afloat = vec2(x, -0.1 - depth * depth * 3)
-  afloat.mix(land.slope_at(x, depth) + vec2(0, above_grass), saturate(land.height_at(x)))
+// `tuft` runs from -1 to 1, and says how tall the grass is there.
+fn Strand.anchor(self, x: F32, tuft: F32) -> Vec2 {
+  depth = random(@seed +% 2)
+  if @is_afloat { return vec2(x, -0.1 - depth * depth * 3) }
+  grass_height = saturate(land.height_at(x)) * (1.7 + tuft * 0.9)
+  land.slope_at(x, depth) + vec2(0, 0.1 + grass_height)
 }
 
 // Real silk is too fine to see except by its gleam, so it hardly thickens as the viewer zooms in.

@@ -7,7 +7,7 @@ import ../meadow/world { World }
 import ../rules/spider { patch_count }
 
 // It takes this many lengths of silk to turn a patch wholly silver.
-const silver_lengths = 260.0
+const silver_lengths = 200.0
 
 // Both run from 0 to 1.
 pub data Turf { lushness: F32, silver: F32 }

@@ -15,7 +15,7 @@ import ./weather { Weather }
 const longest_step: F32 = 0.1
 const opening_seconds = 14.0
 const founders_per_patch = 12
-const silk_lasts_seconds = 28.0
+const silk_lasts_seconds = 17.0
 
 // The weather starts over after this long, before an F32 gets too coarse to hold the time.
 const weather_cycle_seconds = 100.0 * weather.day_seconds

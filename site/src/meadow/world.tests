@@ -35,7 +35,8 @@ test "silk that's left on the grass wears away" {
   left = world.colony.fallen.sum()
   expect left == world.colony.made
 
-  world.advance(20)
+  // This is about its half-life.
+  world.advance(12)
   expect left * 4 / 10 < world.colony.fallen.sum() < left * 6 / 10
 }
 
