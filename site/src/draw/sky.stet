@@ -13,9 +13,10 @@ pub fn place_of(at: Vec2, scene: Scene) -> Vec2 {
   vec2(at.x - middle, at.y) / scene.height() + vec2(parallax, -horizon)
 }
 
-// The sun keeps to a narrower arc in a narrow window, so that it stays in view.
+// The sun's arc is narrower in a narrow window, and is flattened so that it passes under the title.
 pub fn sun_place(scene: Scene) -> Vec2 {
-  scene.weather.sun * vec2(scene.camera.size.x / scene.height() * 0.19, 0.6)
+  round = scene.weather.sun
+  round * vec2(scene.camera.size.x / scene.height() * 0.19, 0.62 - round.y * 0.15)
 }
 
 pub fn moon_place(scene: Scene) -> Vec2 { sun_place(scene) * vec2(-0.8, -1.6) }
