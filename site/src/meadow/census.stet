@@ -22,7 +22,7 @@ pub fn Census.new(colony: Colony) -> Census {
 
   Census {
     populations: Place.all.map(place => population_of(place, colony)),
-    aloft: colony.spiders.count(one => one.is_aloft()),
+    aloft: colony.aloft(),
     silk_in_bodies: colony.spiders.sum(one => one.silk),
     silk_in_air: colony.spiders.sum(one => one.threads),
     silk_fallen: colony.fallen.sum(),

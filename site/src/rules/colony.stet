@@ -25,6 +25,8 @@ pub fn Colony.new() -> Colony {
   Colony { fallen: List.filled(patch_count, 0), crowds: List.filled(patch_count, 0) }
 }
 
+pub fn Colony.aloft(self) -> Size { @spiders.count(one => one.is_aloft()) }
+
 // How many others stand on the same patch as this spider.
 pub fn Colony.neighbors(self, index: Size) -> Size {
   require index < @spiders.size
@@ -40,6 +42,7 @@ pub fn Colony.neighbors(self, index: Size) -> Size {
 
 pub fn Colony.add_founder(edit self, boldness: Boldness, patch: Patch) {
   claim @made == old @made and @weathered == old @weathered
+  claim @aloft() == old @aloft()
 
   @spiders.push(Spider.founder(boldness, patch))
   @crowds[patch] += 1
@@ -54,6 +57,8 @@ pub fn Colony.hatch(edit self, mother: Size, mutation: Mutation) -> Bool {
     -6 <= @spiders[@spiders.size - 1].boldness - @spiders[mother].boldness <= 6
   }
 
+  claim @aloft() == old @aloft()
+
   patch = @spiders[mother].patch else return false
   child = @spiders[mother].breed(mutation) else return false
   @spiders.push(child)
@@ -67,6 +72,7 @@ pub fn Colony.remove(edit self, index: Size, patch: Patch) {
   claim @made == old @made and @weathered == old @weathered
   claim @spiders.size == old @spiders.size - 1
   claim @fallen[patch] == old (@fallen[patch] + @spiders[index].silk + @spiders[index].threads)
+  claim @aloft() <= old @aloft()
 
   dead = @spiders.swap_remove(index)
   if dead.patch is some(home) { @crowds[home] -= 1 }
@@ -79,6 +85,7 @@ pub fn Colony.remove(edit self, index: Size, patch: Patch) {
 pub fn Colony.feed(edit self, index: Size) {
   require index < @spiders.size
   claim old @made <= @made <= old @made + 1 and @weathered == old @weathered
+  claim @aloft() == old @aloft()
 
   @made += @spiders[index].eat()
 }
@@ -87,6 +94,7 @@ pub fn Colony.feed(edit self, index: Size) {
 pub fn Colony.digest(edit self, index: Size) -> Bool {
   require index < @spiders.size
   claim @made == old @made and @weathered == old @weathered
+  claim @aloft() == old @aloft()
 
   @spiders[index].digest()
 }
@@ -96,6 +104,7 @@ pub fn Colony.digest(edit self, index: Size) -> Bool {
 pub fn Colony.pay_out(edit self, index: Size) {
   require index < @spiders.size
   claim @made == old @made and @weathered == old @weathered
+  claim @aloft() == old @aloft()
 
   @spiders[index].pay_out()
 }
@@ -106,7 +115,7 @@ pub fn Colony.wants_to_leave(self, index: Size, air: Air) -> Bool {
   @spiders[index].wants_to_leave(@neighbors(index), air)
 }
 
-// Returns whether the spider went.
+// No other method puts a spider in the air. Returns whether it went.
 pub fn Colony.launch(edit self, index: Size, air: Air) -> Bool {
   require index < @spiders.size
 
@@ -116,6 +125,7 @@ pub fn Colony.launch(edit self, index: Size, air: Air) -> Bool {
   claim result == (not before.is_aloft() and old @wants_to_leave(index, air) and is_able)
   claim @spiders[index].is_aloft() == (result or before.is_aloft())
   claim @made == old @made and @weathered == old @weathered
+  claim @aloft() == old @aloft() + (if result { 1 } else { 0 })
 
   patch = @spiders[index].patch else return false
   neighbors = @neighbors(index)
@@ -129,6 +139,7 @@ pub fn Colony.settle(edit self, index: Size, patch: Patch) {
   require index < @spiders.size
   claim @fallen[patch] == old (@fallen[patch] + @spiders[index].threads)
   claim @made == old @made and @weathered == old @weathered
+  claim @aloft() <= old @aloft()
 
   if @spiders[index].patch is some(home) { @crowds[home] -= 1 }
   @fallen[patch] += @spiders[index].settle(patch)

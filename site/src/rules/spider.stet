@@ -22,6 +22,8 @@ pub type Spider {
   claim @silk + @threads <= most_silk
 
 pub fn Spider.founder(boldness: Boldness, patch: Patch) -> Spider {
+  claim result.patch == patch and result.silk + result.threads == 0
+
   Spider { boldness, generation: 1, meals: 0, patch }
 }
 
