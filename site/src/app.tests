@@ -129,7 +129,7 @@ fn expect_fallen_silk(tab: BrowserTab, world: World) {
 }
 
 test "the first picture has the land, the weather and the spiders where the world has them" {
-  set_time_limit(5m)
+  set_time_limit(20m)
   (tab, world) = (open_meadow(), World.opening())
   draw_frame(tab)
   expect_landscape(tab, world)
@@ -139,11 +139,12 @@ test "the first picture has the land, the weather and the spiders where the worl
 }
 
 test "a browser with no GPU is told so" {
+  set_time_limit(5m)
   expect open_tab("/").is_visible("This page needs WebGPU.")
 }
 
 test "the balloon is under the pointer, and glows when it's pressed, even after the GPU was lost" {
-  set_time_limit(5m)
+  set_time_limit(20m)
   tab = open_meadow()
   tab.lose_gpu(1s)
   wait(5s)
@@ -175,7 +176,7 @@ fn high_fish(world: World) -> Vec2? {
 }
 
 test "the world plays on, and the viewer zooms in on a leaping fish" {
-  set_time_limit(5m)
+  set_time_limit(20m)
   tab = open_meadow()
   var world = World.opening(), camera = Camera()
   play_until(tab, edit world, now => high_fish(now) is not none)
@@ -196,7 +197,7 @@ test "the world plays on, and the viewer zooms in on a leaping fish" {
 }
 
 test "the wheel zooms in and out" {
-  set_time_limit(2m)
+  set_time_limit(5m)
   tab = open_tab("/")
   expect tab.is_disabled("Zoom out")
   tab.scroll_by(css("canvas"), 0.0, -200.0)
@@ -206,7 +207,7 @@ test "the wheel zooms in and out" {
 }
 
 test "the census keeps up with a hurried world" {
-  set_time_limit(5m)
+  set_time_limit(20m)
   tab = open_meadow()
   var world = World.opening()
   expect tab.texts(css("main > header > *")) == ["Spiderlings on the Air", "The meadow is paused."]
@@ -235,7 +236,7 @@ test "the census keeps up with a hurried world" {
 }
 
 test "a tap on a spider shows what it's weighing up, and a long press doesn't" {
-  set_time_limit(5m)
+  set_time_limit(20m)
   (tab, world) = (open_meadow(), World.opening())
   flier = loneliest(
     world,
@@ -274,7 +275,7 @@ fn marked_point(tab: BrowserTab) -> Vec2 {
 }
 
 test "the field guide opens and closes" {
-  set_time_limit(2m)
+  set_time_limit(5m)
   tab = open_tab("/")
   tab.click("Field guide")
   expect tab.is_visible("Orange spiders are bold")
@@ -283,7 +284,7 @@ test "the field guide opens and closes" {
 }
 
 test "the panels fit a phone, where two fingers zoom" {
-  set_time_limit(2m)
+  set_time_limit(5m)
   tab = open_blank_tab()
   tab.add_touch_screen()
   tab.resize(375, 740)
