@@ -81,9 +81,16 @@ fn expect_landscape(tab: BrowserTab, world: World) {
   expect typical(tab, vec2(4, 14), seen => seen.g - seen.r) > 15
   expect typical(tab, vec2(15, 14), seen => seen.g - seen.r) < 0
 
-  stem = stems.all.first_where(stem => 150 < stem.foot.x < 165) else panic("Tussock has stems")
-  on_stem = stem.point_at(0.7, world.weather)
-  expect color(tab, on_stem).b < color(tab, vec2(143, on_stem.y)).b - 25
+  (shingle, water) = (color(tab, vec2(20, 0.1)), color(tab, vec2(100, 0.1)))
+  expect shingle.r > shingle.b and brightness(shingle) < brightness(water) - 100
+
+  tall = stems.all.filter(stem => 110 < stem.foot.x < 190 and stem.length > 10)
+  showing = tall.count(stem => {
+    on_stem = stem.point_at(0.7, world.weather)
+    color(tab, on_stem).b < color(tab, on_stem - vec2(0.6, 0)).b - 12
+  })
+
+  expect showing > tall.size / 2
 }
 
 fn expect_spiders(tab: BrowserTab, world: World) {
