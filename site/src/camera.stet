@@ -23,8 +23,7 @@ pub fn Camera.size(self) -> Vec2 {
   vec2(@aspect, 1) * min(land.width / @aspect, ceiling / (1 - water_share)) / @zoom
 }
 
-// The place in the world for a point in the window, which runs from (0, 0) at its top left to (1,
-// 1).
+// A point in the window runs from (0, 0) at its top left to (1, 1) at its bottom right.
 pub fn Camera.to_world(self, point: Vec2) -> Vec2 {
   @center + vec2(point.x - 0.5, 0.5 - point.y) * @size()
 }

@@ -98,8 +98,7 @@ pub fn fly(edit world: World, index: Size, depth: F32, seconds: F32) {
   if land.is_dry(ground.x) { touch_down(edit world, index) } else { body.begin(:sailing) }
 }
 
-// On the water its threads make a sail. It has a few seconds to reach a shore before a fish finds
-// it.
+// On the water its threads make a sail. It has a few seconds to get ashore before a fish comes.
 pub fn sail(edit world: World, index: Size, seconds: F32) {
   weather = world.weather
   edit body = world.bodies[index]

@@ -24,8 +24,7 @@ pub fn live(edit world: World, index: Size, seconds: F32) {
   }
 }
 
-// A spider only starves or dies of age while it hunts, so none drops dead in the middle of a
-// journey.
+// A spider only starves or dies of age while it hunts, so none drops dead on a journey.
 fn hunt(edit world: World, index: Size, seconds: F32) {
   starves = world.dice.happens(meals_used_per_second, seconds) and not world.colony.digest(index)
   if starves or world.bodies[index].age > world.bodies[index].lifespan {

@@ -51,8 +51,7 @@ pub fn World.new(seed: u32) -> World {
   world
 }
 
-// The world that the page opens on, which has been going just long enough for some to be in the
-// air.
+// The page opens on a world that has run just long enough for some spiders to be in the air.
 pub fn World.opening() -> World {
   var world = World.new(1)
   world.advance(opening_seconds)
