@@ -94,7 +94,10 @@ pub fn fly(edit world: World, index: Size, depth: F32, seconds: F32) {
 
   ground = land.slope_at(body.at.x, depth)
   if body.at.y > ground.y or (body.velocity.y > 0 and body.elapsed < 2) { return }
-  body.at = ground
+
+  // It may be well below its depth by now, as when it has come round to the higher west edge. It
+  // lands where it meets the hillside, and isn't lifted up it.
+  body.at.y = max(body.at.y, 0)
   if land.is_dry(ground.x) { touch_down(edit world, index) } else { body.begin(:sailing) }
 }
 

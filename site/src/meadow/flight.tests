@@ -14,6 +14,14 @@ fn stand_on_tiptoe(edit world: World) {
   world.bodies[0].begin(:tiptoeing(stem))
 }
 
+// Puts the lone spider in the air on three threads.
+fn set_adrift(edit world: World, at: Vec2, activity: body.Activity) {
+  for _ in 0..3 { world.colony.pay_out(0) }
+  expect world.colony.launch(0, takeoff.Air { breeze: 50, charge: 50 })
+  world.bodies[0].at = at
+  world.bodies[0].begin(activity)
+}
+
 test "a bold spider climbs a stem, flies downwind, and leaves its threads where it lands" {
   var world = lone_spider(100, 20)
   while not world.colony.spiders[0].is_aloft() { world.advance(0.1) }
@@ -41,13 +49,22 @@ test "a spider that doesn't want to go spends no silk, and climbs down again" {
 test "a spider on the water is saved only if the wind sails it to a shore" {
   (x, survivors) = each((F32(109.5), 1), (F32(136), 0))
   var world = lone_spider(100, 20)
-  for _ in 0..3 { world.colony.pay_out(0) }
-  expect world.colony.launch(0, takeoff.Air { breeze: 50, charge: 50 })
-  world.bodies[0].at = vec2(x, 0)
-  world.bodies[0].begin(:sailing)
+  set_adrift(edit world, vec2(x, 0), :sailing)
 
   world.advance(3.5)
   expect world.bodies.size == survivors
   expect world.colony.crowds.sum() == survivors
   expect world.leaps.size == 1 - survivors
+}
+
+test "a flier that's blown into the west edge's hillside lands at the height where it meets it" {
+  var world = lone_spider(100, 20)
+  set_adrift(edit world, vec2(239.9, 36), :flying(1))
+  world.bodies[0].velocity = vec2(5, -1)
+  world.bodies[0].elapsed = 8
+
+  world.advance(0.1)
+  landed = world.bodies[0]
+  expect landed.activity is :hunting and landed.at.x < 1 and 35.5 < landed.at.y < 36
+  expect world.colony.fallen[0] == 3
 }

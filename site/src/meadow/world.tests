@@ -80,3 +80,21 @@ test "every flight ends, even under a balloon that's never let go" {
     expect world.bodies.all(one => one.elapsed < 75)
   }
 }
+
+// With no balloon, the strongest lift and eddy together raise a flier by 1.64 in a step.
+test "no spider jumps, even as it crosses from the low east edge to the high west one" {
+  set_time_limit(5m)
+  var world = World.new(1), crossings = 0
+  for _ in 0..3000 {
+    places = Map.of(world.bodies, one => (one.id, one.at))
+    world.advance(0.1)
+    for one in world.bodies {
+      moved = one.at - (places.get(one.id) else continue)
+      if moved.x < -land.width / 2 { crossings += 1 }
+      expect moved.y.abs() < 1.7
+      expect min(moved.x.abs(), land.width - moved.x.abs()) < 1.7
+    }
+  }
+
+  expect crossings > 20
+}
