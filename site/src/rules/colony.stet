@@ -1,7 +1,7 @@
 // All of the spiders and all of their silk. Other modules can only change a Colony through these
 // methods, so its books balance whatever they do.
 import ./heredity { Boldness, Mutation }
-import ./spider { Patch, Spider, patch_count }
+import ./spider { Facts, Patch, Spider, patch_count }
 import ./takeoff { Air }
 
 // `fallen` is the silk that lies on each patch, and `crowds` is how many spiders stand there.
@@ -20,6 +20,27 @@ pub type Colony {
   claim every patch in 0..patch_count {
     @crowds[patch] == @spiders.count(one => one.patch == patch)
   }
+  // These cover any method that's added later, too.
+  claim every method except [feed] { @made == old @made }
+  claim every method except [weather] { @weathered == old @weathered }
+  claim every method except [remove, settle, weather] { @fallen == old @fallen }
+  claim every method except [launch] { @aloft() <= old @aloft() }
+  claim every method except [add_founder, hatch, remove] {
+    @spiders.size == old @spiders.size
+      and every index, one in @spiders { one.boldness == old @spiders[index].boldness }
+  }
+
+// All the spiders but the one at `index` are as they were, and where they were in the list.
+pub spec fn leaves_others(before: [Spider], after: [Spider], index: Int) -> Bool {
+  after.size >= before.size and every other, one in before { other == index or after[other] == one }
+}
+
+// The silk on `patch` has changed by `lengths`, and no other patch's has.
+pub spec fn adds_fallen(before: [Int], after: [Int], patch: Int, lengths: Int) -> Bool {
+  after.size == before.size and every other, lying in before {
+    after[other] == lying + (if other == patch { lengths } else { 0 })
+  }
+}
 
 pub fn Colony.new() -> Colony {
   Colony { fallen: List.filled(patch_count, 0), crowds: List.filled(patch_count, 0) }
@@ -41,8 +62,9 @@ pub fn Colony.neighbors(self, index: Size) -> Size {
 // ## Arriving and leaving
 
 pub fn Colony.add_founder(edit self, boldness: Boldness, patch: Patch) {
-  claim @made == old @made and @weathered == old @weathered
-  claim @aloft() == old @aloft()
+  claim @spiders.size == old @spiders.size + 1 and @spiders[..old @spiders.size] == old @spiders
+  claim @spiders[old @spiders.size].facts()
+    == Facts { boldness, generation: 1, meals: 0, silk: 0, threads: 0, patch }
 
   @spiders.push(Spider.founder(boldness, patch))
   @crowds[patch] += 1
@@ -51,17 +73,30 @@ pub fn Colony.add_founder(edit self, boldness: Boldness, patch: Patch) {
 // Returns whether a spiderling hatched. If one did, it's the last of the spiders.
 pub fn Colony.hatch(edit self, mother: Size, mutation: Mutation) -> Bool {
   require mother < @spiders.size
-  claim @made == old @made and @weathered == old @weathered
+
+  spec before = old @spiders[mother].facts()
+  spec child = old @spiders.size
+
+  claim result == (before.patch is not none and before.meals >= 2)
   claim @spiders.size == old @spiders.size + (if result { 1 } else { 0 })
+  claim leaves_others(old @spiders, @spiders, mother)
+  claim @spiders[mother].facts()
+    == Facts { ..before, meals: before.meals - (if result { 2 } else { 0 }) }
+  claim if result { -6 <= @spiders[child].boldness - before.boldness <= 6 }
   claim if result {
-    -6 <= @spiders[@spiders.size - 1].boldness - @spiders[mother].boldness <= 6
+    @spiders[child].facts() == Facts {
+      boldness: (before.boldness + mutation).clamp(0, 100),
+      generation: before.generation + 1,
+      meals: 2,
+      silk: 0,
+      threads: 0,
+      patch: before.patch,
+    }
   }
 
-  claim @aloft() == old @aloft()
-
   patch = @spiders[mother].patch else return false
-  child = @spiders[mother].breed(mutation) else return false
-  @spiders.push(child)
+  spiderling = @spiders[mother].breed(mutation) else return false
+  @spiders.push(spiderling)
   @crowds[patch] += 1
   true
 }
@@ -69,10 +104,17 @@ pub fn Colony.hatch(edit self, mother: Size, mutation: Mutation) -> Bool {
 // The spider dies, and leaves all of its silk on `patch`. The last spider takes its index.
 pub fn Colony.remove(edit self, index: Size, patch: Patch) {
   require index < @spiders.size
-  claim @made == old @made and @weathered == old @weathered
   claim @spiders.size == old @spiders.size - 1
-  claim @fallen[patch] == old (@fallen[patch] + @spiders[index].silk + @spiders[index].threads)
-  claim @aloft() <= old @aloft()
+  claim every other, one in @spiders {
+    one == old @spiders[if other == index { @spiders.size - 1 } else { other }]
+  }
+
+  claim adds_fallen(
+    old @fallen,
+    @fallen,
+    patch,
+    old (@spiders[index].silk + @spiders[index].threads),
+  )
 
   dead = @spiders.swap_remove(index)
   if dead.patch is some(home) { @crowds[home] -= 1 }
@@ -84,8 +126,14 @@ pub fn Colony.remove(edit self, index: Size, patch: Patch) {
 // This is the only way that silk is made.
 pub fn Colony.feed(edit self, index: Size) {
   require index < @spiders.size
-  claim old @made <= @made <= old @made + 1 and @weathered == old @weathered
-  claim @aloft() == old @aloft()
+
+  spec before = old @spiders[index].facts()
+  spec spun = if before.silk + before.threads < 6 { 1 } else { 0 }
+
+  claim @made == old @made + spun
+  claim @spiders[index].facts()
+    == Facts { ..before, meals: min(before.meals + 1, 10), silk: before.silk + spun }
+  claim leaves_others(old @spiders, @spiders, index)
 
   @made += @spiders[index].eat()
 }
@@ -93,18 +141,28 @@ pub fn Colony.feed(edit self, index: Size) {
 // Returns false if the spider had nothing left to live on.
 pub fn Colony.digest(edit self, index: Size) -> Bool {
   require index < @spiders.size
-  claim @made == old @made and @weathered == old @weathered
-  claim @aloft() == old @aloft()
+
+  spec before = old @spiders[index].facts()
+
+  claim result == (before.meals > 0)
+  claim @spiders[index].facts() == Facts { ..before, meals: max(before.meals - 1, 0) }
+  claim leaves_others(old @spiders, @spiders, index)
 
   @spiders[index].digest()
 }
 
 // ## Flying
 
+// The spider lets out one length, if it has any left.
 pub fn Colony.pay_out(edit self, index: Size) {
   require index < @spiders.size
-  claim @made == old @made and @weathered == old @weathered
-  claim @aloft() == old @aloft()
+
+  spec before = old @spiders[index].facts()
+  spec let_out = min(before.silk, 1)
+
+  claim @spiders[index].facts()
+    == Facts { ..before, silk: before.silk - let_out, threads: before.threads + let_out }
+  claim leaves_others(old @spiders, @spiders, index)
 
   @spiders[index].pay_out()
 }
@@ -115,17 +173,34 @@ pub fn Colony.wants_to_leave(self, index: Size, air: Air) -> Bool {
   @spiders[index].wants_to_leave(@neighbors(index), air)
 }
 
+// The launch rule. It counts the crowd for itself, so it doesn't rest on `crowds`.
+pub spec fn Colony.is_ready(self, index: Int, air: Air) -> Bool {
+  require 0 <= index < @spiders.size
+
+  one = @spiders[index]
+  neighbors = @spiders.count(other => other.patch == one.patch) - 1
+  not one.is_aloft()
+    and takeoff.urge(one.boldness, one.meals, neighbors) > takeoff.fear(one.boldness, air)
+    and takeoff.lift(one.threads, air) >= takeoff.weight(one.meals)
+}
+
 // No other method puts a spider in the air. Returns whether it went.
 pub fn Colony.launch(edit self, index: Size, air: Air) -> Bool {
   require index < @spiders.size
 
-  spec before = old @spiders[index]
-  spec is_able = takeoff.lift(before.threads, air) >= takeoff.weight(before.meals)
+  spec before = old @spiders[index].facts()
 
-  claim result == (not before.is_aloft() and old @wants_to_leave(index, air) and is_able)
-  claim @spiders[index].is_aloft() == (result or before.is_aloft())
-  claim @made == old @made and @weathered == old @weathered
+  claim result == old @is_ready(index, air)
+  claim @spiders[index].facts() == (if result { Facts { ..before, patch: none } } else { before })
+  claim leaves_others(old @spiders, @spiders, index)
   claim @aloft() == old @aloft() + (if result { 1 } else { 0 })
+
+  // Nothing flies for no reason, whatever the formulas for urge, fear, lift and weight become.
+  claim if before.threads == 0 or air.breeze + air.charge == 0 { not result }
+  claim if before.boldness == 0 { not result }
+  claim if before.meals == 10 and old @spiders.count(one => one.patch == before.patch) == 1 {
+    not result
+  }
 
   patch = @spiders[index].patch else return false
   neighbors = @neighbors(index)
@@ -137,9 +212,9 @@ pub fn Colony.launch(edit self, index: Size, air: Air) -> Bool {
 // The spider stands on `patch`, and any threads that it had out fall there.
 pub fn Colony.settle(edit self, index: Size, patch: Patch) {
   require index < @spiders.size
-  claim @fallen[patch] == old (@fallen[patch] + @spiders[index].threads)
-  claim @made == old @made and @weathered == old @weathered
-  claim @aloft() <= old @aloft()
+  claim @spiders[index].facts() == Facts { ..old @spiders[index].facts(), threads: 0, patch }
+  claim leaves_others(old @spiders, @spiders, index)
+  claim adds_fallen(old @fallen, @fallen, patch, old @spiders[index].threads)
 
   if @spiders[index].patch is some(home) { @crowds[home] -= 1 }
   @fallen[patch] += @spiders[index].settle(patch)
@@ -148,8 +223,8 @@ pub fn Colony.settle(edit self, index: Size, patch: Patch) {
 
 // One length on this patch wears away, if there is one. This is the only way that silk is lost.
 pub fn Colony.weather(edit self, patch: Patch) {
-  claim @fallen[patch] == max(old @fallen[patch] - 1, 0)
-  claim @made == old @made and @spiders == old @spiders
+  claim adds_fallen(old @fallen, @fallen, patch, -min(old @fallen[patch], 1))
+  claim @spiders == old @spiders
 
   if @fallen[patch] == 0 { return }
   @fallen[patch] -= 1

@@ -21,6 +21,27 @@ pub type Spider {
 }
   claim @silk + @threads <= most_silk
 
+// Other modules can't build a Spider, so their claims describe one by these.
+pub spec data Facts {
+  boldness: Int,
+  generation: Int,
+  meals: Int,
+  silk: Int,
+  threads: Int,
+  patch: Patch?,
+}
+
+pub spec fn Spider.facts(self) -> Facts {
+  Facts {
+    boldness: @boldness,
+    generation: @generation,
+    meals: @meals,
+    silk: @silk,
+    threads: @threads,
+    patch: @patch,
+  }
+}
+
 pub fn Spider.founder(boldness: Boldness, patch: Patch) -> Spider {
   claim result.patch == patch and result.silk + result.threads == 0
 
