@@ -1,5 +1,7 @@
 // Where a spider is, and what it's doing. The rules' Spider has its meals, silk and boldness.
 import shading { Vec2, vec2 }
+import ../rules/spider { Patch }
+import ./land
 import ./stems { Stem }
 
 const walking_speed = 1.6
@@ -24,6 +26,16 @@ pub data Body {
   velocity: Vec2 = Vec2.zero(),
   activity: Activity = :hunting,
   elapsed: F32 = 0,
+}
+
+// The patch that it's seen to stand on. A stem may lean over the next one, so its foot decides.
+pub spec fn Body.patch(self) -> Patch? {
+  match @activity {
+    :hunting => land.patch_at(@at.x)
+    :approaching(stem) | :climbing(stem) | :tiptoeing(stem) | :descending(stem) =>
+      land.patch_at(stem.foot.x)
+    :flying(_) | :sailing => none
+  }
 }
 
 pub fn Body.begin(edit self, activity: Activity) { (@activity, @elapsed) = (activity, 0) }

@@ -73,7 +73,10 @@ pub fn descend(edit world: World, index: Size, stem: Stem, seconds: F32) {
   along = max(1 - body.elapsed * climbing_speed / stem.length, 0)
   body.at = stem.point_at(along, weather)
   body.turn_toward(vec2(0, -1), seconds)
-  if along == 0 { body.begin(:hunting) }
+  if along == 0 {
+    body.at = stem.foot
+    body.begin(:hunting)
+  }
 }
 
 // It can't steer. It comes down on the hillside at its own `depth`, or else on the lake.

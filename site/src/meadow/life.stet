@@ -11,6 +11,9 @@ const meals_to_breed = 9
 const clutch_size = 3
 
 pub fn live(edit world: World, index: Size, seconds: F32) {
+  require index < world.bodies.size
+  claim if old world.is_in_step() { world.is_in_step() }
+
   world.bodies[index].age += seconds
   world.bodies[index].elapsed += seconds
   match world.bodies[index].activity {
@@ -26,6 +29,11 @@ pub fn live(edit world: World, index: Size, seconds: F32) {
 
 // A spider only starves or dies of age while it hunts, so none drops dead on a journey.
 fn hunt(edit world: World, index: Size, seconds: F32) {
+  require index < world.bodies.size
+  claim if old (world.is_in_step() and world.bodies[index].activity is :hunting) {
+    world.is_in_step()
+  }
+
   starves = world.dice.happens(meals_used_per_second, seconds) and not world.colony.digest(index)
   if starves or world.bodies[index].age > world.bodies[index].lifespan {
     world.remove(index)
@@ -53,6 +61,14 @@ fn wander(edit world: World, index: Size, seconds: F32) {
 }
 
 fn breed(edit world: World, mother: Size) {
+  require mother < world.bodies.size
+  claim if old (world.is_in_step() and world.bodies[mother].activity is :hunting) {
+    world.is_in_step()
+  }
+
+  claim world.bodies.size >= old world.bodies.size
+    and identical(world.bodies[..old world.bodies.size], old world.bodies)
+
   nest = world.bodies[mother].at
   for _ in 0..clutch_size {
     mutation = world.dice.roll(-largest_mutation, largest_mutation)

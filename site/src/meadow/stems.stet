@@ -31,11 +31,18 @@ fn plant() -> List<Stem> {
   planted.sorted_by(stem => (stem.foot.y * -100).to_int_clamped())
 }
 
-const by_patch: List<List<Stem>> =
+type StemsByPatch = List<List<Stem>>
+  where every patch, stems in it {
+    every stem in stems { land.patch_at(stem.foot.x) == patch }
+  }
+
+const by_patch: StemsByPatch =
   List.filled_by(patch_count, patch => all.filter(stem => land.patch_at(stem.foot.x) == patch))
 
 // The nearest stem on the same patch. Only open water has none.
 pub fn nearest(at: Vec2) -> Stem? {
+  claim if result is some(stem) { land.patch_at(stem.foot.x) == land.patch_at(at.x) }
+
   by_patch[land.patch_at(at.x)].min_by(stem => ((stem.foot - at).length() * 100).to_int_clamped())
 }
 

@@ -33,16 +33,27 @@ pub data World {
   last_id: Int = 0,
 }
 
+// Each body is where the rules have its spider: on the same patch, or adrift if it has launched.
+pub spec fn World.is_in_step(self) -> Bool {
+  @bodies.size == @colony.spiders.size
+    and every index, one in @bodies { one.patch() == @colony.spiders[index].patch }
+}
+
 // Every place starts with the same mix of spiders, so any difference later on has evolved.
 pub fn World.new(seed: u32) -> World {
+  claim result.is_in_step()
+
   var world = World { dice: Dice(seed) }
   for patch in land.dry_patches {
     for _ in 0..founders_per_patch {
       index = world.bodies.size
-      world.colony.add_founder(world.dice.roll(40, 85), patch)
-      world.add_body(
-        land.slope_at(land.x_in(patch, world.dice.between(0.1, 0.9)), world.dice.between(0.15, 1))
+      boldness = world.dice.roll(40, 85)
+      at = land.slope_at(
+        land.x_in(patch, world.dice.between(0.1, 0.9)),
+        world.dice.between(0.15, 1),
       )
+      world.colony.add_founder(boldness, land.patch_at(at.x))
+      world.add_body(at)
       world.bodies[index].age = world.dice.between(0, 25)
       for _ in 0..world.dice.roll(3, 9) { world.colony.feed(index) }
     }
@@ -53,17 +64,23 @@ pub fn World.new(seed: u32) -> World {
 
 // The page opens on a world that has run just long enough for some spiders to be in the air.
 pub fn World.opening() -> World {
+  claim result.is_in_step()
+
   var world = World.new(1)
   world.advance(opening_seconds)
   world
 }
 
 pub fn World.advance(edit self, seconds: F32) {
+  claim if old @is_in_step() { @is_in_step() }
+
   steps = (seconds / longest_step).ceil().to_int_clamped()
   for _ in 0..steps { @step(seconds / F32(steps)) }
 }
 
 fn World.step(edit self, seconds: F32) {
+  claim if old @is_in_step() { @is_in_step() }
+
   @time += seconds
   @weather = Weather(F32(@time % weather_cycle_seconds), @balloon.at, @balloon.charge)
   @pasture.step(@weather.time, seconds, edit @dice)

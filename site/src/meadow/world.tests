@@ -1,4 +1,4 @@
-// The rules can't see bodies, so nothing proves that each one stays with its own spider.
+// It's proved that each body is on its spider's patch. This also looks at where on it they are.
 fn expect_bodies_to_match(world: World) {
   expect world.bodies.size == world.colony.spiders.size
   for index, one in world.bodies {
