@@ -6,7 +6,16 @@ import ./draw/painter { Painter }
 import ./panels/places { CensusPanel, IslandNames }
 import ./panels/controls { Controls }
 import ./panels/followed { Marker, SpiderCard }
+import ./meadow/flight
+import ./meadow/life
+import ./meadow/world { World }
+import ./rules/colony { Colony }
 import ./session
+
+// Nothing on the page goes around these functions, so their claims cover every launch.
+claim never uses Colony.launch except [flight.tiptoe]
+claim never uses flight.tiptoe except [life.live]
+claim never uses life.live except [World.advance]
 
 // A hidden tab gets no frames, so the gap between two is limited.
 const longest_frame_ms = 100.0

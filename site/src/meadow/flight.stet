@@ -44,8 +44,35 @@ pub fn climb(edit world: World, index: Size, stem: Stem, seconds: F32) {
   if along == 1 { body.begin(:tiptoeing(stem)) }
 }
 
+// Whether the launch rule holds in the air at the tip of this stem, as the weather is now.
+pub spec fn is_ready_on(stem: Stem, world: World, index: Int) -> Bool {
+  require 0 <= index < world.colony.spiders.size
+
+  world.colony.is_ready(index, world.weather.air_at(stem.tip(world.weather)))
+}
+
 // At the tip it lets out one thread after another, until they lift it or it runs out of patience.
 pub fn tiptoe(edit world: World, index: Size, stem: Stem, seconds: F32) {
+  require index < world.bodies.size and index < world.colony.spiders.size
+
+  spec goes = is_ready_on(stem, old world, index)
+  spec tip = stem.tip(old world.weather)
+  spec before = old world.colony.spiders[index]
+
+  claim if not before.is_aloft() {
+    world.colony.aloft() == old world.colony.aloft() + (if goes { 1 } else { 0 })
+  }
+
+  claim if goes {
+    world.colony.spiders[index].is_aloft()
+      and identical(world.bodies[index].at, vec2(land.wrap(tip.x), tip.y))
+  }
+
+  // It spends silk a length at a time, and only while it wants to go.
+  claim world.colony.spiders[index].silk
+    >= before.silk
+      - (if old world.colony.wants_to_leave(index, world.weather.air_at(tip)) { 1 } else { 0 })
+
   weather = world.weather
   at = stem.tip(weather)
   air = weather.air_at(at)

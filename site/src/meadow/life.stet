@@ -11,8 +11,18 @@ const meals_to_breed = 9
 const clutch_size = 3
 
 pub fn live(edit world: World, index: Size, seconds: F32) {
-  require index < world.bodies.size
+  require index < world.bodies.size and index < world.colony.spiders.size
   claim if old world.is_in_step() { world.is_in_step() }
+
+  // A spider takes off exactly when it's on tiptoe, wants to leave, and the air there can lift it.
+  claim if old world.is_in_step() {
+    (world.colony.aloft() > old world.colony.aloft())
+      == old (world.bodies[index].activity is :tiptoeing(stem)
+        and flight.is_ready_on(stem, world, index))
+  }
+
+  // No spider changes the weather for the next.
+  claim identical(world.weather, old world.weather)
 
   world.bodies[index].age += seconds
   world.bodies[index].elapsed += seconds

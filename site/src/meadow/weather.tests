@@ -17,3 +17,19 @@ test "the wind blows both ways in a day" {
   winds = List.filled_by(120, second => Weather(F32(second)).wind_at(100))
   expect winds.any(wind => wind > 2) and winds.any(wind => wind < -2)
 }
+
+// The launch rule's proof takes `air_at` on trust, so these are worked out by hand. With no drift,
+// the gust at x = 0 is one half, and the wind there is 3.25 times the prevailing one.
+test "the air that a spider feels is the wind and the charge where it is" {
+  calm = Weather { ..Weather(0), wind: 0, gust_drift: 0, cloud_x: 120, balloon_at: vec2(0, 90) }
+  expect calm.air_at(vec2(0, 15)) == Air { breeze: 0, charge: 8 }
+  expect calm.air_at(vec2(0, 45)) == Air { breeze: 0, charge: 12 }
+  expect calm.air_at(vec2(120, 45)) == Air { breeze: 0, charge: 54 }
+  expect calm.air_at(vec2(141, 45)) == Air { breeze: 0, charge: 33 }
+  expect Weather { ..calm, balloon_charge: 0.5 }.air_at(vec2(0, 60))
+    == Air { breeze: 0, charge: 45 }
+
+  windy = Weather { ..calm, wind: each(-1, 1) }
+  expect windy.air_at(vec2(0, 15)) == Air { breeze: 22, charge: 8 }
+  expect windy.air_at(vec2(60, 15)).breeze == 33  // The gust here is 0.68.
+}

@@ -81,6 +81,18 @@ pub fn World.advance(edit self, seconds: F32) {
 fn World.step(edit self, seconds: F32) {
   claim if old @is_in_step() { @is_in_step() }
 
+  // The spiders feel the weather of this moment and this balloon, which is the one that's drawn.
+  claim before life.live(now, _, _) {
+    identical(
+      now.weather,
+      Weather(
+        F32((old @time + F64(seconds)) % weather_cycle_seconds),
+        old @balloon.at,
+        old @balloon.charge,
+      ),
+    )
+  }
+
   @time += seconds
   @weather = Weather(F32(@time % weather_cycle_seconds), @balloon.at, @balloon.charge)
   @pasture.step(@weather.time, seconds, edit @dice)

@@ -98,3 +98,20 @@ test "no spider jumps, even as it crosses from the low east edge to the high wes
 
   expect crossings > 20
 }
+
+test "every spider lives through each step just once, whoever is born or dies around it" {
+  var world = World.opening(), deaths = 0, births = 0
+  for _ in 0..100 {
+    ages = Map.of(world.bodies, one => (one.id, one.age))
+    world.advance(0.1)
+    for one in world.bodies {
+      expect one.age == (ages.get(one.id).map(age => age + 0.1) else 0)
+    }
+
+    survivors = world.bodies.count(one => ages.has(one.id))
+    deaths += ages.size - survivors
+    births += world.bodies.size - survivors
+  }
+
+  expect deaths > 20 and births > 20
+}
