@@ -17,6 +17,13 @@ claim never uses Colony.launch except [flight.tiptoe]
 claim never uses flight.tiptoe except [life.live]
 claim never uses life.live except [World.advance]
 
+// The same goes for silk: only these make it, drop it or wear it away.
+claim never uses Colony.feed except [World.new, life.live]
+claim never uses Colony.settle except [life.live]
+claim never uses Colony.remove except [World.remove]
+claim never uses World.remove except [life.live]
+claim never uses Colony.weather except [World.advance]
+
 // A hidden tab gets no frames, so the gap between two is limited.
 const longest_frame_ms = 100.0
 

@@ -68,3 +68,11 @@ test "a flier that's blown into the west edge's hillside lands at the height whe
   expect landed.activity is :hunting and landed.at.x < 1 and 35.5 < landed.at.y < 36
   expect world.colony.fallen[0] == 3
 }
+
+test "a spider that a fish takes leaves all of its silk on the water, and none at its stem" {
+  var world = lone_spider(100, 20)
+  set_adrift(edit world, vec2(136, 0), :sailing)
+  while world.leaps.is_empty() { world.advance(0.1) }
+  expect 136 < world.leaps[0].x < 140
+  expect (world.colony.fallen[27], world.colony.fallen.sum()) == (6, 6)
+}

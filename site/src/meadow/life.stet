@@ -1,5 +1,6 @@
 // A spider's everyday life: it wanders, hunts, breeds and dies.
 import shading { clamp, vec2 }
+import ../rules/colony { adds_fallen, leaves_others, loses_one }
 import ../rules/heredity { largest_mutation }
 import ./flight
 import ./land
@@ -10,18 +11,54 @@ const meals_used_per_second = 0.4
 const meals_to_breed = 9
 const clutch_size = 3
 
+// A flier keeps its threads until it lands, and then lets go of them all. No silk falls but the
+// threads that a spider lets go of, and those fall on the patch where it then stands.
+spec fn drops_threads_in_place(before: World, after: World, index: Int) -> Bool {
+  require 0 <= index < before.colony.spiders.size and index < after.colony.spiders.size
+
+  (was, now) = (before.colony.spiders[index], after.colony.spiders[index])
+  match now.patch {
+    none => now.threads == was.threads and after.colony.fallen == before.colony.fallen
+    some(patch) => (now.threads == 0 or not was.is_aloft())
+      and adds_fallen(
+        before.colony.fallen,
+        after.colony.fallen,
+        patch,
+        max(was.threads - now.threads, 0),
+      )
+  }
+}
+
+// One spider's share of a step.
 pub fn live(edit world: World, index: Size, seconds: F32) {
   require index < world.bodies.size and index < world.colony.spiders.size
-  claim if old world.is_in_step() { world.is_in_step() }
 
-  // A spider takes off exactly when it's on tiptoe, wants to leave, and the air there can lift it.
-  claim if old world.is_in_step() {
-    (world.colony.aloft() > old world.colony.aloft())
-      == old (world.bodies[index].activity is :tiptoeing(stem)
-        and flight.is_ready_on(stem, world, index))
+  spec was_in_step = old world.is_in_step()
+  spec is_ready = old (world.bodies[index].activity is :tiptoeing(stem)
+    and flight.is_ready_on(stem, world, index))
+
+  claim if was_in_step { world.is_in_step() }
+
+  // It takes off exactly when it's on tiptoe, wants to leave, and the air there can lift it.
+  claim if was_in_step {
+    (world.colony.aloft() > old world.colony.aloft()) == is_ready
   }
 
-  // No spider changes the weather for the next.
+  // It makes one length of silk at most, and only if it catches a midge.
+  claim world.colony.made - old world.colony.made
+    <= old world.pasture.midges.sum() - world.pasture.midges.sum()
+    <= 1
+
+  // It never changes another spider. If it dies, `World.remove` says where its silk falls.
+  claim if was_in_step {
+    if world.bodies.size < old world.bodies.size {
+      loses_one(old world.colony.spiders, world.colony.spiders, index)
+    } else {
+      leaves_others(old world.colony.spiders, world.colony.spiders, index)
+        and drops_threads_in_place(old world, world, index)
+    }
+  }
+
   claim identical(world.weather, old world.weather)
 
   world.bodies[index].age += seconds
@@ -43,6 +80,8 @@ fn hunt(edit world: World, index: Size, seconds: F32) {
   claim if old (world.is_in_step() and world.bodies[index].activity is :hunting) {
     world.is_in_step()
   }
+
+  claim world.colony.aloft() <= old world.colony.aloft()
 
   starves = world.dice.happens(meals_used_per_second, seconds) and not world.colony.digest(index)
   if starves or world.bodies[index].age > world.bodies[index].lifespan {
@@ -78,6 +117,7 @@ fn breed(edit world: World, mother: Size) {
 
   claim world.bodies.size >= old world.bodies.size
     and identical(world.bodies[..old world.bodies.size], old world.bodies)
+  claim leaves_others(old world.colony.spiders, world.colony.spiders, mother)
 
   nest = world.bodies[mother].at
   for _ in 0..clutch_size {

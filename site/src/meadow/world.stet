@@ -1,7 +1,7 @@
 // The living meadow. It knows nothing of the page or the GPU, and can only touch a spider's meals,
 // silk or boldness by asking the colony.
 import shading { Vec2, mix }
-import ../rules/colony { Colony }
+import ../rules/colony { Colony, adds_fallen, loses_one }
 import ./balloon { Balloon }
 import ./body { Body }
 import ./dice { Dice }
@@ -117,7 +117,22 @@ pub fn World.add_body(edit self, at: Vec2) {
   @bodies.push(Body { id: @last_id, at, goal: at, lifespan })
 }
 
+// The spider dies, and the last one takes its index, in the colony and among the bodies alike.
 pub fn World.remove(edit self, index: Size) {
+  require index < @bodies.size and index < @colony.spiders.size
+
+  spec lengths = old (@colony.spiders[index].silk + @colony.spiders[index].threads)
+
+  // All of its silk falls where it dies.
+  claim adds_fallen(
+    old @colony.fallen,
+    @colony.fallen,
+    land.patch_at(old @bodies[index].at.x),
+    lengths,
+  )
+  claim loses_one(old @bodies, @bodies, index)
+  claim loses_one(old @colony.spiders, @colony.spiders, index)
+
   dead = @bodies.swap_remove(index)
   @colony.remove(index, land.patch_at(dead.at.x))
 }

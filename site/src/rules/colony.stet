@@ -35,6 +35,13 @@ pub spec fn leaves_others(before: [Spider], after: [Spider], index: Int) -> Bool
   after.size >= before.size and every other, one in before { other == index or after[other] == one }
 }
 
+// The item at `index` has gone, the last one has taken its place, and the rest are as they were.
+pub spec fn loses_one<T: Exact>(before: [T], after: [T], index: Int) -> Bool {
+  after.size == before.size - 1 and every other, one in after {
+    identical(one, before[if other == index { after.size } else { other }])
+  }
+}
+
 // The silk on `patch` has changed by `lengths`, and no other patch's has.
 pub spec fn adds_fallen(before: [Int], after: [Int], patch: Int, lengths: Int) -> Bool {
   after.size == before.size and every other, lying in before {
@@ -104,11 +111,7 @@ pub fn Colony.hatch(edit self, mother: Size, mutation: Mutation) -> Bool {
 // The spider dies, and leaves all of its silk on `patch`. The last spider takes its index.
 pub fn Colony.remove(edit self, index: Size, patch: Patch) {
   require index < @spiders.size
-  claim @spiders.size == old @spiders.size - 1
-  claim every other, one in @spiders {
-    one == old @spiders[if other == index { @spiders.size - 1 } else { other }]
-  }
-
+  claim loses_one(old @spiders, @spiders, index)
   claim adds_fallen(
     old @fallen,
     @fallen,
