@@ -24,6 +24,10 @@ claim never uses Colony.remove except [World.remove]
 claim never uses World.remove except [life.live]
 claim never uses Colony.weather except [World.advance]
 
+// And for boldness: after the founders, every spider has a mother.
+claim never uses Colony.add_founder except [World.new]
+claim never uses Colony.hatch except [life.live]
+
 // A hidden tab gets no frames, so the gap between two is limited.
 const longest_frame_ms = 100.0
 

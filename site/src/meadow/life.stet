@@ -1,7 +1,9 @@
 // A spider's everyday life: it wanders, hunts, breeds and dies.
 import shading { clamp, vec2 }
-import ../rules/colony { adds_fallen, leaves_others, loses_one }
+import ../rules/colony { Colony, adds_fallen, leaves_others, loses_one }
 import ../rules/heredity { largest_mutation }
+import ../rules/spider { Spider }
+import ./dice { Dice }
 import ./flight
 import ./land
 import ./world { World }
@@ -29,6 +31,16 @@ spec fn drops_threads_in_place(before: World, after: World, index: Int) -> Bool 
   }
 }
 
+// Every spider that's been added is within 6 of this one's boldness, and a generation later.
+spec fn takes_after(before: [Spider], after: [Spider], mother: Int) -> Bool {
+  require 0 <= mother < before.size
+
+  every child in before.size..after.size {
+    -6 <= after[child].boldness - before[mother].boldness <= 6
+      and after[child].generation == before[mother].generation + 1
+  }
+}
+
 // One spider's share of a step.
 pub fn live(edit world: World, index: Size, seconds: F32) {
   require index < world.bodies.size and index < world.colony.spiders.size
@@ -43,6 +55,9 @@ pub fn live(edit world: World, index: Size, seconds: F32) {
   claim if was_in_step {
     (world.colony.aloft() > old world.colony.aloft()) == is_ready
   }
+
+  // Any spiderlings that hatch are its own.
+  claim takes_after(old world.colony.spiders, world.colony.spiders, index)
 
   // It makes one length of silk at most, and only if it catches a midge.
   claim world.colony.made - old world.colony.made
@@ -110,7 +125,16 @@ fn wander(edit world: World, index: Size, seconds: F32) {
 }
 
 fn breed(edit world: World, mother: Size) {
-  require mother < world.bodies.size
+  require mother < world.bodies.size and mother < world.colony.spiders.size
+  claim takes_after(old world.colony.spiders, world.colony.spiders, mother)
+
+  // Each spiderling's mutation is a roll of its own, over the whole range.
+  claim before Colony.hatch(_, _, mutation) {
+    last Dice.roll(_, -6, 6) returned rolled
+      and rolled == mutation
+      and Dice.roll.calls.size == Colony.hatch.calls.size + 1
+  }
+
   claim if old (world.is_in_step() and world.bodies[mother].activity is :hunting) {
     world.is_in_step()
   }
