@@ -20,6 +20,11 @@ pub fn Census.new(colony: Colony) -> Census {
   claim result.silk_in_bodies + result.silk_in_air + result.silk_fallen
     == colony.made - colony.weathered
 
+  // Each is under its own name.
+  claim result.silk_in_air == colony.spiders.sum(one => one.threads)
+  claim result.silk_fallen == colony.fallen.sum()
+  claim result.aloft == colony.spiders.count(one => one.patch is none)
+
   Census {
     populations: Place.all.map(place => population_of(place, colony)),
     aloft: colony.aloft(),

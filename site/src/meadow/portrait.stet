@@ -17,6 +17,18 @@ pub data Portrait {
 }
 
 pub fn Portrait.of(world: World, id: Int) -> Portrait? {
+  // The card's two bars tell the truth: they show whether this spider would launch where it is.
+  claim if result is some(shown) {
+    any index in 0..min(world.bodies.size, world.colony.spiders.size) {
+      world.bodies[index].id == id
+        and shown.spider == world.colony.spiders[index]
+        and world.colony.is_ready(index, world.weather.air_at(world.bodies[index].at))
+          == (not shown.spider.is_aloft()
+            and shown.urge > shown.fear
+            and shown.lift >= shown.weight)
+    }
+  }
+
   index = try world.bodies.find_where(one => one.id == id)
   (one, neighbors) = (world.colony.spiders[index], world.colony.neighbors(index))
   air = world.weather.air_at(world.bodies[index].at)

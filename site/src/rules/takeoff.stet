@@ -38,13 +38,24 @@ pub fn wants_to_leave(boldness: Boldness, meals: Meals, neighbors: Size, air: Ai
 }
 
 // More boldness, hunger, crowding or charge never talks a spider out of leaving.
-pub proof fn reasons_only_add_up(boldness: Boldness, meals: Meals, neighbors: u16, air: Air) {
+pub proof fn reasons_only_add_up(boldness: Boldness, meals: Meals, neighbors: Size, air: Air) {
   require wants_to_leave(boldness, meals, neighbors, air)
-  claim if boldness < 100 { wants_to_leave(boldness + 1, meals, neighbors, air) }
-  claim if meals > 0 { wants_to_leave(boldness, meals - 1, neighbors, air) }
-  claim wants_to_leave(boldness, meals, Int(neighbors) + 1, air)
-  claim if air.charge < 100 {
-    wants_to_leave(boldness, meals, neighbors, Air { ..air, charge: air.charge + 1 })
+  claim every bolder: Boldness {
+    if bolder >= boldness { wants_to_leave(bolder, meals, neighbors, air) }
+  }
+
+  claim every fewer: Meals {
+    if fewer <= meals { wants_to_leave(boldness, fewer, neighbors, air) }
+  }
+
+  claim every more: Size {
+    if more >= neighbors { wants_to_leave(boldness, meals, more, air) }
+  }
+
+  claim every charge: Strength {
+    if charge >= air.charge {
+      wants_to_leave(boldness, meals, neighbors, Air { ..air, charge })
+    }
   }
 }
 
@@ -61,4 +72,22 @@ pub fn can_lift(threads: Lengths, meals: Meals, air: Air) -> Bool {
   claim if threads >= 3 and (air.breeze >= 70 or air.charge >= 70) { result }
 
   lift(threads, air) >= weight(meals)
+}
+
+// More threads, more wind, more charge or an emptier belly never holds a spider down.
+pub proof fn lift_only_adds_up(threads: Lengths, meals: Meals, air: Air) {
+  require can_lift(threads, meals, air)
+  claim every more: Lengths {
+    if more >= threads { can_lift(more, meals, air) }
+  }
+
+  claim every fewer: Meals {
+    if fewer <= meals { can_lift(threads, fewer, air) }
+  }
+
+  claim every stronger: Air {
+    if stronger.breeze >= air.breeze and stronger.charge >= air.charge {
+      can_lift(threads, meals, stronger)
+    }
+  }
 }
