@@ -5,12 +5,15 @@ import test_tabs { BrowserTab, TestColor, css, open_blank_tab, open_tab, wait }
 import ./camera { Camera }
 import ./draw/scene { Scene }
 import ./draw/silk
+import ./draw/sky
 import ./draw/specks
 import ./meadow/body { Body }
 import ./meadow/census { Census }
 import ./meadow/land
+import ./meadow/leap { Leap }
 import ./meadow/pasture
-import ./meadow/stems
+import ./meadow/stems { Stem }
+import ./meadow/weather { Weather }
 import ./meadow/world { World }
 import ./rules/takeoff
 
@@ -145,6 +148,47 @@ test "the first picture has the land, the weather and the spiders where the worl
   expect_fallen_silk(tab, world)
 }
 
+// The pixels of a square of sky, above this corner, where its formula has a point of light.
+fn stars_near(corner: Vec2, scene: Scene) -> List<Vec2> {
+  var found = List<Vec2>()
+  for k in 0..150 * 150 {
+    place = corner + (vec2(F32(k % 150), F32(k / 150)) + 0.5) * scene.pixel
+    if sky.color_at(place, scene).r > 0.2 { found.push(place) }
+  }
+
+  found
+}
+
+test "at night the sky is dark but for the moon and stars, and the spiders still show" {
+  set_time_limit(20m)
+  tab = open_meadow()
+  var world = World.opening()
+  tab.click("10×")
+  wait(10s)
+  tab.press("p")
+  for _ in 0..100 { world.advance(1) }
+  draw_frame(tab)
+
+  expect typical(tab, vec2(60, 100), brightness) < 150
+  expect typical(tab, vec2(100, -12), brightness) < 250
+  expect 40 < typical(tab, vec2(30, 14), brightness) < 250
+
+  // The sun is under the horizon, and the moon is opposite it.
+  scene = Scene(Camera(), world.weather, 800)
+  moon = vec2(120, 0) + (sky.moon_place(scene) + vec2(0, sky.horizon)) * scene.height()
+  expect moon.y > 60
+  expect typical(tab, moon, brightness) > 600
+  expect typical(tab, moon - vec2(8, 0), brightness) < 400
+
+  stars = stars_near(Camera().to_world(vec2(200, 200) / window), scene)
+  expect 3 < stars.size < 100
+  expect stars.count(star => brightness(color(tab, star)) > 300) > stars.size / 2
+
+  spiders = world.colony.spiders
+  bold = color(tab, abdomen(loneliest(world, index => spiders[index].boldness > 60)))
+  expect bold.r > bold.b + 60
+}
+
 test "a browser with no GPU is told so" {
   set_time_limit(5m)
   expect open_tab("/").is_visible("This page needs WebGPU.")
@@ -182,25 +226,101 @@ fn high_fish(world: World) -> Vec2? {
     .first_where(at => at.y > 3 and not land.is_dry(at.x - 3) and not land.is_dry(at.x + 3))
 }
 
-test "the world plays on, and the viewer zooms in on a leaping fish" {
-  set_time_limit(20m)
-  tab = open_meadow()
-  var world = World.opening(), camera = Camera()
-  play_until(tab, edit world, now => high_fish(now) is not none)
-  fish = high_fish(world) else panic("it played until there was one")
-
+// Zooms all the way in, and pans until this place by the water is in view.
+fn zoom_in_on(tab: BrowserTab, place: Vec2) -> Camera {
+  var camera = Camera()
   for _ in 0..3 { tab.click("Zoom in") }
   expect tab.is_disabled("Zoom in")
   camera.zoom_by(8, vec2(0.5, 0.78))
-  while (camera.to_window(fish).x - 0.5).abs() > 0.3 {
-    is_east = camera.to_window(fish).x > 0.5
+  while (camera.to_window(place).x - 0.5).abs() > 0.3 {
+    is_east = camera.to_window(place).x > 0.5
     tab.press(if is_east { "right" } else { "left" })
     camera.drag(vec2(if is_east { -0.1 } else { 0.1 }, 0))
   }
 
+  camera
+}
+
+test "the world plays on, and the viewer zooms in on a leaping fish" {
+  set_time_limit(20m)
+  tab = open_meadow()
+  var world = World.opening()
+  play_until(tab, edit world, now => high_fish(now) is not none)
+  fish = high_fish(world) else panic("it played until there was one")
+
+  camera = zoom_in_on(tab, fish)
   draw_frame(tab)
   expect brightness(color(tab, fish + vec2(0, 0.15), camera)) < 250
   expect brightness(color(tab, fish + vec2(0, 4), camera)) > 400
+}
+
+// A leap whose fish has just gone under again, well away from any shore or other leap.
+fn lone_splash(world: World) -> Leap? {
+  world.leaps.first_where(one => {
+    0.95 < one.age < 1.15
+      and not land.is_dry(one.x - 5)
+      and not land.is_dry(one.x + 5)
+      and world.leaps.count(other => (other.x - one.x).abs() < 12) == 1
+  })
+}
+
+test "rings spread on the lake from where a fish leapt" {
+  set_time_limit(20m)
+  tab = open_meadow()
+  var world = World.opening()
+  play_until(tab, edit world, now => lone_splash(now) is not none)
+  splash = lone_splash(world) else panic("it played until there was one")
+  camera = zoom_in_on(tab, vec2(splash.x, 0))
+  draw_frame(tab)
+
+  // The rings are flattened, and spread at 3.4 a second. The first crest is 0.45 behind their
+  // front.
+  crest = splash.age * 3.4 - 0.45
+  gleams = List.filled_by(9, k => {
+    way = shading.direction(0.3 + F32(k) * 0.32) * vec2(1, 0.2)
+    blues = [crest - 0.9, crest, crest + 0.9].map(
+      radius => color(tab, vec2(splash.x, 0) + way * radius, camera).b
+    )
+    blues[1] - max(blues[0], blues[2])
+  })
+
+  expect gleams.sorted()[4] > 5
+}
+
+// A place on a stem's head, measured across the stem and up it from its tip.
+fn on_head(stem: Stem, weather: Weather, offset: Vec2) -> Vec2 {
+  up = (stem.tip(weather) - stem.knee()).normalize_or_zero()
+  stem.tip(weather) + up.perpendicular() * offset.x + up * offset.y
+}
+
+test "close up, an island has three kinds of flower, and the lake has waves" {
+  set_time_limit(20m)
+  (tab, weather) = (open_meadow(), World.opening().weather)
+  var camera = Camera()
+  for _ in 0..2 { tab.click("Zoom in") }
+  camera.zoom_by(4, vec2(0.5, 0.78))
+  draw_frame(tab)
+
+  plants = stems.all.filter(stem => 110 < stem.foot.x < 135)
+  petals = plants.map(stem => color(tab, on_head(stem, weather, vec2(0.45, -0.35)), camera))
+  ears = plants.map(stem => color(tab, on_head(stem, weather, vec2(0.15, -1.2)), camera))
+  florets = plants.map(stem => color(tab, on_head(stem, weather, vec2(0.83, -0.55)), camera))
+  expect petals.count(seen => min(seen.r, seen.b) > seen.g + 40) >= 3          // Violet asters.
+  expect ears.count(seen => seen.b + 80 < seen.r < 190 and seen.g > 110) >= 3  // Brown foxtails.
+  expect florets.count(seen => seen.g > max(seen.b + 25, 170)) >= 3            // Pale cow parsley.
+
+  // Still water would mirror the woods, the mountains and the sky, each brighter than the last.
+  // Waves break their edges up, so the water keeps turning dark again.
+  var dips = 0
+  for x in 95..105 {
+    column =
+      List.filled_by(40, k => brightness(color(tab, vec2(F32(x), 3 - F32(k) * 0.05), camera)))
+    for k in 1..column.size {
+      if column[k] < column[k - 1] - 30 { dips += 1 }
+    }
+  }
+
+  expect dips >= 4
 }
 
 test "the wheel zooms in and out" {
