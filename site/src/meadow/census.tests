@@ -18,6 +18,15 @@ test "a census counts each spider where it stands, and a flier nowhere" {
     == (1, 2, 3, 0)
 }
 
+test "a place's generation is the average of those who live there, to the nearest one" {
+  var colony = Colony()
+  colony.add_founder(50, 22)
+  colony.add_founder(50, 30)
+  for _ in 0..4 { colony.feed(0) }
+  expect colony.hatch(0, 0) and colony.hatch(0, 0)
+  expect Census(colony).populations.map(one => one.generation) == [none, some(2), some(1), none]
+}
+
 // The meadow's average swings with each thundercloud, so this looks over two whole minutes.
 test "within ten minutes, the islands' spiders have grown more timid than the meadow's" {
   set_time_limit(5m)

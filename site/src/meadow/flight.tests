@@ -1,4 +1,5 @@
 import ./dice { Dice }
+import ./life
 
 // A world with one hungry spider in it, which has all the silk that it can hold.
 fn lone_spider(boldness: Int, x: F32) -> World {
@@ -75,4 +76,50 @@ test "a spider that a fish takes leaves all of its silk on the water, and none a
   while world.leaps.is_empty() { world.advance(0.1) }
   expect 136 < world.leaps[0].x < 140
   expect (world.colony.fallen[27], world.colony.fallen.sum()) == (6, 6)
+
+  world.advance(3)
+  expect world.leaps.is_empty()
+}
+
+// Where a flier is after two seconds, once `change` has been made to the usual one.
+fn drifted_to(boldness: Int, change: fn(edit World)) -> Vec2 {
+  var world = lone_spider(boldness, 20)
+  set_adrift(edit world, vec2(40, 70), :flying(0.5))
+  change(edit world)
+  world.advance(2)
+  world.bodies[0].at
+}
+
+test "a flier can't steer, so its temper, its heading and where it came from make no difference" {
+  usual = drifted_to(100, (edit _) => {})
+  expect usual.x > 41
+  expect drifted_to(90, (edit _) => {}) == usual
+  expect drifted_to(100, (edit world) => world.bodies[0].heading = vec2(-1, 0)) == usual
+  expect drifted_to(100, (edit world) => world.bodies[0].goal = vec2(180, 2)) == usual
+}
+
+test "more threads keep a flier higher, more meals bring it lower, and no two go the same way" {
+  usual = drifted_to(100, (edit _) => {})
+  expect drifted_to(100, (edit world) => world.colony.pay_out(0)).y > usual.y + 0.5
+  expect drifted_to(100, (edit world) => world.colony.feed(0)).y < usual.y - 0.1
+  expect (drifted_to(100, (edit world) => world.bodies[0].id = 2) - usual).length() > 1
+}
+
+test "a spider that finds no lift gives up, and its threads fall at its stem" {
+  var world = lone_spider(100, 22)
+  world.weather.wind = 0
+  stand_on_tiptoe(edit world)
+  while world.bodies[0].activity is :tiptoeing(_) { life.live(edit world, 0, 0.1) }
+  expect world.bodies[0].activity is :descending(_)
+  expect (world.colony.spiders[0].threads, world.colony.fallen[4]) == (0, 6)
+}
+
+test "a spider only sets out for a stem if it wants to leave and has two lengths to spend" {
+  (boldness, lengths, sets_out) = each((100, 2, true), (100, 1, false), (5, 6, false))
+  var world = World { dice: Dice(1) }
+  world.colony.add_founder(boldness, 4)
+  world.add_body(land.slope_at(22, 0.9))
+  for _ in 0..lengths { world.colony.feed(0) }
+  for _ in 0..1000 { consider(edit world, 0, 0.1) }
+  expect (world.bodies[0].activity is :approaching(_)) == sets_out
 }

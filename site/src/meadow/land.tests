@@ -10,3 +10,9 @@ test "the islands get smaller toward the east" {
 test "what leaves by one edge comes back at the other" {
   expect (patch_at(wrap(-1)), patch_at(wrap(241))) == (47, 0)
 }
+
+// The proofs about where a spider stands and where its silk falls take `patch_at` on trust.
+test "each patch is five wide" {
+  patch = each(0..48)
+  expect (patch_at(F32(patch * 5)), patch_at(F32(patch * 5) + 4.999)) == (patch, patch)
+}

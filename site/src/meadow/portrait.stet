@@ -22,6 +22,7 @@ pub fn Portrait.of(world: World, id: Int) -> Portrait? {
     any index in 0..min(world.bodies.size, world.colony.spiders.size) {
       world.bodies[index].id == id
         and shown.spider == world.colony.spiders[index]
+        and shown.neighbors == world.colony.neighbors(index)
         and world.colony.is_ready(index, world.weather.air_at(world.bodies[index].at))
           == (not shown.spider.is_aloft()
             and shown.urge > shown.fear

@@ -29,6 +29,15 @@ test "generations pass, and the spiders neither die out nor overrun the meadow" 
   expect world.colony.spiders.all(one => one.generation >= 4)
 }
 
+// Or else the islands could end up timid without anything having evolved.
+test "the islands' founders are as bold as the meadow's" {
+  founders = [u32(1), 2, 3].flat_map(seed => World.new(seed).colony.spiders)
+  for place in land.Place.all {
+    here = founders.filter(one => one.patch is some(patch) and land.places[patch] == place)
+    expect 59 <= here.sum(one => one.boldness) / here.size <= 65
+  }
+}
+
 test "silk that's left on the grass wears away" {
   var world = World.new(1)
   while not world.bodies.is_empty() { world.remove(0) }
@@ -38,6 +47,9 @@ test "silk that's left on the grass wears away" {
   // This is about its half-life.
   world.advance(12)
   expect left * 4 / 10 < world.colony.fallen.sum() < left * 6 / 10
+
+  world.advance(300)
+  expect world.colony.fallen.sum() == 0
 }
 
 fn fliers_near(world: World, at: Vec2) -> Int {
