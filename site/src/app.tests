@@ -387,6 +387,9 @@ test "a tap on a spider shows what it's weighing up, and a long press doesn't" {
   lift = takeoff.lift(one.threads, air)
   expect tab.attribute(css("label:last-child meter"), "value") == "{lift}"
   expect tab.attribute(css("label:last-child meter"), "max") == "{lift + takeoff.weight(one.meals)}"
+  urge = takeoff.urge(one.boldness, one.meals, 0)
+  expect tab.attribute(css("label:first-of-type meter"), "value") == "{urge}"
+  expect tab.attribute(css("label:first-of-type meter"), "max") == "{urge + takeoff.fear(one.boldness, air)}"
   expect (marked_point(tab) - Camera().to_window(flier.at) * window).length() < 1
 
   tab.click("Follow one")

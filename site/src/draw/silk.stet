@@ -16,6 +16,18 @@ data Thread { spinneret: Vec2, backward: Vec2, fan: F32, unwound: F32, phase: F3
 pub data Strand { west: F32, is_afloat: Bool, seed: u32 }
 
 pub fn draw_airborne(edit pass: RenderPass, scene: Scene, world: World) {
+  stroke.draw(
+    edit pass,
+    scene,
+    Buffer.of(airborne_threads(world)),
+    8,
+    thread => thread.shape(scene),
+  )
+}
+
+fn airborne_threads(world: World) -> List<Thread> {
+  claim if world.is_in_step() { result.size == world.colony.spiders.sum(one => one.threads) }
+
   var threads = List<Thread>()
   for index, body in world.bodies {
     count = world.colony.spiders[index].threads
@@ -35,7 +47,7 @@ pub fn draw_airborne(edit pass: RenderPass, scene: Scene, world: World) {
     }
   }
 
-  stroke.draw(edit pass, scene, Buffer.of(threads), 8, thread => thread.shape(scene))
+  threads
 }
 
 // Charged threads repel each other, so they fan out wider in charged air.
@@ -64,6 +76,8 @@ pub fn draw_fallen(edit pass: RenderPass, scene: Scene, world: World) {
 }
 
 pub fn fallen_strands(world: World) -> List<Strand> {
+  claim result.size == world.colony.fallen.sum()
+
   var strands = List<Strand>()
   for patch, lengths in world.colony.fallen {
     (west, is_afloat) = (land.x_in(patch, 0), land.places[patch] is none)
