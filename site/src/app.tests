@@ -333,6 +333,21 @@ test "the wheel zooms in and out" {
   expect tab.is_disabled("Zoom out")
 }
 
+test "holding the balloon at an edge pans that way, and only hovering there doesn't" {
+  set_time_limit(20m)
+  tab = open_meadow()
+  tab.click("Zoom in")
+  name = css(".island-name", text: "Long Holm")
+  start = tab.bounding_box(name).x
+  tab.point_at(css("canvas"), 1275.0, 400.0)
+  wait(300ms)
+  expect tab.bounding_box(name).x == start
+
+  tab.pointer_down()
+  wait(300ms)
+  expect tab.bounding_box(name).x < start - 100.0
+}
+
 test "the census keeps up with a hurried world" {
   set_time_limit(20m)
   tab = open_meadow()
@@ -389,7 +404,8 @@ test "a tap on a spider shows what it's weighing up, and a long press doesn't" {
   expect tab.attribute(css("label:last-child meter"), "max") == "{lift + takeoff.weight(one.meals)}"
   urge = takeoff.urge(one.boldness, one.meals, 0)
   expect tab.attribute(css("label:first-of-type meter"), "value") == "{urge}"
-  expect tab.attribute(css("label:first-of-type meter"), "max") == "{urge + takeoff.fear(one.boldness, air)}"
+  expect tab.attribute(css("label:first-of-type meter"), "max")
+    == "{urge + takeoff.fear(one.boldness, air)}"
   expect (marked_point(tab) - Camera().to_window(flier.at) * window).length() < 1
 
   tab.click("Follow one")
