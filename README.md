@@ -21,21 +21,36 @@ stet test    # runs the tests, which takes a few minutes since some draw on a so
 
 ## The rules, which are proved
 
-- **A spider launches only when it wants to leave and its threads can lift its weight.** One that tries goes exactly when its urge is greater than its fear and its lift is at least its weight. Nothing else adds to the number in the air, and the crowd that it feels is the true count on its patch.
-- **Nothing flies for no reason.** No spider launches without silk, in still air that has no charge, with a boldness of 0, or when it's full and alone. More boldness, hunger, crowding or charge never makes one want to stay.
-- **Silk is counted in whole lengths.** Every length that was ever made is in a body, in the air or on the ground, or has worn away. Only a meal makes silk, one length at most, and only weathering takes it away. The census's three figures add up to all that's left.
-- **Offspring inherit their boldness with only small changes.** It runs from 0 to 100, and a spiderling hatches within 6 of its mother's.
+- **A spider launches only when it wants to leave and its threads can lift its weight.** One on tiptoe goes exactly when its urge is greater than its fear and its lift is at least its weight, in the air at its stem's tip at that moment. The crowd that it feels is the true count on its patch. Nothing else puts a spider in the air, and none is adrift that hasn't launched.
+- **Nothing flies for no reason.** No spider launches without silk, in still air that has no charge, with a boldness of 0, or when it's full and alone. More boldness, hunger, crowding or charge never makes one want to stay, and more threads, wind or charge never hold one down.
+- **Silk is counted in whole lengths.** Every length that was ever made is in a body, in the air or on the ground, or has worn away. Only a meal makes silk, one length at most, and after the founders' first meals each one takes a midge. Only weathering takes silk away.
+- **Silk falls where its spider is.** A spider on tiptoe lets out one length at a time, and only while it wants to go. A flier keeps its threads until it lands, and then they all fall on that patch. A dead spider's silk falls on the patch where it dies.
+- **Offspring inherit their boldness with only small changes.** It runs from 0 to 100, and never changes in a spider's life. A spiderling has its mother's, plus a roll of its own from -6 to 6, as far as that range allows.
+- **One spider's turn changes no other's** meals, silk, boldness or patch.
+- **The figures are the true ones.** The census counts the spiders adrift and the silk in each of its three places, which add up to all that's left. A followed spider's urge, fear, lift and weight agree with the launch rule. The picture is handed as many threads as there are lengths in the air and on the ground.
 
 The brief doesn't say where silk comes from or goes, so here meals make it and weather wears it away.
-Threads count as in the air once they're let out. A dead spider's silk falls where it dies, and silk
-on the lake counts as on the ground.
+Threads count as in the air once they're let out, and silk on the lake counts as on the ground.
+
+The world's east edge joins its west one, where the ground is higher. A flier that's blown into that
+hillside lands at the height where it meets it.
+
+### Where the proofs stop
+
+- They take on trust the formulas for the weather, the air at a place, a stem's tip and the patch that a place is on. The formulas for urge, fear, lift and weight are the rule itself, and are only held to the limits above.
+- They're about the world as it's made and stepped. The compiler checks that the page has no other way to launch, feed, land, hatch or kill a spider. But a `World`'s fields are public, so new code could still overwrite one. Today the page only moves the balloon.
+- They say nothing of a step that panics. Indexes, and that every dry patch has a stem, are checked at run time.
+- They end at the figures and the lists. What the panels and the shaders make of those is only tested.
 
 ## What's only tested
 
-- That the world gives the rules the air where a spider stands, launches it from the tip of a stem, and drops its silk where it lands.
+- The air that a spider feels and the edges of the patches, against figures worked out by hand.
+- That the dice are fair, so each change in boldness is as likely, and that every place starts with the same mix of spiders.
+- When a spider sets out, gives up, breeds and dies, and that each gets one turn in a step.
+- That a flier can't steer, and that no spider jumps. Jumps are looked for over five minutes from one seed, with no balloon.
 - That flights end, the spiders neither die out nor overrun the meadow, and the islands grow more timid than the meadow. These are runs of some minutes, from up to three seeds.
-- The weather, the balloon, the camera, and the words and figures on the page.
-- The picture. Page tests look for the sky, sun, reflections, grass, stems, spiders, silk in the air and on the grass, thundercloud, sparks, midges, fish and balloon. Night, the flower heads and the ripples have only been looked at.
+- The weather, the midges, the balloon, the camera, the census's table, and the words and figures on the page.
+- The picture. Page tests look for the sky, sun, reflections, waves, grass, stems, three kinds of flower head, spiders, silk in the air and on the grass, thundercloud, sparks, midges, fish, their rings and the balloon, and at night for the dark, the moon and the stars. That flowers close and that silk silvers the grass are tested of the shaders' formulas, on the CPU. The thin high clouds and the glitter on the lake have only been looked at.
 
 It has only been run on a software GPU, so its frame rate on a real one is unmeasured.
 
