@@ -105,6 +105,15 @@ test "more threads keep a flier higher, more meals bring it lower, and no two go
   expect (drifted_to(100, (edit world) => world.bodies[0].id = 2) - usual).length() > 1
 }
 
+test "a spider tests the air first, and keeps its silk if all of it couldn't lift it" {
+  var world = lone_spider(100, 22)
+  world.weather.wind = 0
+  stand_on_tiptoe(edit world)
+  while world.bodies[0].activity is :tiptoeing(_) { life.live(edit world, 0, 0.1) }
+  expect world.bodies[0].activity is :descending(_)
+  expect (world.colony.spiders[0].silk, world.colony.fallen.sum()) == (6, 0)
+}
+
 test "a spider that finds no lift gives up, and its threads fall at its stem" {
   var world = lone_spider(100, 22)
   world.weather.wind = 0
