@@ -17,8 +17,9 @@ claim never uses Colony.launch except [flight.tiptoe]
 claim never uses flight.tiptoe except [life.live]
 claim never uses life.live except [World.advance]
 
-// The same goes for silk: only these make it, drop it or wear it away.
+// The same goes for silk: only these make it, spend it, drop it or wear it away.
 claim never uses Colony.feed except [World.new, life.live]
+claim never uses Colony.pay_out except [flight.tiptoe]
 claim never uses Colony.settle except [life.live]
 claim never uses Colony.remove except [World.remove]
 claim never uses World.remove except [life.live]

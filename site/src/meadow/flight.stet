@@ -57,6 +57,7 @@ pub fn tiptoe(edit world: World, index: Size, stem: Stem, seconds: F32) {
 
   spec goes = is_ready_on(stem, old world, index)
   spec tip = stem.tip(old world.weather)
+  spec felt = old world.weather.air_at(tip)
   spec before = old world.colony.spiders[index]
 
   claim if not before.is_aloft() {
@@ -68,10 +69,13 @@ pub fn tiptoe(edit world: World, index: Size, stem: Stem, seconds: F32) {
       and identical(world.bodies[index].at, vec2(land.wrap(tip.x), tip.y))
   }
 
-  // It spends silk a length at a time, and only while it wants to go.
-  claim world.colony.spiders[index].silk
-    >= before.silk
-      - (if old world.colony.wants_to_leave(index, world.weather.air_at(tip)) { 1 } else { 0 })
+  // It spends silk a length at a time, and only on a flight that it wants and that the air allows.
+  claim world.colony.spiders[index].silk >= before.silk - 1
+  claim if world.colony.spiders[index].silk < before.silk {
+    old world.colony.wants_to_leave(index, felt)
+      and (before.silk + before.threads) * (felt.breeze + felt.charge)
+        >= takeoff.weight(before.meals)
+  }
 
   weather = world.weather
   at = stem.tip(weather)
