@@ -1,7 +1,7 @@
 # Spiderlings on the Air
 
 A meadow by a lake with three small islands, drawn in the browser by WebGPU. A hungry or crowded
-spiderling climbs a stem, lets out silk, and waits until the breeze and the air's charge can lift it.
+spiderling climbs a stem, waits until the breeze and the air's charge could lift it, and lets out silk.
 It can't steer. Its threads silver the grass where it lands, and if it comes down on the lake, a fish
 will probably have it.
 
@@ -24,7 +24,8 @@ stet test    # runs the tests, which takes a few minutes since some draw on a so
 - **A spider launches only when it wants to leave and its threads can lift its weight.** One on tiptoe goes exactly when its urge is greater than its fear and its lift is at least its weight, in the air at its stem's tip at that moment. The crowd that it feels is the true count on its patch. Nothing else puts a spider in the air, and none is adrift that hasn't launched.
 - **Nothing flies for no reason.** No spider launches without silk, in still air that has no charge, with a boldness of 0, or when it's full and alone. More boldness, hunger, crowding or charge never makes one want to stay, and more threads, wind or charge never hold one down.
 - **Silk is counted in whole lengths.** Every length that was ever made is in a body, in the air or on the ground, or has worn away. Only a meal makes silk, one length at most, and once the founders have been fed, each length takes a midge. Only weathering takes silk away.
-- **Silk falls where its spider is.** A spider on tiptoe lets out one length at a time, and only while it wants to go. A flier keeps its threads until it lands, and then they all fall on that patch. A dead spider's silk falls on the patch where it dies.
+- **A spider tests the air before it spends silk.** It only lets silk out on tiptoe, a length at a time, while it wants to go and the air at that moment could lift it on all the silk that it has. That it then does let some out is only tested.
+- **Silk falls where its spider is.** A flier keeps its threads until it lands, and then they all fall on that patch. A dead spider's silk falls on the patch where it dies.
 - **Offspring inherit their boldness with only small changes.** It runs from 0 to 100, and never changes in a spider's life. A spiderling has its mother's, plus a roll of its own from -6 to 6, as far as that range allows.
 - **One spider's turn changes no other's** meals, silk, boldness or patch.
 - **The figures are the true ones.** The census counts the spiders adrift and the silk in each of its three places, which add up to all that's left. A followed spider's urge, fear, lift and weight agree with the launch rule. The picture is handed as many threads as there are lengths in the air and on the ground.

@@ -64,11 +64,12 @@ fn loneliest(world: World, is_wanted: fn(Int) -> Bool) -> Body {
     if one.age > 6 and 10 < one.at.x < 225 and is_wanted(index) { found.push(one) }
   }
 
-  found.max_by(one => room_around(one, world)) else panic("there's no such spider")
+  found.max_by(one => distances(one.at, world)[1]) else panic("there's no such spider")
 }
 
-fn room_around(one: Body, world: World) -> Int {
-  world.bodies.map(other => ((other.at - one.at).length() * 100).to_int_clamped()).sorted()[1]
+// How far each spider is from a place, nearest first.
+fn distances(place: Vec2, world: World) -> List<Int> {
+  world.bodies.map(other => ((other.at - place).length() * 100).to_int_clamped()).sorted()
 }
 
 fn abdomen(one: Body) -> Vec2 { one.at - one.heading * 0.4 }
@@ -120,8 +121,10 @@ fn expect_air(tab: BrowserTab, world: World) {
     else panic("no spark")
   expect color(tab, spark).b > 225
 
+  // Spiders are drawn over midges, so this looks at the one that's farthest from any.
   midges = specks.midges(world.pasture).map(number => specks.midge_place(number, weather.time))
-  midge = color(tab, midges.first_where(at => at.x > 110) else panic("no midge"))
+  clearest = midges.filter(at => 110 < at.x < 190).max_by(at => distances(at, world)[0])
+  midge = color(tab, clearest else panic("no midge"))
   expect midge.r > 240 and midge.r > midge.b + 60
 }
 

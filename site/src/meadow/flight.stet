@@ -51,7 +51,8 @@ pub spec fn is_ready_on(stem: Stem, world: World, index: Int) -> Bool {
   world.colony.is_ready(index, world.weather.air_at(stem.tip(world.weather)))
 }
 
-// At the tip it lets out one thread after another, until they lift it or it runs out of patience.
+// At the tip it waits for air that could lift it, and then lets out one thread after another, until
+// they do or it runs out of patience.
 pub fn tiptoe(edit world: World, index: Size, stem: Stem, seconds: F32) {
   require index < world.bodies.size and index < world.colony.spiders.size
 
@@ -93,6 +94,7 @@ pub fn tiptoe(edit world: World, index: Size, stem: Stem, seconds: F32) {
     world.colony.settle(index, land.patch_at(stem.foot.x))
     world.bodies[index].begin(:descending(stem))
   } else if world.colony.wants_to_leave(index, air)
+      and world.colony.spiders[index].could_fly(air)
       and world.dice.happens(threads_per_second, seconds) {
     world.colony.pay_out(index)
   }

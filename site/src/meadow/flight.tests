@@ -114,13 +114,14 @@ test "a spider tests the air first, and keeps its silk if all of it couldn't lif
   expect (world.colony.spiders[0].silk, world.colony.fallen.sum()) == (6, 0)
 }
 
-test "a spider that finds no lift gives up, and its threads fall at its stem" {
+test "a spider whose breeze dies gives up, and the threads that it had out fall at its stem" {
   var world = lone_spider(100, 22)
+  for _ in 0..4 { world.colony.pay_out(0) }
   world.weather.wind = 0
   stand_on_tiptoe(edit world)
   while world.bodies[0].activity is :tiptoeing(_) { life.live(edit world, 0, 0.1) }
   expect world.bodies[0].activity is :descending(_)
-  expect (world.colony.spiders[0].threads, world.colony.fallen[4]) == (0, 6)
+  expect (world.colony.spiders[0].threads, world.colony.fallen[4]) == (0, 4)
 }
 
 test "a spider only sets out for a stem if it wants to leave and has two lengths to spend" {

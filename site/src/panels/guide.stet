@@ -3,9 +3,9 @@
 pub view Guide() {
   <h2>"A field guide"</h2>
   <p>
-    "A hungry or crowded spiderling climbs a stem and lets out silk, until the breeze and the air's "
-    "charge can lift it. It can't steer. Its threads silver the grass where it lands, but if it "
-    "comes down on the lake, a fish will probably have it."
+    "A hungry or crowded spiderling climbs a stem, waits until the breeze and the air's charge could "
+    "lift it, and then lets out silk. It can't steer. Its threads silver the grass where it lands, "
+    "but if it comes down on the lake, a fish will probably have it."
   </p>
   <p>
     <span class="bold">"Orange spiders are bold"</span>

@@ -54,6 +54,9 @@ pub fn Spider.wants_to_leave(self, neighbors: Size, air: Air) -> Bool {
   takeoff.wants_to_leave(@boldness, @meals, neighbors, air)
 }
 
+// Whether this air would lift it, if it let out all the silk that it has.
+pub fn Spider.could_fly(self, air: Air) -> Bool { takeoff.can_lift(@silk + @threads, @meals, air) }
+
 // A meal also makes one length of silk, if there's room for it. Returns how many it made.
 pub fn Spider.eat(edit self) -> Lengths {
   claim @meals == min(old @meals + 1, full_belly)
