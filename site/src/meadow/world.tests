@@ -52,6 +52,20 @@ test "silk that's left on the grass wears away" {
   expect world.colony.fallen.sum() == 0
 }
 
+// A viewer can make such a heap, by towing a hillside's spiders to one island.
+test "a heap of silk wears away as quickly when time is hurried as when it isn't" {
+  steps = each(720, 120)
+  var world = World { dice: Dice(1) }
+  for _ in 0..100 {
+    world.colony.add_founder(50, 36)
+    for _ in 0..6 { world.colony.feed(0) }
+    world.colony.remove(0, 36)
+  }
+
+  for _ in 0..steps { world.advance(12 / F32(steps)) }
+  expect 270 < world.colony.fallen[36] < 330
+}
+
 fn fliers_near(world: World, at: Vec2) -> Int {
   world.bodies.count(one => one.activity is :flying(_) and (one.at - at).length() < 35)
 }
