@@ -24,6 +24,9 @@ pub fn Dice.roll(edit self, low: Int, high: Int) -> Int {
 
 // Whether something that happens `per_second` times on average happens in this step.
 pub fn Dice.happens(edit self, per_second: F32, seconds: F32) -> Bool {
+  // One answer can't stand for several happenings, so a higher rate would depend on the step.
+  require per_second * seconds <= 1
+
   @fraction() < per_second * seconds
 }
 
