@@ -1,6 +1,6 @@
 // Chance for the world. It's asked thousands of times a frame, and std's generator works in 64
 // bits, which is slow in a browser. This one is Marsaglia's 32-bit xorshift.
-import shading { mix }
+import shading { fract, mix }
 
 pub type Dice { state: u32 }
 
@@ -28,6 +28,12 @@ pub fn Dice.happens(edit self, per_second: F32, seconds: F32) -> Bool {
   require per_second * seconds <= 1
 
   @fraction() < per_second * seconds
+}
+
+// How many times it happens in this step, for something that may happen more than once.
+pub fn Dice.times(edit self, per_second: F32, seconds: F32) -> Int {
+  expected = per_second * seconds
+  expected.floor().to_int_clamped() + (if @fraction() < fract(expected) { 1 } else { 0 })
 }
 
 test "every face comes up about as often as the others, so mutation has no bias" {

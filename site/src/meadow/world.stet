@@ -104,9 +104,8 @@ fn World.step(edit self, seconds: F32) {
   for index in reverse 0..@bodies.size { life.live(edit self, index, seconds) }
 
   for patch in 0..@colony.fallen.size {
-    if @dice.happens(F32(@colony.fallen[patch]) / silk_lasts_seconds, seconds) {
-      @colony.weather(patch)
-    }
+    worn = @dice.times(F32(@colony.fallen[patch]) / silk_lasts_seconds, seconds)
+    for _ in 0..worn { @colony.weather(patch) }
   }
 }
 
