@@ -141,3 +141,15 @@ test "every spider lives through each step just once, whoever is born or dies ar
 
   expect deaths > 20 and births > 20
 }
+
+test "no spider jumps as the weather starts over" {
+  var world = World.new(1)
+  world.time = weather_cycle_seconds - 10.0
+  world.advance(9.99)
+  places = Map.of(world.bodies, one => (one.id, one.at))
+  world.advance(0.02)
+  for one in world.bodies {
+    moved = one.at - (places.get(one.id) else continue)
+    expect min(moved.length(), land.width - moved.x.abs()) < 0.34
+  }
+}
