@@ -1,3 +1,5 @@
+import ./stems
+
 // It's proved that each body is on its spider's patch. This also looks at where on it they are.
 fn expect_bodies_to_match(world: World) {
   expect world.bodies.size == world.colony.spiders.size
@@ -151,5 +153,20 @@ test "no spider jumps as the weather starts over" {
   for one in world.bodies {
     moved = one.at - (places.get(one.id) else continue)
     expect min(moved.length(), land.width - moved.x.abs()) < 0.34
+  }
+}
+
+test "all that a spider can feel, climb or eat ends the weather's cycle as it began it" {
+  end = F32(weather_cycle_seconds)
+  (first, last) = (Weather(0), Weather(end))
+  expect (first.sun - last.sun).length() < 0.01 and (first.cloud_x - last.cloud_x).abs() < 0.01
+  for stem in stems.all {
+    expect (first.wind_at(stem.foot.x) - last.wind_at(stem.foot.x)).abs() < 0.01
+    expect (first.charge_at(stem.foot) - last.charge_at(stem.foot)).abs() < 0.01
+    expect (stem.tip(first) - stem.tip(last)).length() < 0.01
+  }
+
+  for patch in land.dry_patches {
+    expect (pasture.lushness(patch, 0) - pasture.lushness(patch, end)).abs() < 0.01
   }
 }
