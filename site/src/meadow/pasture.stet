@@ -3,6 +3,7 @@ import shading { sin, smoothstep }
 import ../rules/spider { Patch, patch_count }
 import ./dice { Dice }
 import ./land
+import ./weather { angle_at }
 
 pub const most_midges = 10
 const patches_per_stretch = 2
@@ -16,7 +17,7 @@ pub fn lushness(patch: Patch, time: F32) -> F32 {
     none => 0
     some(:meadow) => {
       stretch = patch / patches_per_stretch
-      season = sin(time * (0.09 + shading.random(stretch) * 0.04) + F32(stretch) * 2.6)
+      season = sin(angle_at(time, 0.09 + shading.random(stretch) * 0.04) + F32(stretch) * 2.6)
       smoothstep(-0.55, 0, season)
     }
     else => 0.8

@@ -2,7 +2,7 @@
 import shading { Vec2, random, sin, vec2 }
 import ../rules/spider { patch_count }
 import ./land
-import ./weather { Weather }
+import ./weather { Weather, angle_at }
 
 pub data Stem { foot: Vec2, length: F32, lean: F32 }
 
@@ -50,7 +50,7 @@ pub fn nearest(at: Vec2) -> Stem? {
 pub fn Stem.knee(self) -> Vec2 { @foot + vec2(@lean * 0.2, 0.55) * @length }
 
 pub fn Stem.tip(self, weather: Weather) -> Vec2 {
-  nod = sin(weather.time * 2.1 - @foot.x * 0.35 + @lean * 9)
+  nod = sin(angle_at(weather.time, 2.1) - @foot.x * 0.35 + @lean * 9)
   sway = weather.wind_at(@foot.x) * (0.13 + nod * 0.03) + nod * 0.04
   bent = vec2(@lean * 1.6 + sway, 1) + weather.pull_at(@knee()) * 0.7
   @knee() + bent.normalize_or_zero() * (@length * 0.45)

@@ -10,6 +10,9 @@ pub const cloud_altitude: F32 = 88
 const cloud_seconds = 75.0
 const balloon_reach = 30.0
 
+// The time starts over after this long, before an F32 gets too coarse to hold it.
+pub const cycle_seconds = 100.0 * day_seconds
+
 // `sun` is where the sun is on its round, with a y of 0 at the horizon and 1 at noon. `wind` is the
 // prevailing one, which is positive toward the east. The balloon's charge runs from 0 to 1.
 pub data Weather {
@@ -27,7 +30,7 @@ pub data Weather {
 pub fn Weather.new(time: F32, balloon_at: Vec2 = Vec2.zero(), balloon_charge: F32 = 0) -> Weather {
   round = direction(fract(time / day_seconds) * tau - 0.93)
   sun = vec2(round.x, (round.y + 0.4) / 1.4)
-  veer = direction(time * 0.055 + 0.3)
+  veer = direction(angle_at(time, 0.055) + 0.3)
   Weather {
     time,
     sun,
@@ -37,6 +40,13 @@ pub fn Weather.new(time: F32, balloon_at: Vec2 = Vec2.zero(), balloon_charge: F3
     balloon_at,
     balloon_charge,
   }
+}
+
+// An angle that grows by about `rate` a second. It makes a whole number of turns in a cycle, so
+// that what it moves doesn't jump when the time starts over.
+pub fn angle_at(time: F32, rate: F32) -> F32 {
+  turns = (rate * F32(cycle_seconds) / tau).round()
+  time / F32(cycle_seconds) * turns * tau
 }
 
 // It's much like a sine with a period of 1, and far cheaper in a browser.

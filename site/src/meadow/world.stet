@@ -17,9 +17,6 @@ const opening_seconds = 14.0
 const founders_per_patch = 12
 const silk_lasts_seconds = 17.0
 
-// The weather starts over after this long, before an F32 gets too coarse to hold the time.
-const weather_cycle_seconds = 100.0 * weather.day_seconds
-
 // Each of the colony's spiders has the body at the same index. `time` is in seconds.
 pub data World {
   dice: Dice,
@@ -86,7 +83,7 @@ fn World.step(edit self, seconds: F32) {
     identical(
       now.weather,
       Weather(
-        F32((old @time + F64(seconds)) % weather_cycle_seconds),
+        F32((old @time + F64(seconds)) % weather.cycle_seconds),
         old @balloon.at,
         old @balloon.charge,
       ),
@@ -94,7 +91,7 @@ fn World.step(edit self, seconds: F32) {
   }
 
   @time += seconds
-  @weather = Weather(F32(@time % weather_cycle_seconds), @balloon.at, @balloon.charge)
+  @weather = Weather(F32(@time % weather.cycle_seconds), @balloon.at, @balloon.charge)
   @pasture.step(@weather.time, seconds, edit @dice)
 
   for edit fish in @leaps { fish.age += seconds }

@@ -146,7 +146,7 @@ test "every spider lives through each step just once, whoever is born or dies ar
 
 test "no spider jumps as the weather starts over" {
   var world = World.new(1)
-  world.time = weather_cycle_seconds - 10.0
+  world.time = weather.cycle_seconds - 10.0
   world.advance(9.99)
   places = Map.of(world.bodies, one => (one.id, one.at))
   world.advance(0.02)
@@ -157,7 +157,7 @@ test "no spider jumps as the weather starts over" {
 }
 
 test "all that a spider can feel, climb or eat ends the weather's cycle as it began it" {
-  end = F32(weather_cycle_seconds)
+  end = F32(weather.cycle_seconds)
   (first, last) = (Weather(0), Weather(end))
   expect (first.sun - last.sun).length() < 0.01 and (first.cloud_x - last.cloud_x).abs() < 0.01
   for stem in stems.all {
