@@ -53,3 +53,21 @@ test "a spider that starves or grows old leaves its silk on the grass where it w
   expect (belly == 0) == (last.age + 0.1 <= lifespan)
   expect world.colony.fallen[land.patch_at(last.at.x)] == meals
 }
+
+// How high a spider that has just come down here on the water's edge gets in five minutes.
+fn height_reached(x: F32) -> F32 {
+  var world = World { dice: Dice(1) }, highest: F32 = 0
+  world.colony.add_founder(50, land.patch_at(x))
+  world.add_body(vec2(x, 0))
+  for _ in 0..3000 {
+    wander(edit world, 0, 0.1)
+    expect land.is_dry(world.bodies[0].at.x)
+    highest = max(highest, world.bodies[0].at.y)
+  }
+
+  highest
+}
+
+test "a spider that has sailed to the holm's shore walks up into the grass" {
+  expect height_reached(110.01) >= 1
+}
