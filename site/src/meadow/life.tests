@@ -71,3 +71,8 @@ fn height_reached(x: F32) -> F32 {
 test "a spider that has sailed to the holm's shore walks up into the grass" {
   expect height_reached(110.01) >= 1
 }
+
+test "there's no dry place from which a spider can't wander, and it never walks into the lake" {
+  x = land.x_in(each(land.dry_patches), each(0, 0.001, 0.5, 0.999))
+  expect height_reached(x) >= 1
+}
