@@ -307,10 +307,14 @@ test "close up, an island has three kinds of flower, and the lake has waves" {
   plants = stems.all.filter(stem => 110 < stem.foot.x < 135)
   petals = plants.map(stem => color(tab, on_head(stem, weather, vec2(0.45, -0.35)), camera))
   ears = plants.map(stem => color(tab, on_head(stem, weather, vec2(0.15, -1.2)), camera))
-  florets = plants.map(stem => color(tab, on_head(stem, weather, vec2(0.83, -0.55)), camera))
+  florets = plants.flat_map(
+    stem => [vec2(0.83, -0.55), vec2(-0.83, -0.55)].map(
+      floret => color(tab, on_head(stem, weather, floret), camera)
+    )
+  )
   expect petals.count(seen => min(seen.r, seen.b) > seen.g + 40) >= 3          // Violet asters.
   expect ears.count(seen => seen.b + 80 < seen.r < 190 and seen.g > 110) >= 3  // Brown foxtails.
-  expect florets.count(seen => seen.g > max(seen.b + 25, 170)) >= 3            // Pale cow parsley.
+  expect florets.count(seen => seen.g > max(seen.b + 25, 170)) >= 6            // Pale cow parsley.
 
   // Still water would mirror the woods, the mountains and the sky, each brighter than the last.
   // Waves break their edges up, so the water keeps turning dark again.

@@ -1,5 +1,5 @@
 // A spider's everyday life: it wanders, hunts, breeds and dies.
-import shading { clamp, vec2 }
+import shading { vec2 }
 import ../rules/colony { Colony, adds_fallen, leaves_others, loses_one }
 import ../rules/heredity { largest_mutation }
 import ../rules/spider { Spider }
@@ -118,10 +118,13 @@ fn hunt(edit world: World, index: Size, seconds: F32) {
 fn wander(edit world: World, index: Size, seconds: F32) {
   if not world.bodies[index].walk(seconds) or not world.dice.happens(0.5, seconds) { return }
   dart = vec2(world.dice.between(-1, 1), world.dice.between(-2, 2))
-  goal = world.bodies[index].at + dart
+  at = world.bodies[index].at
+  goal = at + dart
   skyline = land.height_at(goal.x)
-  if skyline < 1 or goal.x < 0 or goal.x >= land.width { return }
-  world.bodies[index].goal = vec2(goal.x, clamp(goal.y, 1, skyline))
+
+  // It keeps off the shingle, and one that has come down there only goes uphill.
+  if skyline <= min(land.height_at(at.x), 1) or goal.x < 0 or goal.x >= land.width { return }
+  world.bodies[index].goal = vec2(goal.x, min(max(goal.y, 1), skyline))
 }
 
 fn breed(edit world: World, mother: Size) {
