@@ -1,4 +1,5 @@
 import shading { vec2 }
+import ./dice { Dice }
 
 test "a portrait stays with one spider while others are born and die, and then outlives it" {
   var world = World.opening()
@@ -20,4 +21,23 @@ test "a tap picks the nearest spider, but none that's out of reach" {
   world = World.new(1)
   expect nearest(world, world.bodies[7].at, 2)?.body.id == world.bodies[7].id
   expect nearest(world, vec2(100, 100), 2) is none
+}
+
+test "an old spider that sails ashore and dies there, between two frames, wasn't taken by a fish" {
+  var world = World { dice: Dice(1) }
+  world.colony.add_founder(100, 4)
+  world.add_body(vec2(109.9, 0))
+  for _ in 0..3 {
+    world.colony.feed(0)
+    world.colony.pay_out(0)
+  }
+
+  expect world.colony.launch(0, takeoff.Air { breeze: 50, charge: 50 })
+  world.bodies[0].begin(:sailing)
+  world.bodies[0].age = 60
+  sailor = Portrait.of(world, world.bodies[0].id) else panic("it's in the world")
+
+  world.advance(1)
+  expect world.bodies.is_empty() and world.leaps.is_empty()
+  expect sailor.refreshed(world).story() == "Died in the grass"
 }
