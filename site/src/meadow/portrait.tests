@@ -41,3 +41,20 @@ test "an old spider that sails ashore and dies there, between two frames, wasn't
   expect world.bodies.is_empty() and world.leaps.is_empty()
   expect sailor.refreshed(world).story() == "Died in the grass"
 }
+
+// A frame is a second long at 10×, on a slow screen.
+test "of all the spiders that die in a frame, as many were taken by a fish as fish leapt" {
+  set_time_limit(5m)
+  var world = World.new(1), eaten = 0
+  for _ in 0..200 {
+    swimmers = world.bodies
+      .filter(one => one.activity is :flying(_) | :sailing)
+      .filter_map(one => Portrait.of(world, one.id))
+    world.advance(1)
+    taken = swimmers.count(one => one.refreshed(world).story() == "Taken by a fish")
+    expect taken == world.leaps.count(fish => fish.age < 0.95)
+    eaten += taken
+  }
+
+  expect eaten > 100
+}
