@@ -89,7 +89,7 @@ view Page() {
       }
     </header>
     <IslandNames/>
-    if session.followed is some(subject) and subject.is_alive { <Marker subject={subject}/> }
+    if session.followed is some(subject) and subject.is_alive() { <Marker subject={subject}/> }
     <footer>
       <CensusPanel/>
       if session.followed is some(subject) { <SpiderCard subject={subject}/> }

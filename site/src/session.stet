@@ -127,7 +127,7 @@ fn keep_following(is_pressed: Bool, seconds: F32) {
   subject = (@followed else return).refreshed(@world)
   @followed = subject
   @is_closing_in = @is_closing_in and @camera.zoom < following_zoom
-  if is_pressed or not subject.is_alive { return }
+  if is_pressed or not subject.is_alive() { return }
   if @is_closing_in {
     @camera.zoom_by(1 + seconds * 1.5, @camera.to_window(subject.body.at))
   }

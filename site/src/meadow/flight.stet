@@ -146,9 +146,9 @@ pub fn sail(edit world: World, index: Size, seconds: F32) {
   if land.is_dry(body.at.x) {
     touch_down(edit world, index)
   } else if body.elapsed > sailing_seconds {
-    x = body.at.x
+    (prey, x) = (body.id, body.at.x)
     way: F32 = if body.id % 2 == 0 { 1 } else { -1 }
-    world.leaps.push(Leap { x, span: way * world.dice.between(3, 6) })
+    world.leaps.push(Leap { prey, x, span: way * world.dice.between(3, 6) })
     world.remove(index)
   }
 }

@@ -6,8 +6,8 @@ pub const airborne_seconds: F32 = 0.9
 // The ripples outlast the fish.
 pub const lasts_seconds: F32 = 2.8
 
-// `span` is how far to the east it comes down, and may be negative.
-pub data Leap { x: F32, span: F32, age: F32 = 0 }
+// `prey` is the spider's id. `span` is how far to the east it comes down, and may be negative.
+pub data Leap { prey: Int, x: F32, span: F32, age: F32 = 0 }
 
 pub fn Leap.place_at(self, age: F32) -> Vec2 {
   along = age / airborne_seconds

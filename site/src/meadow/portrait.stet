@@ -5,6 +5,8 @@ import ../rules/takeoff
 import ./body { Body }
 import ./world { World }
 
+pub type Fate = alive | eaten | dead_in_grass
+
 pub data Portrait {
   body: Body,
   spider: Spider,
@@ -13,7 +15,7 @@ pub data Portrait {
   fear: Int,
   lift: Int,
   weight: Int,
-  is_alive: Bool = true,
+  fate: Fate = :alive,
 }
 
 pub fn Portrait.of(world: World, id: Int) -> Portrait? {
@@ -62,15 +64,20 @@ pub fn promising(world: World) -> Portrait? {
   Portrait.of(world, (try scores.max()).2)
 }
 
-// A spider that has died keeps its last portrait.
+pub fn Portrait.is_alive(self) -> Bool { @fate == :alive }
+
+// A spider that has died keeps its last portrait. A leap lasts longer than any frame, so if a fish
+// has just taken it, that fish is still there.
 pub fn Portrait.refreshed(self, world: World) -> Portrait {
-  Portrait.of(world, @body.id) else Portrait { ..self, is_alive: false }
+  if not @is_alive() { return self }
+  is_eaten = world.leaps.any(fish => fish.prey == @body.id)
+  Portrait.of(world, @body.id)
+    else Portrait { ..self, fate: if is_eaten { :eaten } else { :dead_in_grass } }
 }
 
 pub fn Portrait.story(self) -> Literal {
-  if not @is_alive {
-    return if @body.activity is :sailing { "Taken by a fish" } else { "Died in the grass" }
-  }
+  if @fate == :eaten { return "Taken by a fish" }
+  if @fate == :dead_in_grass { return "Died in the grass" }
 
   match @body.activity {
     :hunting => if @urge > @fear { "Hunting, and restless" } else { "Hunting, and content to stay" }

@@ -8,13 +8,15 @@ test "a portrait stays with one spider while others are born and die, and then o
   expect followed.story() == "Climbing a stem"
 
   while world.bodies.any(one => one.id == id) {
-    expect followed.is_alive and followed.spider.boldness == boldness
+    expect followed.is_alive() and followed.spider.boldness == boldness
     world.advance(0.5)
     followed = followed.refreshed(world)
   }
 
-  expect followed.story()
-    == (if followed.spider.is_aloft() { "Taken by a fish" } else { "Died in the grass" })
+  ending = if followed.spider.is_aloft() { "Taken by a fish" } else { "Died in the grass" }
+  expect followed.story() == ending
+  world.advance(5)
+  expect followed.refreshed(world).story() == ending
 }
 
 test "a tap picks the nearest spider, but none that's out of reach" {

@@ -26,7 +26,7 @@ pub view SpiderCard(subject: Portrait) {
       <span class={temper(spider.boldness)}>"Boldness {spider.boldness}"</span>
       ", generation {spider.generation}"
     </p>
-    if subject.is_alive {
+    if subject.is_alive() {
       <p>
         "{spider.meals.with_noun("meal", "meals")}, {subject.neighbors.with_noun("neighbor", "neighbors")}, "
         "{spider.threads} of {spider.silk + spider.threads} lengths out"
