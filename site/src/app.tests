@@ -422,6 +422,33 @@ test "a tap on a spider shows what it's weighing up, and a long press doesn't" {
   expect tab.count(css(".followed, .marker")) == 0
 }
 
+// A flier, well inside the window, whose lift is exactly its weight.
+fn balanced_flier(world: World) -> Body? {
+  for index, one in world.bodies {
+    spider = world.colony.spiders[index]
+    lift = takeoff.lift(spider.threads, world.weather.air_at(one.at))
+    is_in_view = 30 < one.at.x < 210 and 30 < one.at.y < 95
+    if is_in_view and lift == takeoff.weight(spider.meals) { return one }
+  }
+
+  none
+}
+
+test "the card's bar lights up when lift only just equals weight, since that's enough" {
+  set_time_limit(20m)
+  tab = open_meadow()
+  var world = World.opening()
+  play_until(tab, edit world, now => balanced_flier(now) is not none)
+  point_at(tab, (balanced_flier(world) else panic("it played until there was one")).at)
+  tab.pointer_down()
+  tab.pointer_up()
+  wait(100ms)
+
+  lift = (tab.attribute(css("label:last-child meter"), "value") else "").to_int() else 0
+  expect tab.attribute(css("label:last-child meter"), "max") == "{lift * 2}"
+  expect tab.count(css("label:last-child .tipped")) == 1
+}
+
 fn marked_point(tab: BrowserTab) -> Vec2 {
   ring = tab.bounding_box(css(".marker"))
   vec2(F32(ring.x + ring.width / 2.0), F32(ring.y + ring.height / 2.0))
