@@ -19,6 +19,9 @@ pub data Portrait {
 }
 
 pub fn Portrait.of(world: World, id: Int) -> Portrait? {
+  // A spider is only reported gone when it has.
+  claim (result is none) == not world.bodies.any(one => one.id == id)
+
   // The card's two bars tell the truth: they show whether this spider would launch where it is.
   claim if result is some(shown) {
     any index in 0..min(world.bodies.size, world.colony.spiders.size) {
@@ -26,9 +29,14 @@ pub fn Portrait.of(world: World, id: Int) -> Portrait? {
         and shown.spider == world.colony.spiders[index]
         and shown.neighbors == world.colony.neighbors(index)
         and world.colony.is_ready(index, world.weather.air_at(world.bodies[index].at))
-          == (not shown.spider.is_aloft()
-            and shown.urge > shown.fear
-            and shown.lift >= shown.weight)
+          == (not shown.spider.is_aloft() and shown.is_willing() and shown.is_lifted())
+        and shown.is_willing()
+          == world.colony.wants_to_leave(index, world.weather.air_at(world.bodies[index].at))
+        and shown.is_lifted() == takeoff.can_lift(
+          shown.spider.threads,
+          shown.spider.meals,
+          world.weather.air_at(world.bodies[index].at),
+        )
     }
   }
 
@@ -66,6 +74,10 @@ pub fn promising(world: World) -> Portrait? {
 
 pub fn Portrait.is_alive(self) -> Bool { @fate == :alive }
 
+pub fn Portrait.is_willing(self) -> Bool { @urge > @fear }
+
+pub fn Portrait.is_lifted(self) -> Bool { @lift > @weight }
+
 // A spider that has died keeps its last portrait. A leap lasts longer than any frame, so if a fish
 // has just taken it, that fish is still there.
 pub fn Portrait.refreshed(self, world: World) -> Portrait {
@@ -80,10 +92,10 @@ pub fn Portrait.story(self) -> Literal {
   if @fate == :dead_in_grass { return "Died in the grass" }
 
   match @body.activity {
-    :hunting => if @urge > @fear { "Hunting, and restless" } else { "Hunting, and content to stay" }
+    :hunting => if @is_willing() { "Hunting, and restless" } else { "Hunting, and content to stay" }
     :approaching(_) => "Looking for a stem"
     :climbing(_) => "Climbing a stem"
-    :tiptoeing(_) => if @urge > @fear {
+    :tiptoeing(_) => if @is_willing() {
       "On tiptoe, waiting for lift"
     } else {
       "Having second thoughts"

@@ -31,17 +31,27 @@ pub view SpiderCard(subject: Portrait) {
         "{spider.meals.with_noun("meal", "meals")}, {subject.neighbors.with_noun("neighbor", "neighbors")}, "
         "{spider.threads} of {spider.silk + spider.threads} lengths out"
       </p>
-      <Balance label="Urge against fear" push={subject.urge} pull={subject.fear}/>
-      <Balance label="Lift against weight" push={subject.lift} pull={subject.weight}/>
+      <Balance
+        label="Urge against fear"
+        push={subject.urge}
+        pull={subject.fear}
+        is_tipped={subject.is_willing()}
+      />
+      <Balance
+        label="Lift against weight"
+        push={subject.lift}
+        pull={subject.weight}
+        is_tipped={subject.is_lifted()}
+      />
     }
   </section>
 }
 
 // The bar passes its middle mark when `push` is the greater.
-view Balance(label: Str, push: Int, pull: Int) {
+view Balance(label: Str, push: Int, pull: Int, is_tipped: Bool) {
   <label>
     {label}
-    <span class="balance" class.tipped={push > pull}>
+    <span class="balance" class.tipped={is_tipped}>
       <meter max={max(push + pull, 1)} value={push}></meter>
     </span>
   </label>
