@@ -76,7 +76,7 @@ pub fn Portrait.is_alive(self) -> Bool { @fate == :alive }
 
 pub fn Portrait.is_willing(self) -> Bool { @urge > @fear }
 
-pub fn Portrait.is_lifted(self) -> Bool { @lift > @weight }
+pub fn Portrait.is_lifted(self) -> Bool { @lift >= @weight }
 
 // A spider that has died keeps its last portrait. A leap lasts longer than any frame, so if a fish
 // has just taken it, that fish is still there.
