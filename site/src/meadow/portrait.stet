@@ -18,25 +18,31 @@ pub data Portrait {
   fate: Fate = :alive,
 }
 
+// Each figure is this spider's own, in the air where it is, and each bar is lit when the rule says.
+spec fn Portrait.is_true_of(self, world: World, index: Int) -> Bool {
+  require 0 <= index < min(world.bodies.size, world.colony.spiders.size)
+
+  (one, air) = (world.colony.spiders[index], world.weather.air_at(world.bodies[index].at))
+  @is_alive()
+    and identical(@body, world.bodies[index])
+    and @spider == one
+    and @neighbors == world.colony.neighbors(index)
+    and @urge == takeoff.urge(one.boldness, one.meals, world.colony.neighbors(index))
+    and @fear == takeoff.fear(one.boldness, air)
+    and @lift == takeoff.lift(one.threads, air)
+    and @weight == takeoff.weight(one.meals)
+    and @is_willing() == world.colony.wants_to_leave(index, air)
+    and @is_lifted() == takeoff.can_lift(one.threads, one.meals, air)
+    and world.colony.is_ready(index, air) == (not one.is_aloft() and @is_willing() and @is_lifted())
+}
+
 pub fn Portrait.of(world: World, id: Int) -> Portrait? {
   // A spider is only reported gone when it has.
   claim (result is none) == not world.bodies.any(one => one.id == id)
 
-  // The card's two bars tell the truth: they show whether this spider would launch where it is.
   claim if result is some(shown) {
     any index in 0..min(world.bodies.size, world.colony.spiders.size) {
-      world.bodies[index].id == id
-        and shown.spider == world.colony.spiders[index]
-        and shown.neighbors == world.colony.neighbors(index)
-        and world.colony.is_ready(index, world.weather.air_at(world.bodies[index].at))
-          == (not shown.spider.is_aloft() and shown.is_willing() and shown.is_lifted())
-        and shown.is_willing()
-          == world.colony.wants_to_leave(index, world.weather.air_at(world.bodies[index].at))
-        and shown.is_lifted() == takeoff.can_lift(
-          shown.spider.threads,
-          shown.spider.meals,
-          world.weather.air_at(world.bodies[index].at),
-        )
+      world.bodies[index].id == id and shown.is_true_of(world, index)
     }
   }
 
