@@ -39,7 +39,7 @@ hillside lands at the height where it meets it.
 ### Where the proofs stop
 
 - They take on trust the formulas for the weather, the air at a place, a stem's tip and the patch that a place is on. The formulas for urge, fear, lift and weight are the rule itself, and are only held to the limits above.
-- They're about the world as it's made and stepped. The compiler checks that the page has no other way to launch, feed, land, hatch or kill a spider. But a `World`'s fields are public, so new code could still overwrite one. Today the page only moves the balloon.
+- They're about the world as it's made and stepped. The page has its world in a `Terrarium`, through which it can only let time pass and move the balloon. Inside meadow/, the compiler checks that there's no other way to launch, feed, land, hatch or kill a spider, or to spend its silk. That a step gives each spider one turn, and does nothing else to it, is only tested.
 - They say nothing of a step that panics. Indexes, and that every dry patch has a stem, are checked at run time.
 - They end at the figures and the lists. What the panels and the shaders make of those is only tested.
 

@@ -60,7 +60,7 @@ task play {
       F32(min(now - last_frame, longest_frame_ms) / 1000.0),
       F32(max(canvas.width, 1)) / F32(max(canvas.height, 1)),
     )
-    painter.draw(canvas, session.camera, session.world)
+    painter.draw(canvas, session.camera, session.terrarium.world)
     last_frame = now
   }
 }

@@ -4,7 +4,7 @@ import extra/gestures
 import ./camera { Camera }
 import ./meadow/census { Census }
 import ./meadow/portrait { Portrait }
-import ./meadow/world { World }
+import ./meadow/terrarium { Terrarium }
 
 const longest_tap_ms = 300.0
 const following_zoom: F32 = 3
@@ -12,7 +12,7 @@ const census_seconds = 0.5
 const history_seconds = 5.0
 const history_size = 180
 
-pub var world = World.opening()
+pub var terrarium = Terrarium()
 pub var camera = Camera(F32(max(Window.size().0, 1)) / F32(max(Window.size().1, 1)))
 pub var followed: Portrait? = none
 var is_closing_in = false
@@ -21,7 +21,7 @@ pub var speed = 1
 pub var is_paused = Window.matches_media("(prefers-reduced-motion: reduce)")
 
 // `history` has a census from every few seconds of the world's last quarter of an hour.
-pub var latest = Census(@world.colony)
+pub var latest = Census(@terrarium.world.colony)
 pub var history: List<Census> = [@latest]
 var census_age: F32 = 0
 
@@ -35,20 +35,22 @@ pub fn tick(seconds: F32, aspect: F32) {
   @camera.resize(aspect)
   is_pressed = @pointers.count() == 1
   if is_pressed and @hand is some(point) { scroll_toward(point, seconds) }
-  @world.balloon.follow(@hand.map(point => @camera.to_world(point)), is_pressed, seconds)
+  @terrarium.move_balloon(@hand.map(point => @camera.to_world(point)), is_pressed, seconds)
   if not @is_paused { advance(seconds * F32(@speed)) }
   keep_following(is_pressed, seconds)
 
   // Figures that changed at every frame would be unreadable.
   @census_age += seconds
-  if @census_age >= census_seconds { (@latest, @census_age) = (Census(@world.colony), 0) }
+  if @census_age >= census_seconds {
+    (@latest, @census_age) = (Census(@terrarium.world.colony), 0)
+  }
 }
 
 fn advance(seconds: F32) {
-  period = (@world.time / history_seconds).floor()
-  @world.advance(seconds)
-  if (@world.time / history_seconds).floor() == period { return }
-  @history.push(Census(@world.colony))
+  period = (@terrarium.world.time / history_seconds).floor()
+  @terrarium.advance(seconds)
+  if (@terrarium.world.time / history_seconds).floor() == period { return }
+  @history.push(Census(@terrarium.world.colony))
   if @history.size > history_size { _ = @history.remove(0) }
 }
 
@@ -78,8 +80,11 @@ pub fn move(event: PointerEvent) {
 // A quick tap picks a spider to follow. A longer press was only rubbing the balloon.
 pub fn lift(event: PointerEvent) {
   if @pointers.lift(event) and event.time_stamp - @pressed_at_ms < longest_tap_ms {
-    @followed =
-      portrait.nearest(@world, @camera.to_world(point_of(event)), 1 + @camera.size().y * 0.02)
+    @followed = portrait.nearest(
+      @terrarium.world,
+      @camera.to_world(point_of(event)),
+      1 + @camera.size().y * 0.02,
+    )
   }
 }
 
@@ -117,14 +122,14 @@ fn scroll_toward(point: Vec2, seconds: F32) {
 // ## Following a spider
 
 pub fn follow_a_climber() {
-  (@followed, @is_closing_in) = (portrait.promising(@world), true)
+  (@followed, @is_closing_in) = (portrait.promising(@terrarium.world), true)
 }
 
 pub fn stop_following() { (@followed, @is_closing_in) = (none, false) }
 
 // The camera holds still during a press, so that the balloon stays where it's put.
 fn keep_following(is_pressed: Bool, seconds: F32) {
-  subject = (@followed else return).refreshed(@world)
+  subject = (@followed else return).refreshed(@terrarium.world)
   @followed = subject
   @is_closing_in = @is_closing_in and @camera.zoom < following_zoom
   if is_pressed or not subject.is_alive() { return }
