@@ -40,18 +40,18 @@ hillside lands at the height where it meets it.
 
 - They take on trust the formulas for the weather, the air at a place, a stem's tip and the patch that a place is on. The formulas for urge, fear, lift and weight are the rule itself, and are only held to the limits above.
 - They're about the world as it's made and stepped. The page has its world in a `Terrarium`, through which it can only let time pass and move the balloon. Inside meadow/, the compiler checks that there's no other way to launch, feed, land, hatch or kill a spider, or to spend its silk. That a step gives each spider one turn, and does nothing else to it, is only tested.
-- They say nothing of a step that panics. Indexes, and that every dry patch has a stem, are checked at run time.
+- They say nothing of a step that panics. Indexes, that a spider which sets out is on a patch with a stem, and that no chance is over 1 are checked at run time.
 - They end at the figures and the lists. What the panels and the shaders make of those is only tested.
 
 ## What's only tested
 
-- The air that a spider feels and the edges of the patches, against figures worked out by hand.
+- The air that a spider feels, a stem's tip and the edges of the patches, against figures worked out by hand.
 - That the dice are fair, so each change in boldness is as likely, and that every place starts with the same mix of spiders.
 - When a spider sets out, gives up, breeds and dies, and that each gets one turn in a step.
-- That a flier can't steer, and that no spider jumps. Jumps are looked for over five minutes from one seed, with no balloon.
+- That a flier can't steer, and that no spider jumps. Jumps are looked for in runs from one seed: with no balloon, with one that's swung about, and as the weather starts over.
 - That flights end, the spiders neither die out nor overrun the meadow, and the islands grow more timid than the meadow. These are runs of some minutes, from up to three seeds.
 - The weather, the midges, the balloon, the camera, the census's table, and the words and figures on the page.
-- The picture. Page tests look for the sky, sun, reflections, waves, grass, stems, three kinds of flower head, spiders, silk in the air and on the grass, thundercloud, sparks, midges, fish, their rings and the balloon, and at night for the dark, the moon and the stars. That flowers close and that silk silvers the grass are tested of the shaders' formulas, on the CPU. The thin high clouds and the glitter on the lake have only been looked at.
+- The picture. Page tests look for the sky, sun, high clouds, reflections, waves, glitter, grass, stems, three kinds of flower head, spiders, silk in the air and on the grass, thundercloud, sparks, midges, fish, their rings and the balloon, and at night for the dark, the moon and the stars. That flowers close and that silk silvers the grass are tested of the shaders' formulas, on the CPU.
 
 It has only been run on a software GPU, so its frame rate on a real one is unmeasured.
 

@@ -97,6 +97,18 @@ fn expect_landscape(tab: BrowserTab, world: World) {
   expect showing > tall.size / 2
 }
 
+// The dawn lights a high cloud, and lays a path of glitter on the lake under the sun.
+fn expect_dawn_light(tab: BrowserTab) {
+  redness_of_cloud = typical(tab, vec2(124, 85), seen => seen.r)
+  expect redness_of_cloud > typical(tab, vec2(155, 85), seen => seen.r) + 40
+
+  gleams = [F32(168), 200].map(x => {
+    List.filled_by(40, k => color(tab, vec2(x, -12 - F32(k) * 0.3))).count(seen => seen.r > 225)
+  })
+
+  expect gleams[0] >= 5 and gleams[1] == 0
+}
+
 fn expect_spiders(tab: BrowserTab, world: World) {
   spiders = world.colony.spiders
   timid = color(tab, abdomen(loneliest(world, index => spiders[index].boldness < 42)))
@@ -146,6 +158,7 @@ test "the first picture has the land, the weather and the spiders where the worl
   (tab, world) = (open_meadow(), World.opening())
   draw_frame(tab)
   expect_landscape(tab, world)
+  expect_dawn_light(tab)
   expect_air(tab, world)
   expect_spiders(tab, world)
   expect_fallen_silk(tab, world)

@@ -56,8 +56,9 @@ pub fn live(edit world: World, index: Size, seconds: F32) {
     (world.colony.aloft() > old world.colony.aloft()) == is_ready
   }
 
-  // Any spiderlings that hatch are its own.
+  // Any spiderlings that hatch are its own, and have had their roll.
   claim takes_after(old world.colony.spiders, world.colony.spiders, index)
+  claim never uses Colony.hatch except [breed]
 
   // It makes one length of silk at most, and only if it catches a midge.
   claim world.colony.made - old world.colony.made

@@ -46,6 +46,8 @@ pub fn nearest(at: Vec2) -> Stem? {
   by_patch[land.patch_at(at.x)].min_by(stem => ((stem.foot - at).length() * 100).to_int_clamped())
 }
 
+expect land.dry_patches.all(patch => not by_patch[patch].is_empty())
+
 // A stem is a curve that sets out toward this point, and then bends over to its tip.
 pub fn Stem.knee(self) -> Vec2 { @foot + vec2(@lean * 0.2, 0.55) * @length }
 
@@ -59,4 +61,18 @@ pub fn Stem.tip(self, weather: Weather) -> Vec2 {
 // `along` runs from 0 at the foot to 1 at the tip.
 pub fn Stem.point_at(self, along: F32, weather: Weather) -> Vec2 {
   @foot.mix(@knee(), along).mix(@knee().mix(@tip(weather), along), along)
+}
+
+// The launch rule's proof takes `tip` on trust, so these are worked out by hand.
+test "a stem stands straight in a calm, and bends with the wind and toward the balloon" {
+  stem = Stem { foot: vec2(0, 10), length: 10, lean: 0 }
+  calm = Weather { ..Weather(0), wind: 0, gust_drift: 0 }
+  (weather, tip) = each(
+    (calm, vec2(0, 20)),
+    (Weather { ..calm, wind: 1 }, vec2(1.751, 19.645)),
+    (Weather { ..calm, balloon_at: vec2(-30, 15.5), balloon_charge: 1 }, vec2(-1.72, 19.658)),
+  )
+  expect (stem.tip(weather) - tip).length() < 0.01
+  expect stem.point_at(0, weather) == stem.foot
+  expect (stem.point_at(1, weather) - tip).length() < 0.01
 }

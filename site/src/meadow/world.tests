@@ -127,6 +127,38 @@ test "no spider jumps, even as it crosses from the low east edge to the high wes
   expect crossings > 20
 }
 
+// A balloon tows fliers and whips stems about, so each spider is held to what's carrying it.
+test "no spider jumps under a balloon that's swung all over the world, and off it" {
+  set_time_limit(5m)
+  var world = World.opening(), dice = Dice(5), hand = Vec2.zero(), fastest: F32 = 0
+  for step in 0..1500 {
+    if step % 25 == 0 {
+      hand = shading.vec2(dice.between(-20, 260), dice.between(-30, 90))
+    }
+
+    world.balloon.follow(hand, true, 0.1)
+    (before, earlier) = (Map.of(world.bodies, one => (one.id, one)), world.weather)
+    world.advance(0.1)
+    expect_bodies_to_match(world)
+    for one in world.bodies {
+      was = before.get(one.id) else continue
+      across = (one.at.x - was.at.x).abs()
+      moved = shading.vec2(min(across, land.width - across), one.at.y - was.at.y).length()
+      carried: F32 = match was.activity {
+        :hunting | :approaching(_) | :sailing => 0.48
+        :climbing(stem) | :tiptoeing(stem) | :descending(stem) =>
+          0.7 + (stem.tip(world.weather) - stem.tip(earlier)).length()
+        :flying(_) => one.velocity.length() * 0.1
+      }
+
+      expect moved < carried + 0.001
+      fastest = max(fastest, one.velocity.length())
+    }
+  }
+
+  expect 25 < fastest < 60
+}
+
 test "every spider lives through each step just once, whoever is born or dies around it" {
   var world = World.opening(), deaths = 0, births = 0
   for _ in 0..100 {
