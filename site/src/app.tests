@@ -435,6 +435,18 @@ test "a tap on a spider shows what it's weighing up, and a long press doesn't" {
   expect tab.count(css(".followed, .marker")) == 0
 }
 
+test "a click of the menu's button doesn't pick a spider" {
+  set_time_limit(20m)
+  tab = open_meadow()
+  point_at(tab, loneliest(World.opening(), _ => true).at)
+  tab.right_click(css("canvas"))
+  expect tab.count(css(".followed")) == 0
+
+  tab.pointer_down()
+  tab.pointer_up()
+  expect tab.count(css(".followed")) == 1
+}
+
 // A flier, well inside the window, whose lift is exactly its weight.
 fn balanced_flier(world: World) -> Body? {
   for index, one in world.bodies {
