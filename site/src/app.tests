@@ -435,11 +435,20 @@ test "a tap on a spider shows what it's weighing up, and a long press doesn't" {
   expect tab.count(css(".followed, .marker")) == 0
 }
 
-test "a click of the menu's button doesn't pick a spider" {
+test "no click that asks for the browser's menu picks a spider" {
   set_time_limit(20m)
   tab = open_meadow()
   point_at(tab, loneliest(World.opening(), _ => true).at)
-  tab.right_click(css("canvas"))
+  if each(true, false) {
+    // This is how a Mac with one button asks.
+    tab.key_down("ctrl")
+    tab.pointer_down()
+    tab.pointer_up()
+    tab.key_up("ctrl")
+  } else {
+    tab.right_click(css("canvas"))
+  }
+
   expect tab.count(css(".followed")) == 0
 
   tab.pointer_down()
