@@ -63,7 +63,9 @@ fn share_of(x: F64, y: F64, event: PointerEvent) -> Vec2 {
 
 fn point_of(event: PointerEvent) -> Vec2 { share_of(event.x, event.y, event) }
 
+// A press that opens the browser's menu isn't for the meadow, and its release may never be heard.
 pub fn press(event: PointerEvent) {
+  if event.button != 0 or event.ctrl { return }
   @pointers.press(event)
   @pressed_at_ms = event.time_stamp
   @hand = point_of(event)
