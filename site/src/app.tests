@@ -225,6 +225,24 @@ test "the balloon is under the pointer, and glows when it's pressed, even after 
   expect color(tab, place + vec2(8, 0)).b > color(tab, place + vec2(36, 0)).b + 25
 }
 
+test "the keys alone can hold the balloon, rub it, move it and let it go" {
+  set_time_limit(20m)
+  tab = open_meadow()
+  tab.press("b")
+  for _ in 0..12 { tab.press("up") }
+  wait(1s)
+  draw_frame(tab)
+  place = Camera().to_world(vec2(0.5, 0.2))
+  rubber = color(tab, place)
+  expect rubber.r > rubber.b + 100
+  expect color(tab, place - vec2(8, 0)).b > color(tab, place - vec2(36, 0)).b + 25
+
+  tab.press("b")
+  wait(1s)
+  draw_frame(tab)
+  expect color(tab, place).b > color(tab, place).r
+}
+
 // Plays the page and the test's own world alike, a frame at a time, until `is_done`.
 fn play_until(tab: BrowserTab, edit world: World, is_done: fn(World) -> Bool) {
   tab.click("Play")
