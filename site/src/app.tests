@@ -501,6 +501,29 @@ test "the card's bar lights up when lift only just equals weight, since that's e
   expect tab.count(css("label:last-child .tipped")) == 1
 }
 
+test "the keys reach the spiders that a pointer does, on each hillside and in the air" {
+  set_time_limit(20m)
+  (tab, world) = (open_meadow(), World.opening())
+  for (across, down) in [(-16, 4), (0, 10), (6, 10), (11, 10), (18, 7), (-10, -6)] {
+    tab.press("b")
+    for _ in 0..across.abs() {
+      tab.press(if across < 0 { "left" } else { "right" })
+    }
+
+    for _ in 0..down.abs() {
+      tab.press(if down < 0 { "up" } else { "down" })
+    }
+
+    tab.press("f")
+
+    // Each press moves the balloon by a fortieth of the window.
+    place = Camera().to_world(vec2(F32(across), F32(down)) / 40 + 0.5)
+    wanted = world.bodies.min_by(one => ((one.at - place).length() * 1000).to_int_clamped())
+      else panic("there are spiders")
+    expect (marked_point(tab) - Camera().to_window(wanted.at) * window).length() < 1
+  }
+}
+
 fn marked_point(tab: BrowserTab) -> Vec2 {
   ring = tab.bounding_box(css(".marker"))
   vec2(F32(ring.x + ring.width / 2.0), F32(ring.y + ring.height / 2.0))
