@@ -11,6 +11,7 @@ spiders are orange and timid ones are blue, and after a few minutes the islands 
 - **Your pointer is a balloon.** Wave it or hold it down to charge it, lift a hillside's spiders, and tow them where you like.
 - **Tap a spider** to follow it, and see its urge against its fear, and its lift against its weight.
 - **Scroll or pinch** to zoom. To pan, use the arrow keys or two fingers, or hold the balloon at an edge.
+- **With only a keyboard,** press B to hold the balloon, move it with the arrow keys, and press F to follow the spider nearest to it.
 - **Hurry time** to watch the generations pass. If your browser asks for less motion, the page starts paused.
 
 ```sh

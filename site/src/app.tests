@@ -227,12 +227,15 @@ test "the balloon is under the pointer, and glows when it's pressed, even after 
 
 test "the keys alone can hold the balloon, rub it, move it and let it go" {
   set_time_limit(20m)
-  tab = open_meadow()
+  (tab, place) = (open_meadow(), Camera().to_world(vec2(0.5, 0.2)))
+  draw_frame(tab)
+  bare = color(tab, place)
+
   tab.press("b")
+  expect tab.is_visible("The arrows move the balloon. F follows the nearest spider, and B lets go.")
   for _ in 0..12 { tab.press("up") }
   wait(1s)
   draw_frame(tab)
-  place = Camera().to_world(vec2(0.5, 0.2))
   rubber = color(tab, place)
   expect rubber.r > rubber.b + 100
   expect color(tab, place - vec2(8, 0)).b > color(tab, place - vec2(36, 0)).b + 25
@@ -240,7 +243,7 @@ test "the keys alone can hold the balloon, rub it, move it and let it go" {
   tab.press("b")
   wait(1s)
   draw_frame(tab)
-  expect color(tab, place).b > color(tab, place).r
+  expect color(tab, place) == bare
 }
 
 // Plays the page and the test's own world alike, a frame at a time, until `is_done`.

@@ -1,8 +1,9 @@
 // What the page knows: the world, and how the viewer is looking at it.
-import shading { Vec2, sign, smoothstep, vec2 }
+import shading { Vec2, saturate, sign, smoothstep, vec2 }
 import extra/gestures
 import ./camera { Camera }
 import ./meadow/census { Census }
+import ./meadow/land
 import ./meadow/portrait { Portrait }
 import ./meadow/terrarium { Terrarium }
 
@@ -30,12 +31,17 @@ var hand: Vec2? = none
 var pointers = gestures.Pointers.new()
 var pressed_at_ms = 0.0
 
+// The point at which the keyboard holds the balloon down, while it does.
+var keyed_hand: Vec2? = none
+pub live keys_hold_balloon = @keyed_hand is not none
+
 // `seconds` have passed since the last frame, and `aspect` is the window's width over its height.
 pub fn tick(seconds: F32, aspect: F32) {
   @camera.resize(aspect)
-  is_pressed = @pointers.count() == 1
-  if is_pressed and @hand is some(point) { scroll_toward(point, seconds) }
-  @terrarium.move_balloon(@hand.map(point => @camera.to_world(point)), is_pressed, seconds)
+  is_pressed = @keys_hold_balloon or @pointers.count() == 1
+  grip = if @keys_hold_balloon { @keyed_hand } else { @hand }
+  if is_pressed and grip is some(point) { scroll_toward(point, seconds) }
+  @terrarium.move_balloon(grip.map(point => @camera.to_world(point)), is_pressed, seconds)
   if not @is_paused { advance(seconds * F32(@speed)) }
   keep_following(is_pressed, seconds)
 
@@ -67,6 +73,7 @@ fn point_of(event: PointerEvent) -> Vec2 { share_of(event.x, event.y, event) }
 pub fn press(event: PointerEvent) {
   if event.button != 0 or event.ctrl { return }
   @pointers.press(event)
+  @keyed_hand = none
   @pressed_at_ms = event.time_stamp
   @hand = point_of(event)
 }
@@ -99,6 +106,21 @@ pub fn turn_wheel(event: PointerEvent) {
   move_camera(gestures.wheel(event, always_zooms: true), event)
 }
 
+// ## The keyboard
+
+pub fn toggle_balloon() {
+  @keyed_hand = if @keys_hold_balloon { none } else { vec2(0.5, 0.5) }
+}
+
+// An arrow key moves the balloon if the keys hold it, and otherwise the camera.
+pub fn steer(way: Vec2) {
+  if @keyed_hand is some(point) {
+    @keyed_hand = (point + way * 0.025).map(saturate)
+  } else {
+    pan(way * -0.1)
+  }
+}
+
 // ## The camera
 
 fn move_camera(motion: gestures.Motion, event: PointerEvent) {
@@ -107,7 +129,7 @@ fn move_camera(motion: gestures.Motion, event: PointerEvent) {
 }
 
 // Looking elsewhere lets go of the spider, or the camera would only swing back to it.
-pub fn pan(by: Vec2) {
+fn pan(by: Vec2) {
   if by != Vec2.zero() { stop_following() }
   @camera.drag(by)
 }
@@ -123,8 +145,14 @@ fn scroll_toward(point: Vec2, seconds: F32) {
 
 // ## Following a spider
 
-pub fn follow_a_climber() {
-  (@followed, @is_closing_in) = (portrait.promising(@terrarium.world), true)
+// A balloon that the keys hold stands for a tap, and is let go. Without one, the page chooses.
+pub fn follow_one() {
+  if @keyed_hand is some(point) {
+    @followed = portrait.nearest(@terrarium.world, @camera.to_world(point), land.width)
+    @keyed_hand = none
+  } else {
+    (@followed, @is_closing_in) = (portrait.promising(@terrarium.world), true)
+  }
 }
 
 pub fn stop_following() { (@followed, @is_closing_in) = (none, false) }

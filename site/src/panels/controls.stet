@@ -1,4 +1,4 @@
-// The buttons and keys for time and the camera.
+// The buttons and keys for time, the camera and the balloon.
 import icons { Icon }
 import shading { vec2 }
 import widgets/dialog
@@ -10,20 +10,21 @@ import ./guide { Guide }
 
 const speeds = [1, 3, 10]
 
-type Action = pause | speed(Int) | follow | zoom_in | zoom_out | west | east | up | down
+type Action = pause | speed(Int) | balloon | follow | zoom_in | zoom_out | west | east | up | down
 
 const commands: List<Command<Action>> = [
   Command { id: Action.pause, label: "Pause or play", keys: "p" },
   Command { id: Action.speed(1), label: "Real time", keys: "1" },
   Command { id: Action.speed(3), label: "Faster", keys: "2" },
   Command { id: Action.speed(10), label: "Fastest", keys: "3" },
+  Command { id: Action.balloon, label: "Hold the balloon, or let it go", keys: "b" },
   Command { id: Action.follow, label: "Follow a spider", keys: "f" },
   Command { id: Action.zoom_in, label: "Zoom in", keys: "i" },
   Command { id: Action.zoom_out, label: "Zoom out", keys: "o" },
-  Command { id: Action.west, label: "Look west", keys: "left" },
-  Command { id: Action.east, label: "Look east", keys: "right" },
-  Command { id: Action.up, label: "Look up", keys: "up" },
-  Command { id: Action.down, label: "Look down", keys: "down" },
+  Command { id: Action.west, label: "Move west", keys: "left" },
+  Command { id: Action.east, label: "Move east", keys: "right" },
+  Command { id: Action.up, label: "Move up", keys: "up" },
+  Command { id: Action.down, label: "Move down", keys: "down" },
 ]
 
 var listener = shortcuts.Listener()
@@ -36,13 +37,14 @@ fn perform(chosen: Action) {
   match chosen {
     :pause => session.toggle_pause()
     :speed(times) => session.set_speed(times)
-    :follow => session.follow_a_climber()
+    :balloon => session.toggle_balloon()
+    :follow => session.follow_one()
     :zoom_in => session.zoom_by(2)
     :zoom_out => session.zoom_by(0.5)
-    :west => session.pan(vec2(0.1, 0))
-    :east => session.pan(vec2(-0.1, 0))
-    :up => session.pan(vec2(0, 0.1))
-    :down => session.pan(vec2(0, -0.1))
+    :west => session.steer(vec2(-1, 0))
+    :east => session.steer(vec2(1, 0))
+    :up => session.steer(vec2(0, -1))
+    :down => session.steer(vec2(0, 1))
   }
 }
 

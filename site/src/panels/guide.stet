@@ -20,5 +20,6 @@ pub view Guide() {
     <li>"Run at 10× for a minute, and see whether the islands turn blue."</li>
     <li>"Then try the balloon on a blue island."</li>
     <li>"Tap a spider to follow it. Scroll or pinch to look closer."</li>
+    <li>"With no pointer, press B to hold the balloon."</li>
   </ul>
 }
