@@ -51,10 +51,11 @@ main > footer { inset: auto 0.6rem 0.6rem; display: flex; flex-wrap: wrap; gap: 
 dialog { pointer-events: auto; user-select: text; background: #111c33; }
 dialog p { color: inherit; }
 
-/* On a small screen the panels shrink, so that they stay on the water. */
+/* On a small screen the panels shrink, so that they stay on the water. They may still cover an
+   island's name, which mustn't show through their figures. */
 @media (max-width: 640px), (max-height: 560px) {
-  .panel { font-size: 0.68rem; }
-  .census { padding: 0.3rem 0.5rem 0.3rem 0.2rem; gap: 0.4rem; }
+  .panel { font-size: 0.68rem; background: #16233f; }
+  .census { padding: 0.3rem 0.5rem 0.3rem 0.2rem; gap: 0.1rem; }
   .census :is(th, td) { padding: 0 0.25rem; }
   .census td:last-child { min-width: 0; }
   .census dl > div { width: 6.6rem; }
