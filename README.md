@@ -20,6 +20,12 @@ stet prove   # proves the rules
 stet test    # runs the tests, which takes a few minutes since some draw on a software GPU
 ```
 
+## Questions for the owner
+
+- **Should silk be made and lost?** The brief doesn't say, so here meals make it and weather wears it away. The alternative is a fixed stock, which spiders would have to get back from the grass.
+- **Should the world's two edges be the same height?** The east edge joins the west one, where the ground is higher, and a flier that's blown into that hillside lands at the height where it meets it. The two are never seen side by side, and matching them would reshape a hill.
+- **May the decorations change in one frame?** The weather's clock starts over every 100 days, which is twenty minutes at 10×. The wind, the stems and the seasons carry on smoothly, but the clouds' shapes, the ripples and the sparks don't. Hiding that would take a fade.
+
 ## The rules, which are proved
 
 - **A spider launches only when it wants to leave and its threads can lift its weight.** One on tiptoe goes exactly when its urge is greater than its fear and its lift is at least its weight, in the air at its stem's tip at that moment. The crowd that it feels is the true count on its patch. Nothing else puts a spider in the air, and none is adrift that hasn't launched.
@@ -29,13 +35,9 @@ stet test    # runs the tests, which takes a few minutes since some draw on a so
 - **Silk falls where its spider is.** A flier keeps its threads until it lands, and then they all fall on that patch. A dead spider's silk falls on the patch where it dies.
 - **Offspring inherit their boldness with only small changes.** It runs from 0 to 100, and never changes in a spider's life. A spiderling has its mother's, plus a roll of its own from -6 to 6, as far as that range allows.
 - **One spider's turn changes no other's** meals, silk, boldness or patch.
-- **The figures are the true ones.** The census counts the spiders adrift and the silk in each of its three places, which add up to all that's left. A followed spider's urge, fear, lift and weight agree with the launch rule. The picture is handed as many threads as there are lengths in the air and on the ground.
+- **The figures are the true ones.** The census counts the spiders adrift and the silk in each of its three places, which add up to all that's left. A followed spider's urge, fear, lift and weight are those of the launch rule, and each bar is marked to light exactly when its half of the rule is met. The picture is handed as many threads as there are lengths in the air and on the ground.
 
-The brief doesn't say where silk comes from or goes, so here meals make it and weather wears it away.
 Threads count as in the air once they're let out, and silk on the lake counts as on the ground.
-
-The world's east edge joins its west one, where the ground is higher. A flier that's blown into that
-hillside lands at the height where it meets it.
 
 ### Where the proofs stop
 
@@ -48,10 +50,11 @@ hillside lands at the height where it meets it.
 
 - The air that a spider feels, a stem's tip and the edges of the patches, against figures worked out by hand.
 - That the dice are fair, so each change in boldness is as likely, and that every place starts with the same mix of spiders.
-- When a spider sets out, gives up, breeds and dies, and that each gets one turn in a step.
+- When a spider sets out, gives up, breeds and dies, that it can wander from any shore, and that each gets one turn in a step.
+- That silk wears away at the same rate when time is hurried, and that a spider's card says truly how it died.
 - That a flier can't steer, and that no spider jumps. Jumps are looked for in runs from one seed: with no balloon, with one that's swung about, and as the weather starts over.
 - That flights end, the spiders neither die out nor overrun the meadow, and the islands grow more timid than the meadow. These are runs of some minutes, from up to three seeds.
-- The weather, the midges, the balloon, the camera, the census's table, and the words and figures on the page.
+- The weather, the midges, the balloon, the keys, the camera, the census's table, and the words and figures on the page.
 - The picture. Page tests look for the sky, sun, high clouds, reflections, waves, glitter, grass, stems, three kinds of flower head, spiders, silk in the air and on the grass, thundercloud, sparks, midges, fish, their rings and the balloon, and at night for the dark, the moon and the stars. That flowers close and that silk silvers the grass are tested of the shaders' formulas, on the CPU.
 
 It has only been run on a software GPU, so its frame rate on a real one is unmeasured.
@@ -61,7 +64,7 @@ It has only been run on a software GPU, so its frame rate on a real one is unmea
 | In site/src | |
 |-|-|
 | rules/ | Meals, silk and boldness, in whole numbers. Other modules can only change them through a `Colony`. |
-| meadow/ | The land, the weather, and how spiders move. Start with world.stet. |
+| meadow/ | The land, the weather, and how spiders move. Start with world.stet. The page reaches it through terrarium.stet. |
 | draw/ | The shaders. Start with painter.stet. |
 | panels/, session.stet, app.stet | The page, its state and its input. |
 
