@@ -117,6 +117,16 @@ fn hunt(edit world: World, index: Size, seconds: F32) {
 
 // A spider rests, and now and then darts to somewhere near that's dry.
 fn wander(edit world: World, index: Size, seconds: F32) {
+  require index < world.bodies.size
+
+  // It moves this one body, and leaves the colony to be told.
+  claim identical(world, World { ..old world, dice: world.dice, bodies: world.bodies })
+  claim world.bodies.size == old world.bodies.size
+  claim identical(world.bodies[index].activity, old world.bodies[index].activity)
+  claim every other, one in old world.bodies {
+    other == index or identical(world.bodies[other], one)
+  }
+
   if not world.bodies[index].walk(seconds) or not world.dice.happens(0.5, seconds) { return }
   dart = vec2(world.dice.between(-1, 1), world.dice.between(-2, 2))
   at = world.bodies[index].at
