@@ -5,14 +5,17 @@ spiderling climbs a stem, waits until the breeze and the air's charge could lift
 It can't steer. Its threads silver the grass where it lands, and if it comes down on the lake, a fish
 will probably have it.
 
-Stretches of the meadow wither in turn, so leaving pays there. On an island it's usually fatal. Bold
-spiders are orange and timid ones are blue, and after a few minutes the islands tend to turn blue.
+Stretches of the meadow wither in turn, so leaving pays there. The islands stay green, and leaving one
+is riskier: in ten minutes of world 1, fish took 200 of 468 island fliers (43%), and 518 of the
+meadow's 3,071 (17%). Bold spiders are orange and timid ones are blue, and after a few minutes the
+islands tend to turn blue.
 
 - **Your pointer is a balloon.** Wave it or hold it down to charge it, lift a hillside's spiders, and tow them where you like.
 - **Tap a spider** to follow it, and see its urge against its fear, and its lift against its weight.
 - **Scroll or pinch** to zoom. To pan, use the arrow keys or two fingers, or hold the balloon at an edge.
 - **With only a keyboard,** press B to hold the balloon, move it with the arrow keys, and press F to follow the spider nearest to it.
 - **Hurry time** to watch the generations pass. If your browser asks for less motion, the page starts paused.
+- **Open the notebook,** with its button or N, to see why the islands turn timid and to ask "what if?".
 
 ```sh
 stet run     # serves it at http://127.0.0.1:8080
@@ -20,11 +23,27 @@ stet prove   # proves the rules
 stet test    # runs the tests, which takes a few minutes since some draw on a software GPU
 ```
 
-## Questions for the owner
+## The notebook
 
-- **Should silk be made and lost?** The brief doesn't say, so here meals make it and weather wears it away. The alternative is a fixed stock, which spiders would have to get back from the grass.
-- **Should the world's two edges be the same height?** The east edge joins the west one, where the ground is higher, and a flier that's blown into that hillside lands at the height where it meets it. The two are never seen side by side, and matching them would reshape a hill.
-- **May the decorations change in one frame?** The weather's clock starts over every 100 days, which is twenty minutes at 10×. The wind, the stems and the seasons carry on smoothly, but the clouds' shapes, the ripples and the sparks don't. Hiding that would take a fade.
+For each place it shows the spread of boldness in ten bands, how many of its spiders were born
+elsewhere, how the flights from it have ended, and a graph of its average boldness.
+
+- **A spider adrift belongs to no place,** and its flight counts for the place that it left. The meadow is one place, on both sides of the lake. Sailing ashore is landing, and being eaten or drowning is being lost.
+- **Every launch is counted once,** under exactly one outcome, and those still adrift add up to the census's figure.
+- **The wind** is calm (none), ordinary or strong (double). It moves the spiders, their eddies, the stems, the grass, the threads and the ripples. The clouds keep their pace.
+- **With the seasons off,** the whole meadow is as green as the islands. Wind and greenness ease to a new setting over three seconds of the world's time.
+- **With the fish off,** a spider on the lake sails until it's ashore, or drowns after 30 seconds on the water. If they come back, they take at once any that has been there for over three seconds.
+- **Under all conditions,** the rules for launching, silk and inheritance hold.
+- **The control** is an unseen twin that grows from the same founders, under ordinary conditions and with no balloon. Nothing that the viewer does alters its history, except starting again.
+- **A graph** has a reading from every five seconds since the founders, so a place that's empty for less time may show no gap. Each change of a condition adds a mark.
+- **Starting again** takes a world number from 1 to 9999, in digits. Conditions, speed, pause and the camera are kept, following stops, and all records begin again. A world opens 14 seconds after its founders.
+- **The same number and conditions give the same history,** at any speed or frame rate, if there's no balloon and no condition changes. Just moving the pointer over the picture waves the balloon, which is enough to part a world from its control.
+
+## Settled by the owner
+
+- Meals make silk, and weather wears it away.
+- The world's two edges may differ in height. A flier that's blown into the higher one lands where it meets the hillside.
+- The clouds' shapes, the ripples and the sparks may change in one frame when the weather's clock starts over, which is every 100 days.
 
 ## The rules, which are proved
 
