@@ -57,10 +57,10 @@ task play {
     now = await Window.next_frame()
     graphics.resize_to_display(canvas)
     session.tick(
-      F32(min(now - last_frame, longest_frame_ms) / 1000.0),
+      (min(now - last_frame, longest_frame_ms) * 1000.0).round().to_int_clamped() * 1us,
       F32(max(canvas.width, 1)) / F32(max(canvas.height, 1)),
     )
-    painter.draw(canvas, session.camera, session.terrarium.world)
+    painter.draw(canvas, session.camera, session.seen)
     last_frame = now
   }
 }

@@ -1,5 +1,5 @@
 // These open the page in a browser with a GPU, and look at the picture. That browser asks for less
-// motion, so the page starts paused on World.opening(), and a test can work out where things are.
+// motion, so the page starts paused on Terrarium().world, and a test can work out where things are.
 import shading { Vec2, vec2 }
 import test_tabs { BrowserTab, TestColor, css, open_blank_tab, open_tab, wait }
 import ./camera { Camera }
@@ -13,6 +13,7 @@ import ./meadow/land
 import ./meadow/leap { Leap }
 import ./meadow/pasture
 import ./meadow/stems { Stem }
+import ./meadow/terrarium { Terrarium }
 import ./meadow/weather { Weather }
 import ./meadow/world { World }
 import ./rules/takeoff
@@ -155,7 +156,7 @@ fn expect_fallen_silk(tab: BrowserTab, world: World) {
 
 test "the first picture has the land, the weather and the spiders where the world has them" {
   set_time_limit(20m)
-  (tab, world) = (open_meadow(), World.opening())
+  (tab, world) = (open_meadow(), Terrarium().world)
   draw_frame(tab)
   expect_landscape(tab, world)
   expect_dawn_light(tab)
@@ -178,7 +179,7 @@ fn stars_near(corner: Vec2, scene: Scene) -> List<Vec2> {
 test "at night the sky is dark but for the moon and stars, and the spiders still show" {
   set_time_limit(20m)
   tab = open_meadow()
-  var world = World.opening()
+  var world = Terrarium().world
   tab.click("10×")
   wait(10s)
   tab.press("p")
@@ -281,7 +282,7 @@ fn zoom_in_on(tab: BrowserTab, place: Vec2) -> Camera {
 test "the world plays on, and the viewer zooms in on a leaping fish" {
   set_time_limit(20m)
   tab = open_meadow()
-  var world = World.opening()
+  var world = Terrarium().world
   play_until(tab, edit world, now => high_fish(now) is not none)
   fish = high_fish(world) else panic("it played until there was one")
 
@@ -304,7 +305,7 @@ fn lone_splash(world: World) -> Leap? {
 test "rings spread on the lake from where a fish leapt" {
   set_time_limit(20m)
   tab = open_meadow()
-  var world = World.opening()
+  var world = Terrarium().world
   play_until(tab, edit world, now => lone_splash(now) is not none)
   splash = lone_splash(world) else panic("it played until there was one")
   camera = zoom_in_on(tab, vec2(splash.x, 0))
@@ -332,7 +333,7 @@ fn on_head(stem: Stem, weather: Weather, offset: Vec2) -> Vec2 {
 
 test "close up, an island has three kinds of flower, and the lake has waves" {
   set_time_limit(20m)
-  (tab, weather) = (open_meadow(), World.opening().weather)
+  (tab, weather) = (open_meadow(), Terrarium().world.weather)
   var camera = Camera()
   for _ in 0..2 { tab.click("Zoom in") }
   camera.zoom_by(4, vec2(0.5, 0.78))
@@ -392,7 +393,7 @@ test "holding the balloon at an edge pans that way, and only hovering there does
 test "the census keeps up with a hurried world" {
   set_time_limit(20m)
   tab = open_meadow()
-  var world = World.opening()
+  var world = Terrarium().world
   expect tab.texts(css("main > header > *")) == ["Spiderlings on the Air", "The meadow is paused."]
   tab.click("10×")
   expect tab.is_visible("Press and hold over a hillside to rub the balloon.")
@@ -420,7 +421,7 @@ test "the census keeps up with a hurried world" {
 
 test "a tap on a spider shows what it's weighing up, and a long press doesn't" {
   set_time_limit(20m)
-  (tab, world) = (open_meadow(), World.opening())
+  (tab, world) = (open_meadow(), Terrarium().world)
   flier = loneliest(
     world,
     index => world.bodies[index].at.y > 65 and world.colony.spiders[index].meals > 1,
@@ -459,7 +460,7 @@ test "a tap on a spider shows what it's weighing up, and a long press doesn't" {
 test "no click that asks for the browser's menu picks a spider" {
   set_time_limit(20m)
   tab = open_meadow()
-  point_at(tab, loneliest(World.opening(), _ => true).at)
+  point_at(tab, loneliest(Terrarium().world, _ => true).at)
   if each(true, false) {
     // This is how a Mac with one button asks.
     tab.key_down("ctrl")
@@ -492,7 +493,7 @@ fn balanced_flier(world: World) -> Body? {
 test "the card's bar lights up when lift only just equals weight, since that's enough" {
   set_time_limit(20m)
   tab = open_meadow()
-  var world = World.opening()
+  var world = Terrarium().world
   play_until(tab, edit world, now => balanced_flier(now) is not none)
   point_at(tab, (balanced_flier(world) else panic("it played until there was one")).at)
   tab.pointer_down()
@@ -506,7 +507,7 @@ test "the card's bar lights up when lift only just equals weight, since that's e
 
 test "the keys reach the spiders that a pointer does, on each hillside and in the air" {
   set_time_limit(20m)
-  (tab, world) = (open_meadow(), World.opening())
+  (tab, world) = (open_meadow(), Terrarium().world)
   for (across, down) in [(-16, 4), (0, 10), (6, 10), (11, 10), (18, 7), (-10, -6)] {
     tab.press("b")
     for _ in 0..across.abs() {

@@ -14,6 +14,7 @@ const history_seconds = 5.0
 const history_size = 180
 
 pub var terrarium = Terrarium()
+pub live seen = @terrarium.seen()
 pub var camera = Camera(F32(max(Window.size().0, 1)) / F32(max(Window.size().1, 1)))
 pub var followed: Portrait? = none
 var is_closing_in = false
@@ -35,14 +36,15 @@ var pressed_at_ms = 0.0
 var keyed_hand: Vec2? = none
 pub live keys_hold_balloon = @keyed_hand is not none
 
-// `seconds` have passed since the last frame, and `aspect` is the window's width over its height.
-pub fn tick(seconds: F32, aspect: F32) {
+// `time` has passed since the last frame, and `aspect` is the window's width over its height.
+pub fn tick(time: Duration, aspect: F32) {
+  seconds = F32(time.float_seconds())
   @camera.resize(aspect)
   is_pressed = @keys_hold_balloon or @pointers.count() == 1
   grip = if @keys_hold_balloon { @keyed_hand } else { @hand }
   if is_pressed and grip is some(point) { scroll_toward(point, seconds) }
   @terrarium.move_balloon(grip.map(point => @camera.to_world(point)), is_pressed, seconds)
-  if not @is_paused { advance(seconds * F32(@speed)) }
+  if not @is_paused { advance(time * @speed) }
   keep_following(is_pressed, seconds)
 
   // Figures that changed at every frame would be unreadable.
@@ -52,9 +54,9 @@ pub fn tick(seconds: F32, aspect: F32) {
   }
 }
 
-fn advance(seconds: F32) {
+fn advance(time: Duration) {
   period = (@terrarium.world.time / history_seconds).floor()
-  @terrarium.advance(seconds)
+  @terrarium.advance(time)
   if (@terrarium.world.time / history_seconds).floor() == period { return }
   @history.push(Census(@terrarium.world.colony))
   if @history.size > history_size { _ = @history.remove(0) }
@@ -89,11 +91,8 @@ pub fn move(event: PointerEvent) {
 // A quick tap picks a spider to follow. A longer press was only rubbing the balloon.
 pub fn lift(event: PointerEvent) {
   if @pointers.lift(event) and event.time_stamp - @pressed_at_ms < longest_tap_ms {
-    @followed = portrait.nearest(
-      @terrarium.world,
-      @camera.to_world(point_of(event)),
-      1 + @camera.size().y * 0.02,
-    )
+    @followed =
+      portrait.nearest(@seen, @camera.to_world(point_of(event)), 1 + @camera.size().y * 0.02)
   }
 }
 
@@ -148,10 +147,10 @@ fn scroll_toward(point: Vec2, seconds: F32) {
 // A balloon that the keys hold stands for a tap, and is let go. Without one, the page chooses.
 pub fn follow_one() {
   if @keyed_hand is some(point) {
-    @followed = portrait.nearest(@terrarium.world, @camera.to_world(point), land.width)
+    @followed = portrait.nearest(@seen, @camera.to_world(point), land.width)
     @keyed_hand = none
   } else {
-    (@followed, @is_closing_in) = (portrait.promising(@terrarium.world), true)
+    (@followed, @is_closing_in) = (portrait.promising(@seen), true)
   }
 }
 
@@ -159,7 +158,7 @@ pub fn stop_following() { (@followed, @is_closing_in) = (none, false) }
 
 // The camera holds still during a press, so that the balloon stays where it's put.
 fn keep_following(is_pressed: Bool, seconds: F32) {
-  subject = (@followed else return).refreshed(@terrarium.world)
+  subject = (@followed else return).refreshed(@seen)
   @followed = subject
   @is_closing_in = @is_closing_in and @camera.zoom < following_zoom
   if is_pressed or not subject.is_alive() { return }

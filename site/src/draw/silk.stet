@@ -26,7 +26,9 @@ pub fn draw_airborne(edit pass: RenderPass, scene: Scene, world: World) {
 }
 
 fn airborne_threads(world: World) -> List<Thread> {
-  claim if world.is_in_step() { result.size == world.colony.spiders.sum(one => one.threads) }
+  claim if world.bodies.size == world.colony.spiders.size {
+    result.size == world.colony.spiders.sum(one => one.threads)
+  }
 
   var threads = List<Thread>()
   for index, body in world.bodies {

@@ -16,13 +16,16 @@ pub type Activity =
   | sailing
 
 // `elapsed` is how many seconds it has spent on this activity, and `goal` is where it's walking to.
+// `last_at` and `last_heading` are from the step before, and are only for drawing.
 pub data Body {
   id: Int,
   at: Vec2,
+  last_at: Vec2,
   goal: Vec2,
   lifespan: F32,
   age: F32 = 0,
   heading: Vec2 = vec2(0, 1),
+  last_heading: Vec2 = vec2(0, 1),
   velocity: Vec2 = Vec2.zero(),
   activity: Activity = :hunting,
   elapsed: F32 = 0,
@@ -39,6 +42,22 @@ pub spec fn Body.patch(self) -> Patch? {
 }
 
 pub fn Body.begin(edit self, activity: Activity) { (@activity, @elapsed) = (activity, 0) }
+
+pub fn Body.start_step(edit self, seconds: F32) {
+  (@last_at, @last_heading) = (@at, @heading)
+  @age += seconds
+  @elapsed += seconds
+}
+
+// Goes back through `share` of the step that it has just taken, which was `seconds` long.
+pub fn Body.rewind(edit self, share: F32, seconds: F32) {
+  // One that has just crossed the world's edge goes back over it, and not across the whole world.
+  back = @last_at - @at
+  @at += vec2(back.x - (back.x / land.width).round() * land.width, back.y) * share
+  @heading += (@last_heading - @heading) * share
+  @age -= share * seconds
+  @elapsed -= share * seconds
+}
 
 // Takes a step toward its goal, and returns whether it's there.
 pub fn Body.walk(edit self, seconds: F32) -> Bool {

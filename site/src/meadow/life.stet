@@ -77,8 +77,7 @@ pub fn live(edit world: World, index: Size, seconds: F32) {
 
   claim identical(world.weather, old world.weather)
 
-  world.bodies[index].age += seconds
-  world.bodies[index].elapsed += seconds
+  world.bodies[index].start_step(seconds)
   match world.bodies[index].activity {
     :hunting => hunt(edit world, index, seconds)
     :approaching(stem) => flight.approach(edit world, index, stem, seconds)

@@ -1,8 +1,9 @@
 import shading { vec2 }
 import ./dice { Dice }
+import ./terrarium { Terrarium }
 
 test "a portrait stays with one spider while others are born and die, and then outlives it" {
-  var world = World.opening()
+  var world = Terrarium().world
   var followed = promising(world) else panic("there are spiders")
   (id, boldness) = (followed.body.id, followed.spider.boldness)
   expect followed.story() == "Climbing a stem"

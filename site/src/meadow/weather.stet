@@ -1,7 +1,7 @@
 // The wind, the air's charge and the time of day. They're formulas of the time and the balloon, so
 // the spiders on the CPU and the grass on the GPU feel the very same gusts.
 import math { tau }
-import shading { Vec2, direction, fract, smoothstep, vec2 }
+import shading { Vec2, direction, fract, mix, smoothstep, vec2 }
 import ../rules/takeoff { Air }
 import ./land
 
@@ -40,6 +40,15 @@ pub fn Weather.new(time: F32, balloon_at: Vec2 = Vec2.zero(), balloon_charge: F3
     balloon_at,
     balloon_charge,
   }
+}
+
+// The weather at `time`, which is `share` of the way back to an earlier step's.
+pub fn Weather.rewound(self, earlier: Weather, share: F32, time: F32) -> Weather {
+  Weather(
+    time,
+    @balloon_at.mix(earlier.balloon_at, share),
+    mix(@balloon_charge, earlier.balloon_charge, share),
+  )
 }
 
 // An angle that grows by about `rate` a second. It makes a whole number of turns in a cycle, so

@@ -12,8 +12,8 @@ import ./pasture { Pasture }
 import ./weather { Weather }
 
 // Chances are worked out once a step, so a step has to be short.
-const longest_step: F32 = 0.1
-const opening_seconds = 14.0
+pub const step_time = 100ms
+pub const step_seconds = F32(step_time.float_seconds())
 const founders_per_patch = 12
 const silk_lasts_seconds = 17.0
 
@@ -59,19 +59,10 @@ pub fn World.new(seed: u32) -> World {
   world
 }
 
-// The page opens on a world that has run just long enough for some spiders to be in the air.
-pub fn World.opening() -> World {
-  claim result.is_in_step()
-
-  var world = World.new(1)
-  world.advance(opening_seconds)
-  world
-}
-
 pub fn World.advance(edit self, seconds: F32) {
   claim if old @is_in_step() { @is_in_step() }
 
-  steps = (seconds / longest_step).ceil().to_int_clamped()
+  steps = (seconds / step_seconds).ceil().to_int_clamped()
   for _ in 0..steps { @step(seconds / F32(steps)) }
 }
 
@@ -110,7 +101,7 @@ fn World.step(edit self, seconds: F32) {
 pub fn World.add_body(edit self, at: Vec2) {
   @last_id += 1
   lifespan = @dice.between(35, 55)
-  @bodies.push(Body { id: @last_id, at, goal: at, lifespan })
+  @bodies.push(Body { id: @last_id, at, last_at: at, goal: at, lifespan })
 }
 
 // The spider dies, and the last one takes its index, in the colony and among the bodies alike.

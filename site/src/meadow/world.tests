@@ -1,4 +1,5 @@
 import ./stems
+import ./terrarium { Terrarium }
 
 // It's proved that each body is on its spider's patch. This also looks at where on it they are.
 fn expect_bodies_to_match(world: World) {
@@ -130,7 +131,7 @@ test "no spider jumps, even as it crosses from the low east edge to the high wes
 // A balloon tows fliers and whips stems about, so each spider is held to what's carrying it.
 test "no spider jumps under a balloon that's swung all over the world, and off it" {
   set_time_limit(5m)
-  var world = World.opening(), dice = Dice(5), hand = Vec2.zero(), fastest: F32 = 0
+  var world = Terrarium().world, dice = Dice(5), hand = Vec2.zero(), fastest: F32 = 0
   for step in 0..1500 {
     if step % 25 == 0 {
       hand = shading.vec2(dice.between(-20, 260), dice.between(-30, 90))
@@ -160,7 +161,7 @@ test "no spider jumps under a balloon that's swung all over the world, and off i
 }
 
 test "every spider lives through each step just once, whoever is born or dies around it" {
-  var world = World.opening(), deaths = 0, births = 0
+  var world = Terrarium().world, deaths = 0, births = 0
   for _ in 0..100 {
     ages = Map.of(world.bodies, one => (one.id, one.age))
     world.advance(0.1)
