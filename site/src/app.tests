@@ -81,8 +81,8 @@ fn expect_landscape(tab: BrowserTab, world: World) {
   expect brightness(color(tab, vec2(165, 25))) > 750  // The sun is here.
   expect typical(tab, vec2(100, -12), brightness) > typical(tab, vec2(10, -12), brightness) + 80
 
-  expect pasture.lushness(0, world.weather.time) == 1
-    and pasture.lushness(2, world.weather.time) == 0
+  expect pasture.lushness(0, world.weather) == 1
+    and pasture.lushness(2, world.weather) == 0
   expect typical(tab, vec2(4, 14), seen => seen.g - seen.r) > 15
   expect typical(tab, vec2(15, 14), seen => seen.g - seen.r) < 0
 

@@ -32,3 +32,13 @@ test "landed silk silvers the grass where it lies, and nowhere else" {
   expect silvered.b > silvered.g * 0.9 and silvered.g > bare.g
   expect tip_color(strewn([4, 30])) == bare
 }
+
+test "grass stands straight in a calm, and leans farther the stronger the wind is" {
+  blade = Blade { root: vec2(122.5, 4), length: 2, lean: 0, exposure: 0.5, tint: 0.5 }
+  leans = [F32(0), 1, 2].map(strength => {
+    scene = Scene(Camera(), Weather(14, wind_strength: strength), 800)
+    blade.shape(scene, Turf { lushness: 1, silver: 0 }).to.x - blade.root.x
+  })
+
+  expect 0 == leans[0] < leans[1] < leans[2]
+}

@@ -8,7 +8,7 @@ import ./sky
 pub fn color_at(at: Vec2, scene: Scene, far: Texture, near: Texture) -> Rgb {
   place = sky.place_of(at, scene)
   nearness = -place.y
-  waves = waves_at(place, scene.weather.time)
+  waves = waves_at(place, scene.weather.time) * scene.weather.wind_strength
 
   sky_mirror = vec2(at.x, 2 * sky.horizon * scene.height() - at.y)
   sky_color = far.sample(scene.to_picture(sky_mirror) + waves * vec2(0.05, 0.22) * nearness).rgb()

@@ -59,13 +59,16 @@ fn Thread.shape(self, scene: Scene) -> Stroke {
   flutter = weather.time * 1.7 + @phase
   way = flight.streaming(@spinneret, weather).normalize_or_zero()
   length = (15 + sin(@phase) * 4) * @unwound
-  bend =
-    @spinneret + @backward.rotate(direction(spread * 0.65 + sin(flutter) * 0.1)) * (length * 0.5)
+  bend = @spinneret
+    + @backward.rotate(direction(spread * 0.65 + sin(flutter) * 0.1 * weather.wind_strength))
+      * (length * 0.5)
   color = sheen(scene, flutter * 0.6)
   Stroke {
     from: @spinneret,
     bend,
-    to: bend + way.rotate(direction(spread * 1.6 - cos(flutter) * 0.4)) * (length * 0.5),
+    to: bend
+      + way.rotate(direction(spread * 1.6 - cos(flutter) * 0.4 * weather.wind_strength))
+        * (length * 0.5),
     width: thread_width(scene),
     end_width: thread_width(scene) * 0.7,
     color: color.with_alpha(0.62),
@@ -98,7 +101,8 @@ pub fn Strand.shape(self, scene: Scene) -> Stroke {
   reach = 0.8 + random(@seed +% 1) * 2
   phase = random(@seed +% 3) * 100
   (from, to) = (@anchor(middle - reach, sin(phase)), @anchor(middle + reach, cos(phase)))
-  billow = vec2(scene.weather.wind_at(middle) * 0.15, sin(time * 1.5 + phase) * 0.2 - 0.7)
+  flutter = sin(time * 1.5 + phase) * 0.2 * scene.weather.wind_strength
+  billow = vec2(scene.weather.wind_at(middle) * 0.15, flutter - 0.7)
 
   // Waves of light run across the hillsides.
   glint = saturate(sin(time * 0.8 - middle * 0.15 - from.y * 0.1 + phase * 0.04)).powi(10)

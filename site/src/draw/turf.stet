@@ -18,7 +18,7 @@ pub fn survey(world: World) -> Buffer<Turf> {
     lushness: if land.places[patch] is none {
       1
     } else {
-      pasture.lushness(patch, world.weather.time)
+      pasture.lushness(patch, world.weather)
     },
     silver: min(F32(world.colony.fallen[patch]) / silver_lengths, 1),
   }))

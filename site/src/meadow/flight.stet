@@ -168,7 +168,8 @@ pub fn streaming(at: Vec2, weather: Weather) -> Vec2 {
 // Each spider meets eddies of its own, so those that leave together still scatter.
 fn eddies(id: Int, weather: Weather) -> Vec2 {
   phase = F32(id % 1000)
-  vec2(wave(weather.time * 0.07 + phase * 0.382), wave(weather.time * 0.1 + phase * 0.653)) * 1.7
+  vec2(wave(weather.time * 0.07 + phase * 0.382), wave(weather.time * 0.1 + phase * 0.653))
+    * (1.7 * weather.wind_strength)
 }
 
 // The balloon draws fliers in, but their threads repel each other, so they circle it at different

@@ -1,3 +1,5 @@
+import ./balloon
+import ./climate { Climate, Conditions }
 import ./dice { Dice }
 import ./life
 
@@ -132,4 +134,23 @@ test "a spider only sets out for a stem if it wants to leave and has two lengths
   for _ in 0..lengths { world.colony.feed(0) }
   for _ in 0..1000 { consider(edit world, 0, 0.1) }
   expect (world.bodies[0].activity is :approaching(_)) == sets_out
+}
+
+test "a flier goes nowhere in a calm, and about twice as far in a strong wind" {
+  distances = climate.Wind.all.map(wind => {
+    drifted_to(100, (edit world) => world.climate = Climate(Conditions { wind })).x - 40
+  })
+
+  expect distances[0] == 0 and 1.8 < distances[2] / distances[1] < 2.2
+}
+
+test "a willing spider on tiptoe launches in a calm, but only under a charged balloon" {
+  charge: F32 = each(0, 1)
+  var world = lone_spider(100, 22)
+  world.climate = Climate(Conditions { wind: :calm })
+  world.balloon = balloon.Balloon { at: vec2(22, 60), charge }
+  stand_on_tiptoe(edit world)
+  while world.bodies[0].activity is :tiptoeing(_) { world.advance(0.1) }
+  expect world.weather.air_at(world.bodies[0].at).breeze == 0
+  expect world.colony.spiders[0].is_aloft() == (charge == 1)
 }

@@ -3,24 +3,27 @@ import shading { sin, smoothstep }
 import ../rules/spider { Patch, patch_count }
 import ./dice { Dice }
 import ./land
-import ./weather { angle_at }
+import ./weather { Weather, angle_at }
 
 pub const most_midges = 10
+const island_lushness = 0.8
 const patches_per_stretch = 2
 const hatchings_per_second = 8.0
 const catches_per_midge_second = 0.16
 
 // It runs from 0 to 1. Stretches of the meadow flower and wither in turn, which rewards spiders
-// that move on. The lake keeps the islands green all the time.
-pub fn lushness(patch: Patch, time: F32) -> F32 {
+// that move on. The lake keeps the islands green all the time, and with no seasons the meadow is
+// like them.
+pub fn lushness(patch: Patch, weather: Weather) -> F32 {
   match land.places[patch] {
     none => 0
     some(:meadow) => {
       stretch = patch / patches_per_stretch
-      season = sin(angle_at(time, 0.09 + shading.random(stretch) * 0.04) + F32(stretch) * 2.6)
-      smoothstep(-0.55, 0, season)
+      season =
+        sin(angle_at(weather.time, 0.09 + shading.random(stretch) * 0.04) + F32(stretch) * 2.6)
+      smoothstep(-0.55, 0, season) * weather.seasons + island_lushness * (1 - weather.seasons)
     }
-    else => 0.8
+    else => island_lushness
   }
 }
 
@@ -28,9 +31,9 @@ pub type Pasture { pub readonly midges: List<Int> } where midges.size == patch_c
 
 pub fn Pasture.new() -> Pasture { Pasture { midges: List.filled(patch_count, 0) } }
 
-pub fn Pasture.step(edit self, time: F32, seconds: F32, edit dice: Dice) {
+pub fn Pasture.step(edit self, weather: Weather, seconds: F32, edit dice: Dice) {
   for patch in land.dry_patches {
-    hatches = dice.happens(lushness(patch, time) * hatchings_per_second, seconds)
+    hatches = dice.happens(lushness(patch, weather) * hatchings_per_second, seconds)
     if hatches and @midges[patch] < most_midges { @midges[patch] += 1 }
   }
 }

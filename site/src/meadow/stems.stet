@@ -53,7 +53,7 @@ pub fn Stem.knee(self) -> Vec2 { @foot + vec2(@lean * 0.2, 0.55) * @length }
 
 pub fn Stem.tip(self, weather: Weather) -> Vec2 {
   nod = sin(angle_at(weather.time, 2.1) - @foot.x * 0.35 + @lean * 9)
-  sway = weather.wind_at(@foot.x) * (0.13 + nod * 0.03) + nod * 0.04
+  sway = weather.wind_at(@foot.x) * (0.13 + nod * 0.03) + nod * 0.04 * weather.wind_strength
   bent = vec2(@lean * 1.6 + sway, 1) + weather.pull_at(@knee()) * 0.7
   @knee() + bent.normalize_or_zero() * (@length * 0.45)
 }

@@ -1,6 +1,7 @@
-// The world as the page has it. The page can look at all of it, but can only let time pass and move
-// the balloon.
+// The world as the page has it. The page can look at all of it, but can only let time pass, move
+// the balloon and change the conditions.
 import shading { Vec2 }
+import ./climate { Conditions }
 import ./weather { Weather }
 import ./world { World, step_seconds }
 
@@ -13,8 +14,8 @@ pub type Terrarium { pub readonly world: World, earlier: Weather, lead: Duration
   // Many claims hold of a world that's in step, and this one always is.
   claim @world.is_in_step()
 
-pub fn Terrarium.new() -> Terrarium {
-  var terrarium = Terrarium { world: World.new(1), earlier: Weather(0) }
+pub fn Terrarium.new(conditions: Conditions = climate.ordinary) -> Terrarium {
+  var terrarium = Terrarium { world: World.new(1, conditions), earlier: Weather(0) }
   terrarium.advance(opening)
   terrarium
 }
@@ -47,4 +48,14 @@ pub fn Terrarium.move_balloon(edit self, hand: Vec2?, is_pressed: Bool, seconds:
   claim identical(@world, World { ..old @world, balloon: @world.balloon })
 
   @world.balloon.follow(hand, is_pressed, seconds)
+}
+
+pub fn Terrarium.conditions(self) -> Conditions { @world.climate.conditions }
+
+pub fn Terrarium.set_conditions(edit self, conditions: Conditions) {
+  // No spider is touched, until the next step brings it the new weather.
+  claim identical(@world, World { ..old @world, climate: @world.climate })
+  claim @conditions() == conditions
+
+  @world.climate.change(conditions, @world.time)
 }

@@ -1,4 +1,5 @@
 import ./land
+import ./stems
 
 fn play(edit terrarium: Terrarium, frames: Int, frame: Duration) {
   for _ in 0..frames { terrarium.advance(frame) }
@@ -47,4 +48,26 @@ test "spiders, fish and weather move a little at every frame, and not a lot at e
   }
 
   expect crossings > 0 and leaps > 0
+}
+
+test "when a strong wind drops to a calm nobody on tiptoe jumps, and soon nothing stirs" {
+  var terrarium = Terrarium(Conditions { wind: :strong }), watched = 0
+  terrarium.set_conditions(Conditions { wind: :calm })
+  for _ in 0..50 {
+    places = Map.of(terrarium.world.bodies, one => (one.id, one.at))
+    terrarium.advance(100ms)
+    for one in terrarium.world.bodies.filter(
+      one => one.activity is :tiptoeing(_) and one.elapsed > 0
+    ) {
+      // If the wind stopped at once, a tip would spring back by up to 5.
+      expect (one.at - (places.get(one.id) else panic("it hatched on tiptoe"))).length() < 0.6
+      watched += 1
+    }
+  }
+
+  expect watched > 500
+  calm = terrarium.world.weather
+  expect every x in 0..240 { calm.air_at(shading.vec2(F32(x), 20)).breeze == 0 }
+  terrarium.advance(750ms)
+  expect stems.all.all(stem => stem.tip(terrarium.seen().weather) == stem.tip(calm))
 }

@@ -1,5 +1,5 @@
-// The wind, the air's charge and the time of day. They're formulas of the time and the balloon, so
-// the spiders on the CPU and the grass on the GPU feel the very same gusts.
+// The wind, the air's charge and the time of day. They're formulas of the time, the balloon and the
+// conditions, so the spiders on the CPU and the grass on the GPU feel the very same gusts.
 import math { tau }
 import shading { Vec2, direction, fract, mix, smoothstep, vec2 }
 import ../rules/takeoff { Air }
@@ -15,6 +15,7 @@ pub const cycle_seconds = 100.0 * day_seconds
 
 // `sun` is where the sun is on its round, with a y of 0 at the horizon and 1 at noon. `wind` is the
 // prevailing one, which is positive toward the east. The balloon's charge runs from 0 to 1.
+// `wind_strength` and `seasons` are both 1 under ordinary conditions, and 0 when there's none.
 pub data Weather {
   time: F32,
   sun: Vec2,
@@ -23,22 +24,32 @@ pub data Weather {
   cloud_x: F32,
   balloon_at: Vec2,
   balloon_charge: F32,
+  wind_strength: F32,
+  seasons: F32,
 }
 
 // The world begins just before dawn, and its nights are short. The wind turns about once a minute,
 // and a thundercloud crosses the sky now and then.
-pub fn Weather.new(time: F32, balloon_at: Vec2 = Vec2.zero(), balloon_charge: F32 = 0) -> Weather {
+pub fn Weather.new(
+  time: F32,
+  balloon_at: Vec2 = Vec2.zero(),
+  balloon_charge: F32 = 0,
+  wind_strength: F32 = 1,
+  seasons: F32 = 1,
+) -> Weather {
   round = direction(fract(time / day_seconds) * tau - 0.93)
   sun = vec2(round.x, (round.y + 0.4) / 1.4)
   veer = direction(angle_at(time, 0.055) + 0.3)
   Weather {
     time,
     sun,
-    wind: (veer.y * 2.5).tanh() * (0.85 + 0.25 * sun.y),
+    wind: (veer.y * 2.5).tanh() * (0.85 + 0.25 * sun.y) * wind_strength,
     gust_drift: veer.x * 230,
     cloud_x: fract(time / cloud_seconds + 0.1) * land.width * 2 - land.width / 2,
     balloon_at,
     balloon_charge,
+    wind_strength,
+    seasons,
   }
 }
 
@@ -48,6 +59,8 @@ pub fn Weather.rewound(self, earlier: Weather, share: F32, time: F32) -> Weather
     time,
     @balloon_at.mix(earlier.balloon_at, share),
     mix(@balloon_charge, earlier.balloon_charge, share),
+    mix(@wind_strength, earlier.wind_strength, share),
+    mix(@seasons, earlier.seasons, share),
   )
 }
 

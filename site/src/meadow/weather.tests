@@ -33,3 +33,10 @@ test "the air that a spider feels is the wind and the charge where it is" {
   expect windy.air_at(vec2(0, 15)) == Air { breeze: 22, charge: 8 }
   expect windy.air_at(vec2(60, 15)).breeze == 33  // The gust here is 0.68.
 }
+
+test "a calm has no wind, and a strong wind is twice the ordinary one, everywhere" {
+  (time, x) = (F32(each(0, 14, 70)), F32(each(0, 100, 239)))
+  expect Weather(time).wind_at(x) != 0
+  expect Weather(time, wind_strength: 0).wind_at(x) == 0
+  expect Weather(time, wind_strength: 2).wind_at(x) == Weather(time).wind_at(x) * 2
+}

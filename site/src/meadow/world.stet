@@ -4,6 +4,7 @@ import shading { Vec2, mix }
 import ../rules/colony { Colony, adds_fallen, loses_one }
 import ./balloon { Balloon }
 import ./body { Body }
+import ./climate { Climate, Conditions }
 import ./dice { Dice }
 import ./land
 import ./leap { Leap }
@@ -23,6 +24,7 @@ pub data World {
   colony: Colony = Colony(),
   bodies: List<Body> = [],
   pasture: Pasture = Pasture(),
+  climate: Climate = Climate(climate.ordinary),
   weather: Weather = Weather(0),
   balloon: Balloon = Balloon {},
   leaps: List<Leap> = [],
@@ -37,10 +39,11 @@ pub spec fn World.is_in_step(self) -> Bool {
 }
 
 // Every place starts with the same mix of spiders, so any difference later on has evolved.
-pub fn World.new(seed: u32) -> World {
+pub fn World.new(seed: u32, conditions: Conditions = climate.ordinary) -> World {
   claim result.is_in_step()
 
-  var world = World { dice: Dice(seed) }
+  var world = World { dice: Dice(seed), climate: Climate(conditions) }
+  world.weather = world.weather_now()
   for patch in land.dry_patches {
     for _ in 0..founders_per_patch {
       index = world.bodies.size
@@ -69,21 +72,25 @@ pub fn World.advance(edit self, seconds: F32) {
 fn World.step(edit self, seconds: F32) {
   claim if old @is_in_step() { @is_in_step() }
 
-  // The spiders feel the weather of this moment and this balloon, which is the one that's drawn.
+  // The spiders feel the weather of this moment, under this balloon and these conditions, which is
+  // the one that's drawn.
+  spec moment = old @time + F64(seconds)
   claim before life.live(now, _, _) {
     identical(
       now.weather,
       Weather(
-        F32((old @time + F64(seconds)) % weather.cycle_seconds),
+        F32(moment % weather.cycle_seconds),
         old @balloon.at,
         old @balloon.charge,
+        old @climate.wind_strength_at(moment),
+        old @climate.seasons_at(moment),
       ),
     )
   }
 
   @time += seconds
-  @weather = Weather(F32(@time % weather.cycle_seconds), @balloon.at, @balloon.charge)
-  @pasture.step(@weather.time, seconds, edit @dice)
+  @weather = @weather_now()
+  @pasture.step(@weather, seconds, edit @dice)
 
   for edit fish in @leaps { fish.age += seconds }
   @leaps.retain(fish => fish.age < leap.lasts_seconds)
@@ -95,6 +102,16 @@ fn World.step(edit self, seconds: F32) {
     worn = @dice.times(F32(@colony.fallen[patch]) / silk_lasts_seconds, seconds)
     for _ in 0..worn { @colony.weather(patch) }
   }
+}
+
+fn World.weather_now(self) -> Weather {
+  Weather(
+    F32(@time % weather.cycle_seconds),
+    @balloon.at,
+    @balloon.charge,
+    @climate.wind_strength_at(@time),
+    @climate.seasons_at(@time),
+  )
 }
 
 // Gives a body to the spider that the colony has just gained.

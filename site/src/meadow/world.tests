@@ -1,3 +1,4 @@
+import ./climate { Wind }
 import ./stems
 import ./terrarium { Terrarium }
 
@@ -200,6 +201,17 @@ test "all that a spider can feel, climb or eat ends the weather's cycle as it be
   }
 
   for patch in land.dry_patches {
-    expect (pasture.lushness(patch, 0) - pasture.lushness(patch, end)).abs() < 0.01
+    expect (pasture.lushness(patch, first) - pasture.lushness(patch, last)).abs() < 0.01
+  }
+}
+
+test "under any conditions and a balloon, bodies stay in place and flights end" {
+  set_time_limit(5m)
+  var world = World.new(2, Conditions { wind: each(Wind.all), has_seasons: each(true, false) })
+  for second in 0..110 {
+    world.balloon = Balloon { at: shading.vec2(F32(second % 25) * 6, 40), charge: 1 }
+    world.advance(1)
+    expect_bodies_to_match(world)
+    expect world.bodies.size > 50 and world.bodies.all(one => one.elapsed < 75)
   }
 }
