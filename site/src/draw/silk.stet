@@ -1,7 +1,7 @@
 // Each length of silk that's in the air or on the grass is drawn as one thread.
 import gpu { Buffer }
 import graphics { RenderPass }
-import shading { Rgb, Vec2, cos, direction, random, rgb, saturate, sin, vec2 }
+import shading { Rgb, Vec2, clamp, cos, direction, random, rgb, saturate, sin, vec2 }
 import ../meadow/flight
 import ../meadow/land
 import ../meadow/world { World }
@@ -41,7 +41,7 @@ fn airborne_threads(world: World) -> List<Thread> {
         fan: F32(if k % 2 == 0 { k / 2 } else { -(k + 1) / 2 }),
         unwound: match body.activity {
           :tiptoeing(_) => 0.2 + saturate(body.elapsed) * 0.4
-          :sailing => saturate(1.2 - body.elapsed * 0.33)
+          :sailing => clamp(1.2 - body.elapsed * 0.33, 0.2, 1)
           else => saturate(0.6 + body.elapsed * 0.4)
         },
         phase: random(body.id * 6 + k) * 100,

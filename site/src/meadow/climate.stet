@@ -9,7 +9,7 @@ pub table Wind | title: Str | strength: F32 {
   strong       | "Strong"   | 2
 }
 
-pub data Conditions { wind: Wind = :ordinary, has_seasons: Bool = true }
+pub data Conditions { wind: Wind = :ordinary, has_seasons: Bool = true, has_fish: Bool = true }
 
 pub const ordinary = Conditions {}
 

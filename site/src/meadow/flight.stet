@@ -6,12 +6,13 @@ import ./land
 import ./leap { Leap }
 import ./stems { Stem }
 import ./weather { Weather, wave }
-import ./world { World }
+import ./world { Drowning, World }
 
 const climbing_speed = 6.0
 const threads_per_second = 3.5
 const patience_seconds = 4.5
 const sailing_seconds = 3.0
+const drowning_seconds = 30.0
 
 // Threads tangle and lose their charge over about this long, so what goes up comes down.
 const tangling_seconds = 6.0
@@ -137,18 +138,23 @@ pub fn fly(edit world: World, index: Size, depth: F32, seconds: F32) {
   if land.is_dry(ground.x) { touch_down(edit world, index) } else { body.begin(:sailing) }
 }
 
-// On the water its threads make a sail. It has a few seconds to get ashore before a fish comes.
+// On the water its threads make a sail. It has a few seconds to get ashore before a fish comes,
+// and with no fish it has until it drowns.
 pub fn sail(edit world: World, index: Size, seconds: F32) {
-  weather = world.weather
+  (weather, has_fish) = (world.weather, world.climate.conditions.has_fish)
   edit body = world.bodies[index]
   body.at.x += weather.wind_at(body.at.x) * 0.2 * seconds
   body.turn_toward(-streaming(body.at, weather), seconds)
   if land.is_dry(body.at.x) {
     touch_down(edit world, index)
-  } else if body.elapsed > sailing_seconds {
+  } else if has_fish and body.elapsed > sailing_seconds {
     (prey, x) = (body.id, body.at.x)
     way: F32 = if body.id % 2 == 0 { 1 } else { -1 }
     world.leaps.push(Leap { prey, x, span: way * world.dice.between(3, 6) })
+    world.remove(index)
+  } else if body.elapsed > drowning_seconds {
+    drowning = Drowning { victim: body.id }
+    world.drownings.push(drowning)
     world.remove(index)
   }
 }

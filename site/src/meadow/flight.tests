@@ -2,6 +2,7 @@ import ./balloon
 import ./climate { Climate, Conditions }
 import ./dice { Dice }
 import ./life
+import ./portrait { Portrait }
 
 // A world with one hungry spider in it, which has all the silk that it can hold.
 fn lone_spider(boldness: Int, x: F32) -> World {
@@ -153,4 +154,38 @@ test "a willing spider on tiptoe launches in a calm, but only under a charged ba
   while world.bodies[0].activity is :tiptoeing(_) { world.advance(0.1) }
   expect world.weather.air_at(world.bodies[0].at).breeze == 0
   expect world.colony.spiders[0].is_aloft() == (charge == 1)
+}
+
+test "in a calm with no fish, a spider on open water drowns after 30 seconds, and its card says so" {
+  var world = lone_spider(100, 20)
+  world.climate = Climate(Conditions { wind: :calm, has_fish: false })
+  set_adrift(edit world, vec2(142, 0.1), :flying(0.5))
+  while world.bodies[0].activity is :flying(_) { world.advance(0.1) }
+  var card = Portrait.of(world, world.bodies[0].id) else panic("it's in the world")
+
+  world.advance(29)
+  card = card.refreshed(world)
+  expect card.story() == "On the lake, sailing for its life" and world.colony.aloft() == 1
+
+  world.advance(2)
+  expect card.refreshed(world).story() == "Drowned in the lake"
+  expect world.bodies.is_empty() and world.leaps.is_empty()
+  expect world.colony.fallen[28] == 6 - world.colony.weathered > 0
+
+  world.advance(3)
+  expect world.drownings.is_empty()
+}
+
+test "with no fish a spider sails on to a far shore, unless they come back first" {
+  do_fish_return = each(false, true)
+  var world = lone_spider(100, 20)
+  world.climate = Climate(Conditions { has_fish: false })
+  set_adrift(edit world, vec2(142, 0), :sailing)
+  world.advance(5)
+  expect world.bodies[0].activity is :sailing
+
+  world.climate.change(Conditions { has_fish: do_fish_return }, world.time)
+  while world.colony.aloft() == 1 { world.advance(0.1) }
+  expect world.colony.crowds[30] == (if do_fish_return { 0 } else { 1 })
+  expect world.leaps.size == (if do_fish_return { 1 } else { 0 })
 }

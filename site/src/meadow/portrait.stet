@@ -5,7 +5,7 @@ import ../rules/takeoff
 import ./body { Body }
 import ./world { World }
 
-pub type Fate = alive | eaten | dead_in_grass
+pub type Fate = alive | eaten | drowned | dead_in_grass
 
 pub data Portrait {
   body: Body,
@@ -84,17 +84,21 @@ pub fn Portrait.is_willing(self) -> Bool { @urge > @fear }
 
 pub fn Portrait.is_lifted(self) -> Bool { @lift >= @weight }
 
-// A spider that has died keeps its last portrait. A leap lasts longer than any frame, so if a fish
-// has just taken it, that fish is still there.
+// A spider that has died keeps its last portrait.
 pub fn Portrait.refreshed(self, world: World) -> Portrait {
   if not @is_alive() { return self }
-  is_eaten = world.leaps.any(fish => fish.prey == @body.id)
-  Portrait.of(world, @body.id)
-    else Portrait { ..self, fate: if is_eaten { :eaten } else { :dead_in_grass } }
+  Portrait.of(world, @body.id) else Portrait { ..self, fate: cause_of_death(world, @body.id) }
+}
+
+// A leap or a drowning is kept for longer than any frame, so if one has just happened it's there.
+fn cause_of_death(world: World, id: Int) -> Fate {
+  if world.leaps.any(fish => fish.prey == id) { return :eaten }
+  if world.drownings.any(drowning => drowning.victim == id) { :drowned } else { :dead_in_grass }
 }
 
 pub fn Portrait.story(self) -> Literal {
   if @fate == :eaten { return "Taken by a fish" }
+  if @fate == :drowned { return "Drowned in the lake" }
   if @fate == :dead_in_grass { return "Died in the grass" }
 
   match @body.activity {

@@ -18,6 +18,9 @@ pub const step_seconds = F32(step_time.float_seconds())
 const founders_per_patch = 12
 const silk_lasts_seconds = 17.0
 
+// It's remembered for as long as a leap is, so that a spider's card can tell the two apart.
+pub data Drowning { victim: Int, age: F32 = 0 }
+
 // Each of the colony's spiders has the body at the same index. `time` is in seconds.
 pub data World {
   dice: Dice,
@@ -28,6 +31,7 @@ pub data World {
   weather: Weather = Weather(0),
   balloon: Balloon = Balloon {},
   leaps: List<Leap> = [],
+  drownings: List<Drowning> = [],
   time: F64 = 0.0,
   last_id: Int = 0,
 }
@@ -94,6 +98,8 @@ fn World.step(edit self, seconds: F32) {
 
   for edit fish in @leaps { fish.age += seconds }
   @leaps.retain(fish => fish.age < leap.lasts_seconds)
+  for edit drowning in @drownings { drowning.age += seconds }
+  @drownings.retain(drowning => drowning.age < leap.lasts_seconds)
 
   // Going backward means that a death, which moves the last spider, never skips one.
   for index in reverse 0..@bodies.size { life.live(edit self, index, seconds) }

@@ -207,7 +207,12 @@ test "all that a spider can feel, climb or eat ends the weather's cycle as it be
 
 test "under any conditions and a balloon, bodies stay in place and flights end" {
   set_time_limit(5m)
-  var world = World.new(2, Conditions { wind: each(Wind.all), has_seasons: each(true, false) })
+  var world = World.new(2, Conditions {
+    wind: each(Wind.all),
+    has_seasons: each(true, false),
+    has_fish: each(true, false),
+  })
+
   for second in 0..110 {
     world.balloon = Balloon { at: shading.vec2(F32(second % 25) * 6, 40), charge: 1 }
     world.advance(1)
