@@ -81,8 +81,7 @@ fn expect_landscape(tab: BrowserTab, world: World) {
   expect brightness(color(tab, vec2(165, 25))) > 750  // The sun is here.
   expect typical(tab, vec2(100, -12), brightness) > typical(tab, vec2(10, -12), brightness) + 80
 
-  expect pasture.lushness(0, world.weather) == 1
-    and pasture.lushness(2, world.weather) == 0
+  expect pasture.lushness(0, world.weather) == 1 and pasture.lushness(2, world.weather) == 0
   expect typical(tab, vec2(4, 14), seen => seen.g - seen.r) > 15
   expect typical(tab, vec2(15, 14), seen => seen.g - seen.r) < 0
 
@@ -437,7 +436,7 @@ test "a tap on a spider shows what it's weighing up, and a long press doesn't" {
 
   expect tab.texts(css(".followed :is(strong, p)")) == [
     "Adrift on the air",
-    "Boldness {one.boldness}, generation {one.generation}",
+    "Boldness {one.boldness}, generation {one.generation}, born on the Meadow",
     "{one.meals} meals, 0 neighbors, {one.threads} of {one.silk + one.threads} lengths out",
   ]
   air = world.weather.air_at(flier.at)

@@ -5,6 +5,7 @@ import shading { Rgb, Vec2, clamp, cos, direction, random, rgb, saturate, sin, v
 import ../meadow/flight
 import ../meadow/land
 import ../meadow/world { World }
+import ../rules/place { place_of }
 import ./scene { Scene }
 import ./spiders
 import ./stroke { Stroke }
@@ -85,7 +86,7 @@ pub fn fallen_strands(world: World) -> List<Strand> {
 
   var strands = List<Strand>()
   for patch, lengths in world.colony.fallen {
-    (west, is_afloat) = (land.x_in(patch, 0), land.places[patch] is none)
+    (west, is_afloat) = (land.x_in(patch, 0), place_of(patch) is none)
     for k in 0..lengths {
       strands.push(Strand { west, is_afloat, seed: u32.wrap(patch * 100_000 + k * 5) })
     }

@@ -4,6 +4,7 @@ import shading { Vec2, fract, noise, vec2 }
 import ../meadow/land
 import ../meadow/pasture
 import ../meadow/world { World }
+import ../rules/place { place_of }
 import ../rules/spider { patch_count }
 
 // It takes this many lengths of silk to turn a patch wholly silver.
@@ -15,7 +16,7 @@ pub Turf is vector
 
 pub fn survey(world: World) -> Buffer<Turf> {
   Buffer.of(List.filled_by(patch_count, patch => Turf {
-    lushness: if land.places[patch] is none {
+    lushness: if place_of(patch) is none {
       1
     } else {
       pasture.lushness(patch, world.weather)

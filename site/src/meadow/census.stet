@@ -1,7 +1,7 @@
 // A count of the spiders and their silk, for the viewer to read.
 import fields
 import ../rules/colony { Colony }
-import ./land { Place }
+import ../rules/place { Place, place_of }
 
 // The averages are none for a place that has no spiders.
 pub data Population { place: Place, spiders: Int, boldness: Int?, generation: Int? }
@@ -35,7 +35,7 @@ pub fn Census.new(colony: Colony) -> Census {
 }
 
 fn population_of(place: Place, colony: Colony) -> Population {
-  residents = colony.spiders.filter(one => one.patch is some(patch) and land.places[patch] == place)
+  residents = colony.spiders.filter(one => one.patch is some(patch) and place_of(patch) == place)
   Population {
     place,
     spiders: residents.size,

@@ -1,3 +1,4 @@
+import ../rules/flights { Flights }
 import ./balloon
 import ./climate { Climate, Conditions }
 import ./dice { Dice }
@@ -59,6 +60,8 @@ test "a spider on the water is saved only if the wind sails it to a shore" {
   expect world.bodies.size == survivors
   expect world.colony.crowds.sum() == survivors
   expect world.leaps.size == 1 - survivors
+  expect world.colony.flights[0]
+    == Flights { launched: 1, elsewhere: survivors, lost: 1 - survivors }
 }
 
 test "a flier that's blown into the west edge's hillside lands at the height where it meets it" {
@@ -171,6 +174,7 @@ test "in a calm with no fish, a spider on open water drowns after 30 seconds, an
   expect card.refreshed(world).story() == "Drowned in the lake"
   expect world.bodies.is_empty() and world.leaps.is_empty()
   expect world.colony.fallen[28] == 6 - world.colony.weathered > 0
+  expect world.colony.flights[0] == Flights { launched: 1, lost: 1 }
 
   world.advance(3)
   expect world.drownings.is_empty()

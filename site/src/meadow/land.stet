@@ -1,17 +1,11 @@
 // The shape of the land: a meadow on both sides of a lake that has three islands in it. In the
 // world's units x runs east, and y runs up from the water. The east edge joins the west one.
 import shading { Vec2, modulo, sin, vec2 }
+import ../rules/place { Place, place_of }
 import ../rules/spider { Patch, patch_count }
 
 pub const width: F32 = 240
 pub const patch_width: F32 = width / F32(patch_count)
-
-pub table Place | title: Str {
-  meadow        | "Meadow"
-  holm          | "Long Holm"
-  tussock       | "Tussock"
-  pebble        | "Pebble"
-}
 
 pub data Hill { place: Place, west: F32, east: F32, height: F32 }
 
@@ -49,12 +43,7 @@ pub fn patch_at(x: F32) -> Patch { (x / patch_width).to_int_clamped(0, patch_cou
 // `across` runs from 0 at the patch's west edge to 1 at its east.
 pub fn x_in(patch: Patch, across: F32) -> F32 { (F32(patch) + across) * patch_width }
 
-// The place that each patch belongs to, which is none for open water.
-pub const places: List<Place?> = List.filled_by(patch_count, patch => {
-  hills.first_where(hill => hill.west < x_in(patch, 0.5) < hill.east)?.place
-})
-
 pub const dry_patches: List<Patch> =
-  List.filled_by(patch_count, patch => Patch(patch)).filter(patch => places[patch] is not none)
+  List.filled_by(patch_count, patch => Patch(patch)).filter(patch => place_of(patch) is not none)
 
-pub fn is_dry(x: F32) -> Bool { places[patch_at(x)] is not none }
+pub fn is_dry(x: F32) -> Bool { place_of(patch_at(x)) is not none }

@@ -1,10 +1,17 @@
 test "a patch is either dry all the way across, or all water" {
   x = F32(each(0..240)) + 0.5
-  expect (height_at(x) > 0) == (places[patch_at(x)] is not none)
+  expect (height_at(x) > 0) == (place_of(patch_at(x)) is not none)
 }
 
 test "the islands get smaller toward the east" {
-  expect Place.all.map(place => places.count(other => other == place)) == [24, 5, 3, 2]
+  expect Place.all.map(place => dry_patches.count(patch => place_of(patch) == place))
+    == [24, 5, 3, 2]
+}
+
+test "each patch belongs to the place whose hill is drawn on it" {
+  patch = each(0..48)
+  expect hills.first_where(hill => hill.west < x_in(patch, 0.5) < hill.east)?.place
+    == place_of(patch)
 }
 
 test "what leaves by one edge comes back at the other" {

@@ -1,5 +1,6 @@
 // The midges that spiders live on. They hatch where the grass is lush.
 import shading { sin, smoothstep }
+import ../rules/place { place_of }
 import ../rules/spider { Patch, patch_count }
 import ./dice { Dice }
 import ./land
@@ -15,7 +16,7 @@ const catches_per_midge_second = 0.16
 // that move on. The lake keeps the islands green all the time, and with no seasons the meadow is
 // like them.
 pub fn lushness(patch: Patch, weather: Weather) -> F32 {
-  match land.places[patch] {
+  match place_of(patch) {
     none => 0
     some(:meadow) => {
       stretch = patch / patches_per_stretch

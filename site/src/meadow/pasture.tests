@@ -10,7 +10,7 @@ test "each stretch of the meadow withers and recovers, while the islands stay gr
   for patch in land.dry_patches {
     seasons = List.filled_by(120, second => lushness(patch, Weather(F32(second))))
     expect seasons.any(lush => lush >= 0.8)
-    expect seasons.any(lush => lush < 0.8) == (land.places[patch] == some(:meadow))
+    expect seasons.any(lush => lush < 0.8) == (place_of(patch) == some(:meadow))
   }
 }
 

@@ -1,3 +1,4 @@
+import ../rules/place { Place, place_of }
 import ./climate { Wind }
 import ./stems
 import ./terrarium { Terrarium }
@@ -36,8 +37,8 @@ test "generations pass, and the spiders neither die out nor overrun the meadow" 
 // Or else the islands could end up timid without anything having evolved.
 test "the islands' founders are as bold as the meadow's" {
   founders = [u32(1), 2, 3].flat_map(seed => World.new(seed).colony.spiders)
-  for place in land.Place.all {
-    here = founders.filter(one => one.patch is some(patch) and land.places[patch] == place)
+  for place in Place.all {
+    here = founders.filter(one => one.patch is some(patch) and place_of(patch) == place)
     expect 59 <= here.sum(one => one.boldness) / here.size <= 65
   }
 }
@@ -219,4 +220,14 @@ test "under any conditions and a balloon, bodies stay in place and flights end" 
     expect_bodies_to_match(world)
     expect world.bodies.size > 50 and world.bodies.all(one => one.elapsed < 75)
   }
+}
+
+// The ticket counted these before there were any conditions, so ordinary ones are as they were.
+test "in ten minutes of world 1, fish take the share of each place's fliers that the README says" {
+  set_time_limit(5m)
+  var world = World.new(1)
+  world.advance(600)
+  (meadow, islands) = (world.colony.flights[0], world.colony.flights[1..])
+  expect (meadow.lost, meadow.launched) == (518, 3071)
+  expect (islands.sum(one => one.lost), islands.sum(one => one.launched)) == (200, 468)
 }

@@ -14,6 +14,7 @@ pub view Marker(subject: Portrait) {
 
 pub view SpiderCard(subject: Portrait) {
   spider = subject.spider
+  birthplace: Str = if spider.birthplace == :meadow { "the Meadow" } else { spider.birthplace.title }
 
   <section class="panel followed" aria-label="The spider that you're following">
     <div>
@@ -24,7 +25,7 @@ pub view SpiderCard(subject: Portrait) {
     </div>
     <p>
       <span class={temper(spider.boldness)}>"Boldness {spider.boldness}"</span>
-      ", generation {spider.generation}"
+      ", generation {spider.generation}, born on {birthplace}"
     </p>
     if subject.is_alive() {
       <p>

@@ -2,7 +2,8 @@
 import shading { vec2 }
 import extra/data_table { column }
 import ../meadow/census { Population }
-import ../meadow/land { Place }
+import ../meadow/land
+import ../rules/place { Place }
 import ../session
 
 const columns = [

@@ -1,18 +1,22 @@
 // All of the spiders and all of their silk. Other modules can only change a Colony through these
 // methods, so its books balance whatever they do.
+import ./flights { Flights, adds_flights }
 import ./heredity { Boldness, Mutation }
+import ./place { Place, place_of }
 import ./spider { Facts, Patch, Spider, patch_count }
 import ./takeoff { Air }
 
 // `fallen` is the silk that lies on each patch, and `crowds` is how many spiders stand there.
 // `made` and `weathered` count all the silk that has ever come from meals, and that has worn away.
+// `flights` has a count for each place.
 pub type Colony {
   pub readonly spiders: List<Spider> = [],
   pub readonly fallen: List<Int>,
   pub readonly crowds: List<Int>,
   pub readonly made: Int = 0,
   pub readonly weathered: Int = 0,
-} where fallen.size == patch_count and crowds.size == patch_count
+  pub readonly flights: List<Flights>,
+} where fallen.size == patch_count and crowds.size == patch_count and flights.size == Place.all.size
   // Every length that was ever made is in a body, in the air or on the ground, or has worn away.
   claim @made
     == @spiders.sum(one => one.silk) + @spiders.sum(one => one.threads) + @fallen.sum() + @weathered
@@ -20,15 +24,28 @@ pub type Colony {
   claim every patch in 0..patch_count {
     @crowds[patch] == @spiders.count(one => one.patch == patch)
   }
+  // Every launch is under exactly one outcome, or else its spider is still adrift.
+  claim every from: Place {
+    counted = @flights[Int(from)]
+    counted.launched
+      == counted.same_place + counted.elsewhere + counted.lost + adrift_from(from, @spiders)
+  }
   // These cover any method that's added later, too.
   claim every method except [feed] { @made == old @made }
   claim every method except [weather] { @weathered == old @weathered }
   claim every method except [remove, settle, weather] { @fallen == old @fallen }
   claim every method except [launch] { @aloft() <= old @aloft() }
+  claim every method except [launch, remove, settle] { @flights == old @flights }
   claim every method except [add_founder, hatch, remove] {
-    @spiders.size == old @spiders.size
-      and every index, one in @spiders { one.boldness == old @spiders[index].boldness }
+    @spiders.size == old @spiders.size and every index, one in @spiders {
+      one.boldness == old @spiders[index].boldness
+        and one.birthplace == old @spiders[index].birthplace
+    }
   }
+
+pub fn adrift_from(from: Place, spiders: [Spider]) -> Size {
+  spiders.count(one => one.is_aloft() and one.place == from)
+}
 
 // All the spiders but the one at `index` are as they were, and where they were in the list.
 pub spec fn leaves_others(before: [Spider], after: [Spider], index: Int) -> Bool {
@@ -50,7 +67,11 @@ pub spec fn adds_fallen(before: [Int], after: [Int], patch: Int, lengths: Int) -
 }
 
 pub fn Colony.new() -> Colony {
-  Colony { fallen: List.filled(patch_count, 0), crowds: List.filled(patch_count, 0) }
+  Colony {
+    fallen: List.filled(patch_count, 0),
+    crowds: List.filled(patch_count, 0),
+    flights: List.filled(Place.all.size, Flights {}),
+  }
 }
 
 pub fn Colony.aloft(self) -> Size { @spiders.count(one => one.is_aloft()) }
@@ -70,8 +91,16 @@ pub fn Colony.neighbors(self, index: Size) -> Size {
 
 pub fn Colony.add_founder(edit self, boldness: Boldness, patch: Patch) {
   claim @spiders.size == old @spiders.size + 1 and @spiders[..old @spiders.size] == old @spiders
-  claim @spiders[old @spiders.size].facts()
-    == Facts { boldness, generation: 1, meals: 0, silk: 0, threads: 0, patch }
+  claim @spiders[old @spiders.size].facts() == Facts {
+    boldness,
+    generation: 1,
+    meals: 0,
+    silk: 0,
+    threads: 0,
+    patch,
+    place: place_of(patch),
+    birthplace: place_of(patch),
+  }
 
   @spiders.push(Spider.founder(boldness, patch))
   @crowds[patch] += 1
@@ -98,6 +127,8 @@ pub fn Colony.hatch(edit self, mother: Size, mutation: Mutation) -> Bool {
       silk: 0,
       threads: 0,
       patch: before.patch,
+      place: before.place,
+      birthplace: before.place,
     }
   }
 
@@ -108,7 +139,8 @@ pub fn Colony.hatch(edit self, mother: Size, mutation: Mutation) -> Bool {
   true
 }
 
-// The spider dies, and leaves all of its silk on `patch`. The last spider takes its index.
+// The spider dies, and leaves all of its silk on `patch`. The last spider takes its index. If
+// it was adrift, its flight is lost.
 pub fn Colony.remove(edit self, index: Size, patch: Patch) {
   require index < @spiders.size
   claim loses_one(old @spiders, @spiders, index)
@@ -118,9 +150,12 @@ pub fn Colony.remove(edit self, index: Size, patch: Patch) {
     patch,
     old (@spiders[index].silk + @spiders[index].threads),
   )
+  claim adds_flights(old @flights, @flights, old @spiders[index].place, Flights {
+    lost: if old @spiders[index].is_aloft() { 1 } else { 0 },
+  })
 
   dead = @spiders.swap_remove(index)
-  if dead.patch is some(home) { @crowds[home] -= 1 }
+  if dead.patch is some(home) { @crowds[home] -= 1 } else { @flights[Int(dead.place)].lost += 1 }
   @fallen[patch] += dead.silk + dead.threads
 }
 
@@ -197,6 +232,9 @@ pub fn Colony.launch(edit self, index: Size, air: Air) -> Bool {
   claim @spiders[index].facts() == (if result { Facts { ..before, patch: none } } else { before })
   claim leaves_others(old @spiders, @spiders, index)
   claim @aloft() == old @aloft() + (if result { 1 } else { 0 })
+  claim adds_flights(old @flights, @flights, old @spiders[index].place, Flights {
+    launched: if result { 1 } else { 0 },
+  })
 
   // Nothing flies for no reason, whatever the formulas for urge, fear, lift and weight become.
   claim if before.threads == 0 or air.breeze + air.charge == 0 { not result }
@@ -209,17 +247,42 @@ pub fn Colony.launch(edit self, index: Size, air: Air) -> Bool {
   neighbors = @neighbors(index)
   if not @spiders[index].launch(neighbors, air) { return false }
   @crowds[patch] -= 1
+  @flights[Int(@spiders[index].place)].launched += 1
   true
 }
 
-// The spider stands on `patch`, and any threads that it had out fall there.
+// The spider stands on `patch`, and any threads that it had out fall there. If it was adrift, it
+// has landed.
 pub fn Colony.settle(edit self, index: Size, patch: Patch) {
   require index < @spiders.size
-  claim @spiders[index].facts() == Facts { ..old @spiders[index].facts(), threads: 0, patch }
-  claim leaves_others(old @spiders, @spiders, index)
-  claim adds_fallen(old @fallen, @fallen, patch, old @spiders[index].threads)
 
-  if @spiders[index].patch is some(home) { @crowds[home] -= 1 }
+  spec was = old @spiders[index]
+  spec landings = if was.is_aloft() { 1 } else { 0 }
+
+  claim @spiders[index].facts()
+    == Facts { ..was.facts(), threads: 0, patch, place: place_of(patch) }
+  claim leaves_others(old @spiders, @spiders, index)
+  claim adds_fallen(old @fallen, @fallen, patch, was.threads)
+  claim adds_flights(
+    old @flights,
+    @flights,
+    was.place,
+    if place_of(patch) == was.place {
+      Flights { same_place: landings }
+    } else {
+      Flights { elsewhere: landings }
+    },
+  )
+
+  from = @spiders[index].place
+  if @spiders[index].patch is some(home) {
+    @crowds[home] -= 1
+  } else if place_of(patch) == from {
+    @flights[Int(from)].same_place += 1
+  } else {
+    @flights[Int(from)].elsewhere += 1
+  }
+
   @fallen[patch] += @spiders[index].settle(patch)
   @crowds[patch] += 1
 }

@@ -27,3 +27,43 @@ test "only a crowd on its own patch drives a spider out" {
   expect colony.neighbors(0) == 20
   expect colony.wants_to_leave(0, lively)
 }
+
+fn send_up(edit colony: Colony, index: Size) {
+  for _ in 0..3 {
+    colony.feed(index)
+    colony.pay_out(index)
+  }
+
+  expect colony.launch(index, Air { breeze: 50, charge: 50 })
+}
+
+test "five flights from Tussock are each counted once, and one that settles Pebble starts afresh" {
+  var colony = Colony()
+  for index in 0..5 {
+    colony.add_founder(100, 31)
+    send_up(edit colony, index)
+  }
+
+  colony.settle(0, 32)
+  colony.settle(1, 36)
+  colony.settle(2, 42)
+  colony.remove(3, 34)
+  tussock = Flights { launched: 5, same_place: 1, elsewhere: 2, lost: 1 }
+  expect colony.flights == [Flights {}, Flights {}, tussock, Flights {}]
+  expect Place.all.map(from => adrift_from(from, colony.spiders)) == [0, 0, 1, 0]
+
+  expect colony.hatch(1, 0)
+  expect (colony.spiders[1].birthplace, colony.spiders[4].birthplace) == (:tussock, :pebble)
+  send_up(edit colony, 1)
+  expect colony.flights == [Flights {}, Flights {}, tussock, Flights { launched: 1 }]
+}
+
+test "the meadow is one place on both sides of the lake, and walking or dying there is no flight" {
+  var colony = Colony()
+  colony.add_founder(100, 17)
+  send_up(edit colony, 0)
+  colony.settle(0, 42)
+  colony.settle(0, 43)
+  colony.remove(0, 43)
+  expect colony.flights[Int(Place.meadow)] == Flights { launched: 1, same_place: 1 }
+}

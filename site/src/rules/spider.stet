@@ -1,5 +1,6 @@
 // One spider's life, in whole numbers. Other modules can only change it through these methods.
 import ./heredity { Boldness, Mutation }
+import ./place { Place, place_of }
 import ./takeoff { Air, Lengths, Meals, full_belly, most_silk }
 
 // The world is a row of patches, from west to east.
@@ -10,7 +11,8 @@ pub type Patch = Int where 0 <= it < patch_count
 pub const meals_per_egg = 2
 
 // `silk` is in its body, and `threads` are the lengths that it has let out on the air. `patch` is
-// where it stands, and is none from when it launches until it lands.
+// where it stands, and is none from when it launches until it lands. `place` is that patch's, or
+// the one that it launched from while it's adrift.
 pub type Spider {
   pub readonly boldness: Boldness,
   pub readonly generation: Int,
@@ -18,8 +20,11 @@ pub type Spider {
   pub readonly silk: Lengths = 0,
   pub readonly threads: Lengths = 0,
   pub readonly patch: Patch?,
+  pub readonly place: Place,
+  pub readonly birthplace: Place,
 }
   claim @silk + @threads <= most_silk
+  claim if @patch is some(patch) { place_of(patch) == @place }
 
 // Other modules can't build a Spider, so their claims describe one by these.
 pub spec data Facts {
@@ -29,6 +34,8 @@ pub spec data Facts {
   silk: Int,
   threads: Int,
   patch: Patch?,
+  place: Place?,
+  birthplace: Place?,
 }
 
 pub spec fn Spider.facts(self) -> Facts {
@@ -39,13 +46,18 @@ pub spec fn Spider.facts(self) -> Facts {
     silk: @silk,
     threads: @threads,
     patch: @patch,
+    place: @place,
+    birthplace: @birthplace,
   }
 }
+
+fn dry_place(patch: Patch) -> Place { place_of(patch) else panic("nobody stands on open water") }
 
 pub fn Spider.founder(boldness: Boldness, patch: Patch) -> Spider {
   claim result.patch == patch and result.silk + result.threads == 0
 
-  Spider { boldness, generation: 1, meals: 0, patch }
+  place = dry_place(patch)
+  Spider { boldness, generation: 1, meals: 0, patch, place, birthplace: place }
 }
 
 pub fn Spider.is_aloft(self) -> Bool { @patch is none }
@@ -112,9 +124,9 @@ pub fn Spider.launch(edit self, neighbors: Size, air: Air) -> Bool {
 // threads it lets go of.
 pub fn Spider.settle(edit self, patch: Patch) -> Lengths {
   claim result == old @threads
-  claim self == Spider { ..old self, threads: 0, patch }
+  claim self == Spider { ..old self, threads: 0, patch, place: @place }
 
-  @patch = patch
+  (@patch, @place) = (patch, dry_place(patch))
   replace(edit @threads, 0)
 }
 
@@ -127,6 +139,7 @@ pub fn Spider.breed(edit self, mutation: Mutation) -> Spider? {
     child.boldness == heredity.inherit(@boldness, mutation)
       and child.generation == @generation + 1
       and child.patch == @patch
+      and child.birthplace == @place
       and child.silk + child.threads == 0
   }
 
@@ -137,5 +150,7 @@ pub fn Spider.breed(edit self, mutation: Mutation) -> Spider? {
     generation: @generation + 1,
     meals: meals_per_egg,
     patch: @patch,
+    place: @place,
+    birthplace: @place,
   }
 }
