@@ -1,14 +1,42 @@
 // A count of the spiders and their silk, for the viewer to read.
 import fields
-import ../rules/colony { Colony }
+import ../rules/colony { Colony, adrift_from }
+import ../rules/flights { Flights }
 import ../rules/place { Place, place_of }
+import ../rules/spider { Spider }
+
+pub const band_count = 10
 
 // The averages are none for a place that has no spiders.
 pub data Population { place: Place, spiders: Int, boldness: Int?, generation: Int? }
 pub Population is fields.Fields
 
+// A closer look at one place. `bands` counts its spiders by boldness, from 0–9 up to 90–100, and
+// `adrift` counts those that have launched from it and are still in the air or on the lake.
+pub data Survey { bands: List<Int>, born_elsewhere: Int, flights: Flights, adrift: Int }
+
+spec fn stands_on(place: Place, one: Spider) -> Bool {
+  one.patch is some(patch) and place_of(patch) == place
+}
+
+spec fn Survey.is_true_of(self, place: Place, colony: Colony) -> Bool {
+  @bands.size == 10
+    and every band, count in @bands {
+      highest = if band == 9 { 100 } else { band * 10 + 9 }
+      count == colony.spiders.count(
+        one => stands_on(place, one) and band * 10 <= one.boldness <= highest
+      )
+    }
+    and @born_elsewhere
+      == colony.spiders.count(one => stands_on(place, one) and one.birthplace != place)
+    and @flights == colony.flights[Int(place)]
+    and @flights.launched == @flights.same_place + @flights.elsewhere + @flights.lost + @adrift
+}
+
+// The lists have an item for each place.
 pub data Census {
   populations: List<Population>,
+  surveys: List<Survey>,
   aloft: Int,
   silk_in_bodies: Int,
   silk_in_air: Int,
@@ -25,8 +53,14 @@ pub fn Census.new(colony: Colony) -> Census {
   claim result.silk_fallen == colony.fallen.sum()
   claim result.aloft == colony.spiders.count(one => one.patch is none)
 
+  // Each place's survey is its own, and every spider that's adrift is in just one of them.
+  claim result.surveys.size == 4
+    and every place: Place { result.surveys[Int(place)].is_true_of(place, colony) }
+  claim result.surveys.sum(one => one.adrift) == result.aloft
+
   Census {
     populations: Place.all.map(place => population_of(place, colony)),
+    surveys: Place.all.map(place => survey_of(place, colony)),
     aloft: colony.aloft(),
     silk_in_bodies: colony.spiders.sum(one => one.silk),
     silk_in_air: colony.spiders.sum(one => one.threads),
@@ -35,13 +69,31 @@ pub fn Census.new(colony: Colony) -> Census {
 }
 
 fn population_of(place: Place, colony: Colony) -> Population {
-  residents = colony.spiders.filter(one => one.patch is some(patch) and place_of(patch) == place)
+  living = residents(place, colony)
   Population {
     place,
-    spiders: residents.size,
-    boldness: average(residents.sum(one => one.boldness), residents.size),
-    generation: average(residents.sum(one => one.generation), residents.size),
+    spiders: living.size,
+    boldness: average(living.sum(one => one.boldness), living.size),
+    generation: average(living.sum(one => one.generation), living.size),
   }
+}
+
+fn survey_of(place: Place, colony: Colony) -> Survey {
+  claim result.is_true_of(place, colony)
+
+  living = residents(place, colony)
+  Survey {
+    bands: List.filled_by(band_count, band => {
+      living.count(one => min(one.boldness / 10, band_count - 1) == band)
+    }),
+    born_elsewhere: living.count(one => one.birthplace != place),
+    flights: colony.flights[Int(place)],
+    adrift: adrift_from(place, colony.spiders),
+  }
+}
+
+fn residents(place: Place, colony: Colony) -> List<Spider> {
+  colony.spiders.filter(one => not one.is_aloft() and one.place == place)
 }
 
 fn average(total: Int, count: Size) -> Int? {

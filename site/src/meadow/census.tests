@@ -1,3 +1,4 @@
+import ../rules/helpers { send_up }
 import ../rules/takeoff { Air }
 import ./world { World }
 
@@ -41,4 +42,32 @@ test "within ten minutes, the islands' spiders have grown more timid than the me
   }
 
   expect islands / 12 <= meadow / 12 - 8
+}
+
+test "boldness falls in ten bands, of which the last takes 100, and a flier is in none" {
+  var colony = Colony()
+  for boldness in [0, 9, 10, 89, 90, 100] { colony.add_founder(boldness, 36) }
+  expect survey_of(:pebble, colony).bands == [2, 1, 0, 0, 0, 0, 0, 0, 1, 2]
+
+  send_up(edit colony, 5)
+  expect survey_of(:pebble, colony).bands == [2, 1, 0, 0, 0, 0, 0, 0, 1, 1]
+  expect survey_of(:tussock, colony).bands == List.filled(10, 0)
+  expect population_of(:tussock, colony).boldness is none
+}
+
+test "a spider that lands on another place was born elsewhere, but not her young, nor once she's home" {
+  var colony = Colony()
+  colony.add_founder(100, 31)
+  send_up(edit colony, 0)
+  expect Census(colony).surveys.map(one => (one.born_elsewhere, one.adrift))
+    == [(0, 0), (0, 0), (0, 1), (0, 0)]
+
+  colony.settle(0, 36)
+  expect colony.hatch(0, 0)
+  expect Census(colony).surveys.map(one => one.born_elsewhere) == [0, 0, 0, 1]
+
+  send_up(edit colony, 0)
+  expect Census(colony).surveys.map(one => one.adrift) == [0, 0, 0, 1]
+  colony.settle(0, 30)
+  expect Census(colony).surveys.all(one => one.born_elsewhere == 0)
 }

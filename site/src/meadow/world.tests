@@ -1,3 +1,4 @@
+import ../rules/flights { Flights }
 import ../rules/place { Place, place_of }
 import ./climate { Wind }
 import ./stems
@@ -230,4 +231,36 @@ test "in ten minutes of world 1, fish take the share of each place's fliers that
   (meadow, islands) = (world.colony.flights[0], world.colony.flights[1..])
   expect (meadow.lost, meadow.launched) == (518, 3071)
   expect (islands.sum(one => one.lost), islands.sum(one => one.launched)) == (200, 468)
+}
+
+// This keeps its own count, from what it sees the bodies do.
+test "the flights that are counted are those that are seen, under any conditions" {
+  set_time_limit(5m)
+  var world = World.new(3, each(climate.ordinary, Conditions { wind: :strong, has_fish: false }))
+  var counts = List.filled(4, Flights {}), origins = Map<Int, Place>()
+  for _ in 0..900 {
+    before = Map.of(world.bodies, one => (one.id, one))
+    world.advance(0.1)
+    after = Map.of(world.bodies, one => (one.id, one))
+    for id, was in before {
+      now = after.get(id)
+      is_adrift = now?.activity is some(:flying(_) | :sailing)
+      if was.activity is :tiptoeing(stem) and is_adrift {
+        from = place_of(land.patch_at(stem.foot.x)) else panic("stems are on land")
+        origins[id] = from
+        counts[Int(from)].launched += 1
+      } else if not is_adrift and origins.swap_remove(id) is some(from) {
+        edit count = counts[Int(from)]
+        match now {
+          none => count.lost += 1
+          some(one) if place_of(land.patch_at(one.at.x)) == from => count.same_place += 1
+          else => count.elsewhere += 1
+        }
+      }
+    }
+  }
+
+  expect world.colony.flights == counts and world.colony.aloft() == origins.size
+  expect counts[0].same_place > 0 and counts[0].elsewhere > 0
+  expect counts.any(one => one.lost > 0) == world.climate.conditions.has_fish
 }

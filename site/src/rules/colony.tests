@@ -1,3 +1,5 @@
+import ./helpers { send_up }
+
 const lively = Air { breeze: 30, charge: 50 }
 
 test "silk goes from meals to the air, to the grass, and then wears away" {
@@ -26,15 +28,6 @@ test "only a crowd on its own patch drives a spider out" {
   for _ in 0..20 { colony.add_founder(50, 2) }
   expect colony.neighbors(0) == 20
   expect colony.wants_to_leave(0, lively)
-}
-
-fn send_up(edit colony: Colony, index: Size) {
-  for _ in 0..3 {
-    colony.feed(index)
-    colony.pay_out(index)
-  }
-
-  expect colony.launch(index, Air { breeze: 50, charge: 50 })
 }
 
 test "five flights from Tussock are each counted once, and one that settles Pebble starts afresh" {
