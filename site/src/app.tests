@@ -413,7 +413,7 @@ test "the census keeps up with a hurried world" {
   })
 
   trend = tab.attribute(css(".census tbody tr:first-child polyline"), "points") else ""
-  expect trend.words().list().size == 7
+  expect trend.words().list().size == 9
   name = tab.bounding_box(css(".island-name", text: "Pebble"))
   expect name.x < 986.0 < name.x + name.width and 624.0 <= name.y < 640.0
 }

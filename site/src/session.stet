@@ -3,15 +3,14 @@ import shading { Vec2, saturate, sign, smoothstep, vec2 }
 import extra/gestures
 import ./camera { Camera }
 import ./meadow/census { Census }
+import ./meadow/history { History }
 import ./meadow/land
 import ./meadow/portrait { Portrait }
-import ./meadow/terrarium { Terrarium }
+import ./meadow/terrarium { Mark, Terrarium }
 
 const longest_tap_ms = 300.0
 const following_zoom: F32 = 3
 const census_seconds = 0.5
-const history_seconds = 5.0
-const history_size = 180
 
 pub var terrarium = Terrarium()
 pub live seen = @terrarium.seen()
@@ -22,9 +21,26 @@ var is_closing_in = false
 pub var speed = 1
 pub var is_paused = Window.matches_media("(prefers-reduced-motion: reduce)")
 
-// `history` has a census from every few seconds of the world's last quarter of an hour.
-pub var latest = Census(@terrarium.world.colony)
-pub var history: List<Census> = [@latest]
+// The figures that the panels show, which were all taken at one moment.
+pub data Records {
+  census: Census,
+  history: History,
+  marks: List<Mark>,
+  control_census: Census,
+  control_history: History,
+}
+
+fn Records.new(of: Terrarium) -> Records {
+  Records {
+    census: Census(of.world.colony),
+    history: of.history,
+    marks: of.marks,
+    control_census: Census(of.control.world.colony),
+    control_history: of.control.history,
+  }
+}
+
+pub var latest = Records(@terrarium)
 var census_age: F32 = 0
 
 // The pointer's point in the window, which is none while it's off the picture.
@@ -44,23 +60,15 @@ pub fn tick(time: Duration, aspect: F32) {
   grip = if @keys_hold_balloon { @keyed_hand } else { @hand }
   if is_pressed and grip is some(point) { scroll_toward(point, seconds) }
   @terrarium.move_balloon(grip.map(point => @camera.to_world(point)), is_pressed, seconds)
-  if not @is_paused { advance(time * @speed) }
+  if not @is_paused { @terrarium.advance(time * @speed) }
   keep_following(is_pressed, seconds)
 
   // Figures that changed at every frame would be unreadable.
   @census_age += seconds
-  if @census_age >= census_seconds {
-    (@latest, @census_age) = (Census(@terrarium.world.colony), 0)
-  }
+  if @census_age >= census_seconds { take_records() }
 }
 
-fn advance(time: Duration) {
-  period = (@terrarium.world.time / history_seconds).floor()
-  @terrarium.advance(time)
-  if (@terrarium.world.time / history_seconds).floor() == period { return }
-  @history.push(Census(@terrarium.world.colony))
-  if @history.size > history_size { _ = @history.remove(0) }
-}
+fn take_records() { (@latest, @census_age) = (Records(@terrarium), 0) }
 
 // ## The pointer
 

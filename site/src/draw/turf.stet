@@ -16,11 +16,7 @@ pub Turf is vector
 
 pub fn survey(world: World) -> Buffer<Turf> {
   Buffer.of(List.filled_by(patch_count, patch => Turf {
-    lushness: if place_of(patch) is none {
-      1
-    } else {
-      pasture.lushness(patch, world.weather)
-    },
+    lushness: if place_of(patch) is none { 1 } else { pasture.lushness(patch, world.weather) },
     silver: min(F32(world.colony.fallen[patch]) / silver_lengths, 1),
   }))
 }

@@ -68,7 +68,7 @@ pub fn Census.new(colony: Colony) -> Census {
   }
 }
 
-fn population_of(place: Place, colony: Colony) -> Population {
+pub fn population_of(place: Place, colony: Colony) -> Population {
   living = residents(place, colony)
   Population {
     place,

@@ -1,21 +1,49 @@
-// The world as the page has it. The page can look at all of it, but can only let time pass, move
-// the balloon and change the conditions.
+// The world and its control, as the page has them. The page can look at all of them, but can only
+// let time pass, move the balloon and change the conditions.
 import shading { Vec2 }
 import ./climate { Conditions }
+import ./control { Control }
+import ./history { History }
 import ./weather { Weather }
-import ./world { World, step_seconds }
+import ./world { World, WorldNumber, step_seconds }
 
 // The page opens on a world that has run just long enough for some spiders to be in the air.
 const opening = 14s
 
+// The conditions became these, at this time since the founders.
+pub data Mark { time: Duration, conditions: Conditions }
+
 // The world only takes whole steps, so that its history doesn't depend on the frames. It runs ahead
 // of the viewer by `lead`, which is less than a step. `earlier` is the weather of the step before.
-pub type Terrarium { pub readonly world: World, earlier: Weather, lead: Duration = 0s }
+pub type Terrarium {
+  pub readonly world: World,
+  pub readonly history: History,
+  pub readonly marks: List<Mark> = [],
+  pub readonly control: Control,
+  earlier: Weather,
+  lead: Duration = 0s,
+}
   // Many claims hold of a world that's in step, and this one always is.
   claim @world.is_in_step()
+  // The control is the same age as the world, and only the passing of time changes it.
+  claim @control.history.steps == @history.steps
+  claim every method { @control.number == old @control.number }
+  claim every method except [advance] { identical(@control, old @control) }
 
-pub fn Terrarium.new(conditions: Conditions = climate.ordinary) -> Terrarium {
-  var terrarium = Terrarium { world: World.new(1, conditions), earlier: Weather(0) }
+pub fn Terrarium.new(
+  number: WorldNumber = 1,
+  conditions: Conditions = climate.ordinary,
+) -> Terrarium {
+  claim result.control.number == number and result.marks.is_empty()
+
+  founders = World.new(u32(number), conditions)
+  var terrarium = Terrarium {
+    history: History(founders.colony),
+    control: Control(number),
+    earlier: founders.weather,
+    world: founders,
+  }
+
   terrarium.advance(opening)
   terrarium
 }
@@ -25,6 +53,8 @@ pub fn Terrarium.advance(edit self, time: Duration) {
   while @lead < 0s {
     @earlier = @world.weather
     @world.advance(step_seconds)
+    @history.note_step(@world.colony)
+    @control.step()
     @lead += world.step_time
   }
 }
@@ -56,6 +86,9 @@ pub fn Terrarium.set_conditions(edit self, conditions: Conditions) {
   // No spider is touched, until the next step brings it the new weather.
   claim identical(@world, World { ..old @world, climate: @world.climate })
   claim @conditions() == conditions
+  claim @marks.size == old @marks.size + (if conditions == old @conditions() { 0 } else { 1 })
 
+  if conditions == @conditions() { return }
+  @marks.push(Mark { time: @history.elapsed(), conditions })
   @world.climate.change(conditions, @world.time)
 }

@@ -1,3 +1,5 @@
+import ../rules/place { Place }
+import ./census
 import ./land
 import ./stems
 
@@ -51,7 +53,7 @@ test "spiders, fish and weather move a little at every frame, and not a lot at e
 }
 
 test "when a strong wind drops to a calm nobody on tiptoe jumps, and soon nothing stirs" {
-  var terrarium = Terrarium(Conditions { wind: :strong }), watched = 0
+  var terrarium = Terrarium(1, Conditions { wind: :strong }), watched = 0
   terrarium.set_conditions(Conditions { wind: :calm })
   for _ in 0..50 {
     places = Map.of(terrarium.world.bodies, one => (one.id, one.at))
@@ -66,8 +68,66 @@ test "when a strong wind drops to a calm nobody on tiptoe jumps, and soon nothin
   }
 
   expect watched > 500
+  expect terrarium.marks == [Mark { time: 14s, conditions: Conditions { wind: :calm } }]
   calm = terrarium.world.weather
   expect every x in 0..240 { calm.air_at(shading.vec2(F32(x), 20)).breeze == 0 }
   terrarium.advance(750ms)
   expect stems.all.all(stem => stem.tip(terrarium.seen().weather) == stem.tip(calm))
+}
+
+test "world 7's graphs are the same at any pace, and its control's whatever the viewer does" {
+  set_time_limit(5m)
+  var slow = Terrarium(7), hurried = Terrarium(7), meddled = Terrarium(7)
+  play(edit slow, 1800, 33_333us)
+  play(edit hurried, 30, 1s)
+  play(edit hurried, 10, 0s)
+  play(edit hurried, 30, 1s)
+  expect slow.history == hurried.history == slow.control.history == hurried.control.history
+  expect slow.world == slow.control.world
+  expect slow.history.readings(:pebble).size == 15
+
+  meddled.set_conditions(Conditions { wind: :strong })
+  for _ in 0..600 {
+    meddled.move_balloon(shading.vec2(50, 42), true, 0.1)
+    meddled.advance(100ms)
+  }
+
+  expect meddled.control == slow.control
+  expect Place.all.all(place => meddled.history.readings(place) != slow.history.readings(place))
+}
+
+test "a reading is the census's average at each five seconds, from the founders on" {
+  terrarium = Terrarium(7)
+  var grown = World.new(7)
+  for k in 0..3 {
+    expect Place.all.map(place => terrarium.history.readings(place)[k])
+      == census.Census(grown.colony).populations.map(one => one.boldness)
+    for _ in 0..50 { grown.advance(0.1) }
+  }
+}
+
+test "conditions that a world starts with apply from the founders on, and leave no mark" {
+  conditions = Conditions { wind: :calm, has_seasons: false, has_fish: false }
+  var terrarium = Terrarium(5, conditions), grown = World.new(5, conditions)
+  expect (grown.weather.wind, grown.weather.seasons) == (0, 0)
+  expect grown.colony == World.new(5).colony
+  grown.advance(14)
+  terrarium.set_conditions(conditions)
+  expect terrarium.world == grown and terrarium.marks.is_empty()
+  expect terrarium.control == Terrarium(5).control
+}
+
+fn meadow_boldness(world: World) -> Int {
+  census.population_of(:meadow, world.colony).boldness else panic("the meadow is empty")
+}
+
+test "with no seasons, in fifteen minutes the meadow grows more timid than its control" {
+  set_time_limit(5m)
+  var terrarium = Terrarium(each(1, 2, 3), Conditions { has_seasons: false })
+
+  // That's counted from the founders, and again from when the world opened.
+  for time in [15m - opening, opening] {
+    terrarium.advance(time)
+    expect meadow_boldness(terrarium.world) <= meadow_boldness(terrarium.control.world) - 10
+  }
 }

@@ -18,6 +18,11 @@ pub const step_seconds = F32(step_time.float_seconds())
 const founders_per_patch = 12
 const silk_lasts_seconds = 17.0
 
+pub const last_number = 9999
+
+// A world's number is the seed of all its chances.
+pub type WorldNumber = Int where 1 <= it <= last_number
+
 // It's remembered for as long as a leap is, so that a spider's card can tell the two apart.
 pub data Drowning { victim: Int, age: F32 = 0 }
 

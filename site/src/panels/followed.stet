@@ -14,7 +14,11 @@ pub view Marker(subject: Portrait) {
 
 pub view SpiderCard(subject: Portrait) {
   spider = subject.spider
-  birthplace: Str = if spider.birthplace == :meadow { "the Meadow" } else { spider.birthplace.title }
+  birthplace: Str = if spider.birthplace == :meadow {
+    "the Meadow"
+  } else {
+    spider.birthplace.title
+  }
 
   <section class="panel followed" aria-label="The spider that you're following">
     <div>

@@ -2,6 +2,7 @@
 import shading { vec2 }
 import extra/data_table { column }
 import ../meadow/census { Population }
+import ../meadow/history { reading_time }
 import ../meadow/land
 import ../rules/place { Place }
 import ../session
@@ -14,7 +15,7 @@ const columns = [
 ]
 
 pub view CensusPanel() {
-  live rows = data_table.table(session.latest.populations, one => one.place.name, columns)
+  live rows = data_table.table(session.latest.census.populations, one => one.place.name, columns)
 
   <section class="panel census">
     <data_table.Table table={@rows} label="Spiders by place" cards={false}>
@@ -28,10 +29,10 @@ pub view CensusPanel() {
       }
     </data_table.Table>
     <dl>
-      <Tally label="Spiders adrift" count={session.latest.aloft}/>
-      <Tally label="Silk in bodies" count={session.latest.silk_in_bodies}/>
-      <Tally label="Silk in the air" count={session.latest.silk_in_air}/>
-      <Tally label="Silk fallen" count={session.latest.silk_fallen}/>
+      <Tally label="Spiders adrift" count={session.latest.census.aloft}/>
+      <Tally label="Silk in bodies" count={session.latest.census.silk_in_bodies}/>
+      <Tally label="Silk in the air" count={session.latest.census.silk_in_air}/>
+      <Tally label="Silk fallen" count={session.latest.census.silk_fallen}/>
     </dl>
   </section>
 }
@@ -57,9 +58,14 @@ view Boldness(population: Population) {
   }
 }
 
+// These are the readings from the last quarter of an hour.
+fn recent(readings: [Int?]) -> List<Int> {
+  readings[max(readings.size - 15m / reading_time, 0)..].filter_map(reading => reading)
+}
+
 // A small graph of a place's boldness, from 10 at its bottom to 70 at its top.
 view Trend(place: Place) {
-  live values = session.history.filter_map(past => past.populations[Int(place)].boldness)
+  live values = recent(session.latest.history.readings(place))
   live points = List.filled_by(@values.size, k => "{k},{70 - @values[k]}").join(" ")
 
   <svg
