@@ -6,15 +6,16 @@ html, body { height: 100%; overflow: hidden; background: #16233f; }
 canvas { position: fixed; inset: 0; width: 100%; height: 100%; touch-action: none; cursor: crosshair; }
 
 /* The words and the panels float over the picture, and the pointer passes between them. */
-main > header, main > footer { position: fixed; pointer-events: none; user-select: none; }
-main > header { inset: 1rem 1rem auto; text-align: center; color: white; text-shadow: 0 1px 8px #0b1733; }
+main { display: flex; flex-direction: column; gap: 0.4rem; height: 100dvh; padding: 1rem 0.6rem 0.6rem; }
+main > header, main > footer { position: relative; pointer-events: none; user-select: none; }
+main > header { margin-inline: 0.4rem; text-align: center; color: white; text-shadow: 0 1px 8px #0b1733; }
 main > header h1 { margin: 0; font-size: clamp(1.4rem, 3vw, 2rem); font-style: italic; font-weight: normal; }
 main > header p { margin: 0.2rem 0 0; }
-main > footer { inset: auto 0.6rem 0.6rem; display: flex; flex-wrap: wrap; gap: 0.4rem; align-items: end; }
+main > footer { margin-top: auto; display: flex; flex-wrap: wrap; gap: 0.4rem; align-items: end; }
 
 .panel { pointer-events: auto; padding: 0.45rem 0.75rem; border-radius: 0.7rem; color: #eef2fb; background: #0b1428b8; font-size: 0.8rem; }
 .controls { display: flex; gap: 2px; margin-left: auto; padding: 0.25rem; }
-.controls [aria-pressed="true"] { background: #ffffff2e; }
+.controls :is([aria-pressed="true"], [aria-expanded="true"]) { background: #ffffff2e; }
 
 .timid { color: #7dbcff; }
 .wary { color: #f3e6c0; }
@@ -48,6 +49,28 @@ main > footer { inset: auto 0.6rem 0.6rem; display: flex; flex-wrap: wrap; gap: 
 .balance meter::-webkit-meter-optimum-value { background: var(--bar); }
 .balance meter::-moz-meter-bar { background: var(--bar); }
 
+/* The notebook hangs in the sky, so that the islands show under it, and scrolls if it has to. */
+.notebook { position: relative; align-self: center; width: min(100%, 92rem); padding-top: 0; overflow-y: auto; overscroll-behavior: contain; background: #111c33; font-variant-numeric: tabular-nums; }
+.notebook > header { position: sticky; top: 0; z-index: 1; display: flex; justify-content: space-between; align-items: center; padding-top: 0.3rem; background: inherit; }
+.notebook :is(h2, h3) { margin: 0; font: italic 1.15rem var(--font-heading); }
+.notebook h3 { font-size: 1rem; }
+.notebook h4 { margin: 0.4rem 0 0; font: inherit; color: #aebbd6; }
+.pages { display: grid; grid-template-columns: repeat(4, 1fr); gap: 0.8rem 1.4rem; }
+.pages article { min-width: 0; padding-top: 0.3rem; border-top: 1px solid #ffffff24; }
+.pages dl { display: grid; grid-template-columns: repeat(5, 1fr); margin: 0; text-align: center; line-height: 1.2; }
+.pages dl > div { display: flex; flex-direction: column-reverse; justify-content: start; }
+.pages dt { font: inherit; font-size: 0.7rem; color: #aebbd6; }
+.pages dd { margin: 0; font-size: 0.95rem; }
+
+.bands { display: grid; grid-template-columns: repeat(10, 1fr); gap: 2px; height: 5rem; margin: 0; padding: 0; list-style: none; text-align: center; }
+.bands li { display: flex; flex-direction: column-reverse; margin: 0; font-size: 0.7rem; line-height: 1.2; }
+.bands span { border-radius: 2px 2px 0 0; background: currentColor; box-shadow: 0 1px currentColor; }
+.bands b { font-weight: normal; }
+.bands small { margin-top: 2px; font-size: 0.65rem; line-height: 1; color: #aebbd6; }
+
+@media (max-width: 1100px) { .pages { grid-template-columns: 1fr 1fr; } }
+@media (max-width: 560px) { .pages { grid-template-columns: 1fr; } }
+
 dialog { pointer-events: auto; user-select: text; background: #111c33; }
 dialog p { color: inherit; }
 
@@ -60,8 +83,11 @@ dialog p { color: inherit; }
   .census td:last-child { min-width: 0; }
   .census dl > div { width: 6.6rem; }
   .trend { display: none; }
-  .controls { gap: 0; }
+  .controls { gap: 0; max-width: 100%; }
+  .controls button { flex-shrink: 1; min-width: 0; }
   .controls button:not(.icon) { padding-inline: 0.4rem; font-size: 0.8rem; }
+  .notebook { font-size: 0.8rem; }
+  main:has(.notebook) :is(h1, .census, .followed) { display: none; }
 }
 
 /* Where there's no room for both, a followed spider's card takes the place of the census. */

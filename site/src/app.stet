@@ -6,6 +6,7 @@ import ./draw/painter { Painter }
 import ./panels/places { CensusPanel, IslandNames }
 import ./panels/controls { Controls }
 import ./panels/followed { Marker, SpiderCard }
+import ./panels/notebook { Notebook }
 import ./meadow/flight
 import ./meadow/life
 import ./meadow/world { World }
@@ -93,6 +94,7 @@ view Page() {
     </header>
     <IslandNames/>
     if session.followed is some(subject) and subject.is_alive() { <Marker subject={subject}/> }
+    if session.shows_notebook { <Notebook/> }
     <footer>
       <CensusPanel/>
       if session.followed is some(subject) { <SpiderCard subject={subject}/> }

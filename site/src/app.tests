@@ -7,6 +7,7 @@ import ./draw/scene { Scene }
 import ./draw/silk
 import ./draw/sky
 import ./draw/specks
+import ./helpers { open_meadow }
 import ./meadow/body { Body }
 import ./meadow/census { Census }
 import ./meadow/land
@@ -21,18 +22,6 @@ import ./rules/takeoff
 with test_tabs
 
 const window = vec2(1280, 800)
-
-fn open_meadow() -> BrowserTab {
-  tab = open_blank_tab()
-  tab.add_gpu()
-  tab.resize(1280, 800)
-  tab.set_reduced_motion(true)
-  tab.set_frame_rate(10)
-  tab.set_gpu_drawing(false)
-  tab.visit("/")
-  wait(300ms)
-  tab
-}
 
 // The tests' GPU is slow, so it only draws the frames that they look at.
 fn draw_frame(tab: BrowserTab) {

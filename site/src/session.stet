@@ -18,6 +18,8 @@ pub var camera = Camera(F32(max(Window.size().0, 1)) / F32(max(Window.size().1, 
 pub var followed: Portrait? = none
 var is_closing_in = false
 
+pub var shows_notebook = false
+
 pub var speed = 1
 pub var is_paused = Window.matches_media("(prefers-reduced-motion: reduce)")
 
@@ -182,3 +184,7 @@ fn keep_following(is_pressed: Bool, seconds: F32) {
 pub fn toggle_pause() { @is_paused = not @is_paused }
 
 pub fn set_speed(times: Int) { (@speed, @is_paused) = (times, false) }
+
+// ## The notebook
+
+pub fn toggle_notebook() { @shows_notebook = not @shows_notebook }

@@ -1,4 +1,4 @@
-// The buttons and keys for time, the camera and the balloon.
+// The buttons and keys for time, the camera, the balloon and the notebook.
 import icons { Icon }
 import shading { vec2 }
 import widgets/dialog
@@ -10,7 +10,7 @@ import ./guide { Guide }
 
 const speeds = [1, 3, 10]
 
-type Action = pause | speed(Int) | balloon | follow | zoom_in | zoom_out | west | east | up | down
+type Action = pause | speed(Int) | balloon | follow | notebook | zoom_in | zoom_out | west | east | up | down
 
 const commands: List<Command<Action>> = [
   Command { id: Action.pause, label: "Pause or play", keys: "p" },
@@ -19,6 +19,7 @@ const commands: List<Command<Action>> = [
   Command { id: Action.speed(10), label: "Fastest", keys: "3" },
   Command { id: Action.balloon, label: "Hold the balloon, or let it go", keys: "b" },
   Command { id: Action.follow, label: "Follow a spider", keys: "f" },
+  Command { id: Action.notebook, label: "Open or close the notebook", keys: "n" },
   Command { id: Action.zoom_in, label: "Zoom in", keys: "i" },
   Command { id: Action.zoom_out, label: "Zoom out", keys: "o" },
   Command { id: Action.west, label: "Move west", keys: "left" },
@@ -39,6 +40,7 @@ fn perform(chosen: Action) {
     :speed(times) => session.set_speed(times)
     :balloon => session.toggle_balloon()
     :follow => session.follow_one()
+    :notebook => toggle_notebook()
     :zoom_in => session.zoom_by(2)
     :zoom_out => session.zoom_by(0.5)
     :west => session.steer(vec2(-1, 0))
@@ -46,6 +48,12 @@ fn perform(chosen: Action) {
     :up => session.steer(vec2(0, -1))
     :down => session.steer(vec2(0, 1))
   }
+}
+
+// The notebook takes the focus as it opens, and hands it to its button as it closes.
+pub fn toggle_notebook() {
+  session.toggle_notebook()
+  if not session.shows_notebook { Window.focus("notebook-button") }
 }
 
 pub view Controls() {
@@ -75,6 +83,9 @@ pub view Controls() {
       <Icon name={icons.zoom_out}/>
     </IconButton>
     <button class="ghost small" on.click={perform(:follow)}>"Follow one"</button>
+    <button id="notebook-button" class="ghost small" aria-label="Notebook" aria-expanded={session.shows_notebook} on.click={perform(:notebook)}>
+      <Icon name={icons.notebook_pen}/><span class="wide-only">"Notebook"</span>
+    </button>
     <IconButton label="Field guide" on.click={@shows_guide = true}>
       <Icon name={icons.info}/>
     </IconButton>

@@ -37,7 +37,7 @@ pub view CensusPanel() {
   </section>
 }
 
-view Tally(label: Str, count: Int) {
+pub view Tally(label: Str, count: Int) {
   <div><dt>{label}</dt><dd>{count.with_commas()}</dd></div>
 }
 

@@ -1,0 +1,73 @@
+// The notebook, which has a page for each place. The world goes on behind it, and can be reached.
+import icons { Icon }
+import ../meadow/census { band_count }
+import ../rules/place { Place }
+import ../session
+import ./controls { IconButton }
+import ./places { Tally, temper }
+
+pub view Notebook() {
+  <section
+    class="panel notebook"
+    aria-label="Notebook"
+    tabindex="-1"
+    autofocus
+    on.keydown={press_key(event)}
+  >
+    <header>
+      <h2>"Notebook"</h2>
+      <IconButton label="Close the notebook" on.click={controls.toggle_notebook()}>
+        <Icon name={icons.x}/>
+      </IconButton>
+    </header>
+    <div class="pages">
+      for place in Place.all { <PlacePage place={place}/> }
+    </div>
+  </section>
+}
+
+// Here the up and down arrows scroll, unless they have the balloon to move.
+fn press_key(event: KeyEvent) {
+  match event.key {
+    "Escape" => controls.toggle_notebook()
+    "ArrowUp" | "ArrowDown" if not session.keys_hold_balloon => event.stop_propagation()
+    else => {}
+  }
+}
+
+view PlacePage(place: Place) {
+  live survey = session.latest.census.surveys[Int(place)]
+  live spiders = session.latest.census.populations[Int(place)].spiders
+
+  <article class={place.name} aria-label={place.title}>
+    <h3>{place.title}</h3>
+    <h4>
+      "{@spiders.with_noun("spider", "spiders")} by boldness, {@survey.born_elsewhere} born elsewhere"
+    </h4>
+    <Bands counts={@survey.bands}/>
+    <h4>"Flights from here"</h4>
+    <dl>
+      <Tally label="Launched" count={@survey.flights.launched}/>
+      <Tally label="Landed here" count={@survey.flights.same_place}/>
+      <Tally label="Landed elsewhere" count={@survey.flights.elsewhere}/>
+      <Tally label="Lost on the lake" count={@survey.flights.lost}/>
+      <Tally label="Still adrift" count={@survey.adrift}/>
+    </dl>
+  </article>
+}
+
+// The fullest band is as tall as there's room for.
+view Bands(counts: List<Int>) {
+  fullest = max(counts.max() else 0, 1)
+
+  <ol class="bands">
+    for band, count in counts key band {
+      lowest = band * 10
+      <li class={temper(lowest + 5)}>
+        <small>"{lowest}–"<br/>"{if band == band_count - 1 { 100 } else { lowest + 9 }}"</small>
+        <span style.height="{F64(count) / F64(fullest) * 2.2}rem"></span>
+        <b>"{count}"</b>
+      </li>
+    }
+  </ol>
+}
