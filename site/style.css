@@ -56,11 +56,23 @@ main > footer { margin-top: auto; display: flex; flex-wrap: wrap; gap: 0.4rem; a
 .notebook h3 { font-size: 1rem; }
 .notebook h4 { margin: 0.4rem 0 0; font: inherit; color: #aebbd6; }
 .pages { display: grid; grid-template-columns: repeat(4, 1fr); gap: 0.8rem 1.4rem; }
-.pages article { min-width: 0; padding-top: 0.3rem; border-top: 1px solid #ffffff24; }
+.pages article { position: relative; min-width: 0; padding-top: 0.3rem; border-top: 1px solid #ffffff24; }
 .pages dl { display: grid; grid-template-columns: repeat(5, 1fr); margin: 0; text-align: center; line-height: 1.2; }
 .pages dl > div { display: flex; flex-direction: column-reverse; justify-content: start; }
 .pages dt { font: inherit; font-size: 0.7rem; color: #aebbd6; }
 .pages dd { margin: 0; font-size: 0.95rem; }
+
+.averages { position: absolute; top: 0.4rem; right: 0; display: flex; gap: 0.7rem; margin: 0; }
+.averages span::before { content: ""; display: inline-block; width: 1rem; margin-right: 0.3rem; vertical-align: middle; border-top: 2px solid; }
+.averages .control::before { border-top-style: dashed; }
+.graph { display: block; width: 100%; max-height: 10rem; margin-top: 0.2rem; }
+.graph text { fill: #aebbd6; font-size: 11px; }
+.graph .grid { stroke: #ffffff24; }
+.graph .mark { stroke: #b99cff; }
+.graph path { fill: none; stroke: currentColor; stroke-width: 1.8; stroke-linecap: round; stroke-linejoin: round; }
+.graph .control { stroke-width: 1.2; stroke-dasharray: 3 4; }
+.notebook .control { color: #c9d3e8; }
+.legend { margin: 0.6rem 0 0; color: #aebbd6; }
 
 .bands { display: grid; grid-template-columns: repeat(10, 1fr); gap: 2px; height: 5rem; margin: 0; padding: 0; list-style: none; text-align: center; }
 .bands li { display: flex; flex-direction: column-reverse; margin: 0; font-size: 0.7rem; line-height: 1.2; }

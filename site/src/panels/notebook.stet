@@ -4,6 +4,7 @@ import ../meadow/census { band_count }
 import ../rules/place { Place }
 import ../session
 import ./controls { IconButton }
+import ./graph { Graph }
 import ./places { Tally, temper }
 
 pub view Notebook() {
@@ -23,6 +24,11 @@ pub view Notebook() {
     <div class="pages">
       for place in Place.all { <PlacePage place={place}/> }
     </div>
+    <p class="legend">
+      "The dashed line is the control: an unseen twin of this world, grown from the same founders "
+      "under ordinary conditions and with no balloon. Chance alone can part the two, so try several "
+      "worlds before you trust a difference. A violet mark is a change of conditions."
+    </p>
   </section>
 }
 
@@ -41,6 +47,7 @@ view PlacePage(place: Place) {
 
   <article class={place.name} aria-label={place.title}>
     <h3>{place.title}</h3>
+    <Graph place={place}/>
     <h4>
       "{@spiders.with_noun("spider", "spiders")} by boldness, {@survey.born_elsewhere} born elsewhere"
     </h4>

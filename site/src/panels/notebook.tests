@@ -80,3 +80,43 @@ test "on a phone the notebook fits above the controls, and scrolls to its last p
   tab.tap("Close the notebook")
   expect tab.is_visible(css(".census"))
 }
+
+fn line_of(tab: BrowserTab, selector: Str) -> Text {
+  tab.attribute(css(selector), "d") else panic("there's no such line")
+}
+
+test "a graph has labeled axes, and lies on its control's until the balloon parts them" {
+  set_time_limit(20m)
+  tab = open_meadow()
+  tab.press("n")
+  expect tab.texts(css(".pebble text"))
+    == ["0", "0", "50", "1", "100", "2", "Boldness", "Minutes since the founders"]
+  expect tab.has_text(css(".legend"), "Chance alone can part the two")
+  expect line_of(tab, ".meadow .graph .world") == line_of(tab, ".meadow .graph .control")
+
+  tab.press("b")
+  for _ in 0..12 { tab.press("left") }
+  tab.press("3")
+  wait(3s)
+  tab.press("p")
+  wait(1s)
+
+  var untouched = Terrarium()
+  untouched.advance(30s)
+  for place in Place.all {
+    // Two minutes are 280 wide, and there's a reading every five seconds.
+    points = List.filled_by(9, k => {
+      boldness = untouched.history.readings(place)[k] else panic("a place is empty")
+      "{(F64(k) * 280.0 / 24.0).to_fixed(1)},{100 - boldness}"
+    })
+
+    expect line_of(tab, ".{place.name} .graph .control")
+      == "M{points[0]}h0 L{points[1..].join(" L")}"
+    in_census = tab.texts(css(".census tbody td:last-child"))[Int(place)].cut(' ').0
+    control = Census(untouched.world.colony).populations[Int(place)].boldness else 0
+    expect tab.texts(css(".{place.name} .averages span"))
+      == ["Average {in_census}", "Control {control}"]
+  }
+
+  expect line_of(tab, ".meadow .graph .world") != line_of(tab, ".meadow .graph .control")
+}
