@@ -11,6 +11,8 @@ main > header, main > footer { position: relative; pointer-events: none; user-se
 main > header { margin-inline: 0.4rem; text-align: center; color: white; text-shadow: 0 1px 8px #0b1733; }
 main > header h1 { margin: 0; font-size: clamp(1.4rem, 3vw, 2rem); font-style: italic; font-weight: normal; }
 main > header p { margin: 0.2rem 0 0; }
+.setup { display: flex; flex-wrap: wrap; justify-content: center; gap: 0.2rem 0.4rem; font-size: 0.85rem; }
+.setup strong { padding: 0 0.6rem; border-radius: 1rem; font-weight: normal; text-shadow: none; background: #4b3494; }
 main > footer { margin-top: auto; display: flex; flex-wrap: wrap; gap: 0.4rem; align-items: end; }
 
 .panel { pointer-events: auto; padding: 0.45rem 0.75rem; border-radius: 0.7rem; color: #eef2fb; background: #0b1428b8; font-size: 0.8rem; }
@@ -55,6 +57,10 @@ main > footer { margin-top: auto; display: flex; flex-wrap: wrap; gap: 0.4rem; a
 .notebook :is(h2, h3) { margin: 0; font: italic 1.15rem var(--font-heading); }
 .notebook h3 { font-size: 1rem; }
 .notebook h4 { margin: 0.4rem 0 0; font: inherit; color: #aebbd6; }
+.experiment { display: flex; flex-wrap: wrap; justify-content: space-between; align-items: start; gap: 0.5rem 1.4rem; margin-bottom: 0.5rem; }
+.experiment .row { gap: 0.4rem 1rem; }
+.experiment .winds { gap: 0.5rem; }
+.experiment label { display: flex; align-items: center; gap: 0.4rem; font: inherit; }
 .pages { display: grid; grid-template-columns: repeat(4, 1fr); gap: 0.8rem 1.4rem; }
 .pages article { position: relative; min-width: 0; padding-top: 0.3rem; border-top: 1px solid #ffffff24; }
 .pages dl { display: grid; grid-template-columns: repeat(5, 1fr); margin: 0; text-align: center; line-height: 1.2; }

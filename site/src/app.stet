@@ -5,6 +5,7 @@ import graphics
 import ./draw/painter { Painter }
 import ./panels/places { CensusPanel, IslandNames }
 import ./panels/controls { Controls }
+import ./panels/experiment { Setup }
 import ./panels/followed { Marker, SpiderCard }
 import ./panels/notebook { Notebook }
 import ./meadow/flight
@@ -91,6 +92,7 @@ view Page() {
       if @has_gpu == true and session.keys_hold_balloon {
         <p>"The arrows move the balloon. F follows the nearest spider, and B lets go."</p>
       }
+      <Setup/>
     </header>
     <IslandNames/>
     if session.followed is some(subject) and subject.is_alive() { <Marker subject={subject}/> }

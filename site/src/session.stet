@@ -3,6 +3,7 @@ import shading { Vec2, saturate, sign, smoothstep, vec2 }
 import extra/gestures
 import ./camera { Camera }
 import ./meadow/census { Census }
+import ./meadow/climate { Conditions }
 import ./meadow/history { History }
 import ./meadow/land
 import ./meadow/portrait { Portrait }
@@ -14,6 +15,7 @@ const census_seconds = 0.5
 
 pub var terrarium = Terrarium()
 pub live seen = @terrarium.seen()
+pub live conditions = @terrarium.conditions()
 pub var camera = Camera(F32(max(Window.size().0, 1)) / F32(max(Window.size().1, 1)))
 pub var followed: Portrait? = none
 var is_closing_in = false
@@ -188,3 +190,8 @@ pub fn set_speed(times: Int) { (@speed, @is_paused) = (times, false) }
 // ## The notebook
 
 pub fn toggle_notebook() { @shows_notebook = not @shows_notebook }
+
+pub fn set_conditions(wanted: Conditions) {
+  @terrarium.set_conditions(wanted)
+  take_records()
+}

@@ -13,6 +13,18 @@ pub data Conditions { wind: Wind = :ordinary, has_seasons: Bool = true, has_fish
 
 pub const ordinary = Conditions {}
 
+// Names each condition that isn't ordinary.
+pub fn Conditions.oddities(self) -> List<Text> {
+  claim result.is_empty() == (self == ordinary)
+
+  var names = List<Text>()
+  if @wind == :calm { names.push("Calm") }
+  if @wind == :strong { names.push("Strong wind") }
+  if not @has_seasons { names.push("Seasons off") }
+  if not @has_fish { names.push("Fish off") }
+  names
+}
+
 fn Conditions.seasons(self) -> F32 {
   if @has_seasons { 1 } else { 0 }
 }

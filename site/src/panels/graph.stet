@@ -1,4 +1,5 @@
 // A place's average boldness over the whole run, beside its control's.
+import ../meadow/climate { Conditions }
 import ../meadow/history { reading_time }
 import ../rules/place { Place }
 import ../session
@@ -37,7 +38,7 @@ pub view Graph(place: Place) {
     <text x={width / 2.0} y="127" text-anchor="middle">"Minutes since the founders"</text>
     for index, mark in session.latest.marks key index {
       x = x_of(mark.time, @span)
-      <line class="mark" x1={x} x2={x} y2="100"/>
+      <line class="mark" x1={x} x2={x} y2="100"><title>{caption(mark.conditions)}</title></line>
     }
     <path class="control" d={outline(session.latest.control_history.readings(place), @span)}/>
     <path
@@ -49,6 +50,10 @@ pub view Graph(place: Place) {
 
 fn figure(average: Int?) -> Text {
   if average is some(boldness) { "{boldness}" } else { "–" }
+}
+
+fn caption(conditions: Conditions) -> Text {
+  if conditions == climate.ordinary { "Ordinary again" } else { conditions.oddities().join(", ") }
 }
 
 // The time axis doubles whenever the run outgrows it.

@@ -4,6 +4,7 @@ import ../meadow/census { band_count }
 import ../rules/place { Place }
 import ../session
 import ./controls { IconButton }
+import ./experiment { ConditionControls }
 import ./graph { Graph }
 import ./places { Tally, temper }
 
@@ -21,6 +22,7 @@ pub view Notebook() {
         <Icon name={icons.x}/>
       </IconButton>
     </header>
+    <div class="experiment"><ConditionControls/></div>
     <div class="pages">
       for place in Place.all { <PlacePage place={place}/> }
     </div>
