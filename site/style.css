@@ -52,15 +52,19 @@ main > footer { margin-top: auto; display: flex; flex-wrap: wrap; gap: 0.4rem; a
 .balance meter::-moz-meter-bar { background: var(--bar); }
 
 /* The notebook hangs in the sky, so that the islands show under it, and scrolls if it has to. */
-.notebook { position: relative; align-self: center; width: min(100%, 92rem); padding-top: 0; overflow-y: auto; overscroll-behavior: contain; background: #111c33; font-variant-numeric: tabular-nums; }
+.notebook { position: relative; align-self: center; width: min(100%, 92rem); padding-top: 0; overflow-y: auto; scroll-padding-top: 3rem; overscroll-behavior: contain; background: #111c33; font-variant-numeric: tabular-nums; }
 .notebook > header { position: sticky; top: 0; z-index: 1; display: flex; justify-content: space-between; align-items: center; padding-top: 0.3rem; background: inherit; }
 .notebook :is(h2, h3) { margin: 0; font: italic 1.15rem var(--font-heading); }
 .notebook h3 { font-size: 1rem; }
 .notebook h4 { margin: 0.4rem 0 0; font: inherit; color: #aebbd6; }
-.experiment { display: flex; flex-wrap: wrap; justify-content: space-between; align-items: start; gap: 0.5rem 1.4rem; margin-bottom: 0.5rem; }
+.experiment { display: flex; flex-wrap: wrap; justify-content: space-between; align-items: start; gap: 0.5rem 1.4rem; margin-top: 0.25rem; }
 .experiment .row { gap: 0.4rem 1rem; }
 .experiment .winds { gap: 0.5rem; }
 .experiment label { display: flex; align-items: center; gap: 0.4rem; font: inherit; }
+.experiment form { display: flex; flex-flow: row wrap; align-items: center; gap: 0.2rem 0.4rem; margin: 0; }
+.experiment form input { width: 4.2rem; min-height: 0; padding: 0.25rem 0.5rem; }
+.experiment form button { align-self: center; }
+.experiment form p { margin: 0; }
 .pages { display: grid; grid-template-columns: repeat(4, 1fr); gap: 0.8rem 1.4rem; }
 .pages article { position: relative; min-width: 0; padding-top: 0.3rem; border-top: 1px solid #ffffff24; }
 .pages dl { display: grid; grid-template-columns: repeat(5, 1fr); margin: 0; text-align: center; line-height: 1.2; }
@@ -78,7 +82,7 @@ main > footer { margin-top: auto; display: flex; flex-wrap: wrap; gap: 0.4rem; a
 .graph path { fill: none; stroke: currentColor; stroke-width: 1.8; stroke-linecap: round; stroke-linejoin: round; }
 .graph .control { stroke-width: 1.2; stroke-dasharray: 3 4; }
 .notebook .control { color: #c9d3e8; }
-.legend { margin: 0.6rem 0 0; color: #aebbd6; }
+.legend { margin: 0.4rem 0; color: #aebbd6; }
 
 .bands { display: grid; grid-template-columns: repeat(10, 1fr); gap: 2px; height: 5rem; margin: 0; padding: 0; list-style: none; text-align: center; }
 .bands li { display: flex; flex-direction: column-reverse; margin: 0; font-size: 0.7rem; line-height: 1.2; }

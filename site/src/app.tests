@@ -382,7 +382,7 @@ test "the census keeps up with a hurried world" {
   set_time_limit(20m)
   tab = open_meadow()
   var world = Terrarium().world
-  expect tab.texts(css("main > header > :not(.setup)")) == ["Spiderlings on the Air", "The meadow is paused."]
+  expect tab.texts(css("main > header > *")) == ["Spiderlings on the Air", "The meadow is paused.", "World 1"]
   tab.click("10×")
   expect tab.is_visible("Press and hold over a hillside to rub the balloon.")
   wait(3s)

@@ -8,6 +8,7 @@ import ./meadow/history { History }
 import ./meadow/land
 import ./meadow/portrait { Portrait }
 import ./meadow/terrarium { Mark, Terrarium }
+import ./meadow/world { WorldNumber }
 
 const longest_tap_ms = 300.0
 const following_zoom: F32 = 3
@@ -15,6 +16,7 @@ const census_seconds = 0.5
 
 pub var terrarium = Terrarium()
 pub live seen = @terrarium.seen()
+pub live number = @terrarium.control.number
 pub live conditions = @terrarium.conditions()
 pub var camera = Camera(F32(max(Window.size().0, 1)) / F32(max(Window.size().1, 1)))
 pub var followed: Portrait? = none
@@ -193,5 +195,11 @@ pub fn toggle_notebook() { @shows_notebook = not @shows_notebook }
 
 pub fn set_conditions(wanted: Conditions) {
   @terrarium.set_conditions(wanted)
+  take_records()
+}
+
+pub fn start_again(chosen: WorldNumber) {
+  @terrarium = Terrarium(chosen, @conditions)
+  stop_following()
   take_records()
 }

@@ -41,3 +41,7 @@ test "every face comes up about as often as the others, so mutation has no bias"
   for _ in 0..13_000 { counts[dice.roll(-6, 6) + 6] += 1 }
   expect counts.all(count => 900 < count < 1100)
 }
+
+test "no two world numbers give the same dice" {
+  expect Set.of(List.filled_by(9999, k => Dice(u32(k + 1)).state)).size == 9999
+}

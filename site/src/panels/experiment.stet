@@ -1,5 +1,6 @@
 // What the viewer can try: other conditions, and other worlds.
 import ../meadow/climate { Conditions, Wind }
+import ../meadow/world { WorldNumber, last_number }
 import ../session
 
 pub view ConditionControls() {
@@ -18,16 +19,18 @@ pub view ConditionControls() {
         }
       </div>
     </div>
-    <Switch
-      label="Seasons"
-      is_on={session.conditions.has_seasons}
-      on.flip={session.set_conditions(Conditions { ..session.conditions, has_seasons: value })}
-    />
-    <Switch
-      label="Fish"
-      is_on={session.conditions.has_fish}
-      on.flip={session.set_conditions(Conditions { ..session.conditions, has_fish: value })}
-    />
+    <div class="row">
+      <Switch
+        label="Seasons"
+        is_on={session.conditions.has_seasons}
+        on.flip={session.set_conditions(Conditions { ..session.conditions, has_seasons: value })}
+      />
+      <Switch
+        label="Fish"
+        is_on={session.conditions.has_fish}
+        on.flip={session.set_conditions(Conditions { ..session.conditions, has_fish: value })}
+      />
+    </div>
   </div>
 }
 
@@ -37,9 +40,40 @@ view Switch(label: Str, is_on: Bool, on.flip: Bool) {
   </label>
 }
 
+pub view StartAgain() {
+  var entry = "{session.number}"
+  var is_refused = false
+
+  fn start(number: WorldNumber) {
+    session.start_again(number)
+    (@entry, @is_refused) = ("{number}", false)
+  }
+
+  <form
+    on.submit={
+      if parse_number(@entry) is some(number) { start(number) } else { @is_refused = true }
+    }
+  >
+    <label>
+      "World number"
+      <input inputmode="numeric" autocomplete="off" aria-invalid={@is_refused} value={edit @entry}/>
+    </label>
+    <button class="small">"Start again"</button>
+    <button type="button" class="small" on.click={start(Random.below(last_number) + 1)}>
+      "Random"
+    </button>
+    if @is_refused {
+      <p class="danger" role="alert">"Give a whole number from 1 to {last_number}."</p>
+    }
+  </form>
+}
+
+fn parse_number(entry: Str) -> WorldNumber? { WorldNumber.of(try entry.trim().parse_digits(10)) }
+
 // This is under the title, so that an experiment isn't forgotten once the notebook is closed.
 pub view Setup() {
   <p class="setup">
+    <span>"World {session.number}"</span>
     for name in session.conditions.oddities() { <strong>{name}</strong> }
   </p>
 }

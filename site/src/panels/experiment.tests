@@ -1,4 +1,4 @@
-import test_tabs { css, role, wait }
+import test_tabs { css, open_tab, role, wait }
 import ../helpers { open_meadow }
 import ../meadow/census { Census }
 import ../meadow/terrarium { Terrarium }
@@ -47,4 +47,60 @@ test "each change of a condition marks every graph, and is named with the notebo
   }
 
   expect tab.count(named) == 0
+}
+
+test "a world's number is a whole one from 1 to 9999, and nothing else" {
+  expect ["1", "9999", " 42 ", "007"].filter_map(parse_number) == [1, 9999, 42, 7]
+  entry = each("0", "10000", "2.5", "abc", "", " ", "-1", "1e3", "1 2", "99999999999999999999")
+  expect parse_number(entry) is none
+}
+
+test "starting again refuses a bad number, and with a good one keeps the pace and the conditions" {
+  set_time_limit(20m)
+  tab = open_meadow()
+  tab.press("n")
+  tab.click(role(:switch, "Fish"))
+  tab.click("3×")
+  tab.click("Follow one")
+  wait(2s)
+  tab.click("Pause")
+  wait(3s)
+
+  shown = css(".setup, .followed, .pages, .census")
+  before = tab.texts(shown)
+  for entry in ["0", "10000", "2.5", "abc", ""] {
+    tab.type("World number", entry)
+    tab.click("Start again")
+    expect tab.texts(role(:alert)) == ["Give a whole number from 1 to 9999."]
+    wait(600ms)
+    expect tab.texts(shown) == before and tab.count(css(".mark")) == 4
+  }
+
+  expect tab.count(css(".followed")) == 1
+  tab.focus("World number")
+  for key in ["1", "2", "3", "enter"] { tab.press(key) }
+  expect tab.texts(css(".setup > *")) == ["World 123", "Fish off"]
+  expect tab.attribute("3×", "aria-pressed") == "true" and tab.is_visible("The meadow is paused.")
+  expect tab.count(css(".followed, .marker, .mark, [role=alert]")) == 0
+
+  opened = Census(Terrarium(123, Conditions { has_fish: false }).world.colony)
+  expect tab.texts(css(".pages dl > :first-child dd"))
+    == opened.surveys.map(one => "{one.flights.launched}")
+  expect (tab.attribute(css(".pebble .graph .world"), "d") else "").words().list().size == 3
+}
+
+test "a random world shows its number, by which it can be had again" {
+  set_time_limit(5m)
+  tab = open_tab("/")
+  tab.press("n")
+  first = tab.texts(css(".pages"))
+  tab.click("Random")
+  (number, drawn) = (tab.value("World number"), tab.texts(css(".pages")))
+  expect tab.texts(css(".setup")) == ["World {number}"] and drawn != first
+
+  for (entry, wanted) in [("1", first), (number, drawn)] {
+    tab.type("World number", entry)
+    tab.click("Start again")
+    expect tab.texts(css(".pages")) == wanted
+  }
 }

@@ -4,7 +4,7 @@ import ../meadow/census { band_count }
 import ../rules/place { Place }
 import ../session
 import ./controls { IconButton }
-import ./experiment { ConditionControls }
+import ./experiment { ConditionControls, StartAgain }
 import ./graph { Graph }
 import ./places { Tally, temper }
 
@@ -22,15 +22,15 @@ pub view Notebook() {
         <Icon name={icons.x}/>
       </IconButton>
     </header>
-    <div class="experiment"><ConditionControls/></div>
+    <div class="experiment"><ConditionControls/><StartAgain/></div>
+    <p class="legend">
+      "The dashed line is the control: an unseen twin from the same founders, with ordinary conditions "
+      "and no balloon. Chance alone can part the two, so try several worlds. A violet mark is a "
+      "change of conditions."
+    </p>
     <div class="pages">
       for place in Place.all { <PlacePage place={place}/> }
     </div>
-    <p class="legend">
-      "The dashed line is the control: an unseen twin of this world, grown from the same founders "
-      "under ordinary conditions and with no balloon. Chance alone can part the two, so try several "
-      "worlds before you trust a difference. A violet mark is a change of conditions."
-    </p>
   </section>
 }
 
