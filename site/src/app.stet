@@ -86,8 +86,8 @@ view Page() {
         <p>"This page needs WebGPU."</p>
       } else if session.is_paused {
         <p>"The meadow is paused."</p>
-      } else if not session.keys_hold_balloon {
-        <p>"Press and hold over a hillside to rub the balloon."</p>
+      } else if not session.keys_hold_balloon and session.hint is some(hint) {
+        <p>{hint}</p>
       }
       if @has_gpu == true and session.keys_hold_balloon {
         <p>"The arrows move the balloon. F follows the nearest spider, and B lets go."</p>

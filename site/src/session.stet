@@ -14,6 +14,9 @@ const longest_tap_ms = 300.0
 const following_zoom: F32 = 3
 const census_seconds = 0.5
 
+// A tap, or a pointer that's only passing, leaves the balloon with less charge than this.
+const rubbed_charge: F32 = 0.6
+
 pub var terrarium = Terrarium()
 pub live seen = @terrarium.seen()
 pub live number = @terrarium.control.number
@@ -49,6 +52,19 @@ fn Records.new(of: Terrarium) -> Records {
 pub var latest = Records(@terrarium)
 var census_age: F32 = 0
 
+// The hint suggests the first of these that the viewer hasn't yet tried.
+var has_rubbed = false
+var has_hurried = false
+var has_opened_notebook = false
+pub live hint = hint_after(@has_rubbed, @has_hurried, @has_opened_notebook)
+
+table hint_after(rubbed: Bool, hurried: Bool, opened: Bool) -> Literal? {
+  false | _ | _ => "Press and hold over a hillside to rub the balloon."
+  true | false | _ => "Now hurry time with 10×, and watch the islands change color."
+  true | true | false => "Why do the islands turn timid? Open the notebook, and experiment."
+  true | true | true => none
+}
+
 // The pointer's point in the window, which is none while it's off the picture.
 var hand: Vec2? = none
 var pointers = gestures.Pointers.new()
@@ -66,6 +82,7 @@ pub fn tick(time: Duration, aspect: F32) {
   grip = if @keys_hold_balloon { @keyed_hand } else { @hand }
   if is_pressed and grip is some(point) { scroll_toward(point, seconds) }
   @terrarium.move_balloon(grip.map(point => @camera.to_world(point)), is_pressed, seconds)
+  if @terrarium.world.balloon.charge >= rubbed_charge { @has_rubbed = true }
   if not @is_paused { @terrarium.advance(time * @speed) }
   keep_following(is_pressed, seconds)
 
@@ -187,11 +204,14 @@ fn keep_following(is_pressed: Bool, seconds: F32) {
 
 pub fn toggle_pause() { @is_paused = not @is_paused }
 
-pub fn set_speed(times: Int) { (@speed, @is_paused) = (times, false) }
+pub fn set_speed(times: Int) {
+  (@speed, @is_paused) = (times, false)
+  if times > 1 { @has_hurried = true }
+}
 
 // ## The notebook
 
-pub fn toggle_notebook() { @shows_notebook = not @shows_notebook }
+pub fn toggle_notebook() { (@shows_notebook, @has_opened_notebook) = (not @shows_notebook, true) }
 
 pub fn set_conditions(wanted: Conditions) {
   @terrarium.set_conditions(wanted)
