@@ -569,3 +569,18 @@ test "the panels fit a phone, where two fingers zoom" {
   tab.finger_move(css("canvas"), 300.0, 400.0, finger: 2)
   expect tab.is_enabled("Zoom out")
 }
+
+test "on a phone, neither the census nor a spider's card hides the islands' names" {
+  set_time_limit(5m)
+  (width, height) = each((375, 667), (320, 568), (390, 844))
+  tab = open_blank_tab()
+  tab.add_touch_screen()
+  tab.resize(width, height)
+  tab.visit("/")
+  name = tab.bounding_box(css(".island-name", text: "Long Holm"))
+  expect 0.0 < name.x and name.x + name.width < F64(width)
+  expect name.y + name.height < tab.bounding_box(css(".census")).y
+
+  tab.tap("Follow one")
+  expect name.y + name.height < tab.bounding_box(css(".followed")).y
+}

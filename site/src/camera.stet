@@ -1,12 +1,9 @@
 // Which part of the world the window shows.
-import shading { Vec2, clamp, vec2 }
+import shading { Vec2, clamp, mix, smoothstep, vec2 }
 import ./meadow/land
 
 pub const closest_zoom: F32 = 8
 const ceiling: F32 = 140
-
-// The near water never fills more of the window than this, so whatever it reflects is in view too.
-const water_share: F32 = 0.22
 
 // `aspect` is the window's width over its height.
 pub type Camera { center: Vec2 = Vec2.zero(), pub readonly zoom: F32 = 1, aspect: F32 }
@@ -18,9 +15,13 @@ pub fn Camera.new(aspect: F32 = 1.6) -> Camera {
   camera
 }
 
+// The near water never fills more of the window than this, so whatever it reflects is in view too.
+// A phone's panels are stacked, and need more of it to keep off the shore and the islands' names.
+pub fn Camera.water_share(self) -> F32 { mix(0.22, 0.34, smoothstep(0.75, 0.6, @aspect)) }
+
 // A wide window shows the whole world at first, and a tall one shows a part of it.
 pub fn Camera.size(self) -> Vec2 {
-  vec2(@aspect, 1) * min(land.width / @aspect, ceiling / (1 - water_share)) / @zoom
+  vec2(@aspect, 1) * min(land.width / @aspect, ceiling / (1 - @water_share())) / @zoom
 }
 
 // A point in the window runs from (0, 0) at its top left to (1, 1) at its bottom right.
@@ -33,9 +34,9 @@ pub fn Camera.to_window(self, place: Vec2) -> Vec2 {
 }
 
 pub fn Camera.resize(edit self, aspect: F32) {
-  bottom = @center.y - @size().y * (0.5 - water_share)
+  bottom = @center.y - @size().y * (0.5 - @water_share())
   @aspect = aspect
-  @look_at(vec2(@center.x, bottom + @size().y * (0.5 - water_share)))
+  @look_at(vec2(@center.x, bottom + @size().y * (0.5 - @water_share())))
 }
 
 // `by` is a share of the window, and the picture moves with it.
@@ -58,6 +59,6 @@ fn Camera.look_at(edit self, place: Vec2) {
   size = @size()
   @center = vec2(
     max(min(place.x, land.width - size.x / 2), size.x / 2),
-    max(min(place.y, ceiling - size.y / 2), size.y * (0.5 - water_share)),
+    max(min(place.y, ceiling - size.y / 2), size.y * (0.5 - @water_share())),
   )
 }

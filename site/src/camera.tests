@@ -21,6 +21,6 @@ test "no window or gesture shows past the world's edges" (moves: List<(u8, i8, i
     camera.zoom_by(F32(factor) / 50, vec2(0.2, 0.9))
     (top_left, bottom_right) = (camera.to_world(vec2(0, 0)), camera.to_world(vec2(1, 1)))
     expect top_left.x > -0.01 and bottom_right.x < 240.01 and top_left.y < 140.01
-    expect camera.to_window(vec2(0, 0)).y > 0.779
+    expect camera.to_window(vec2(0, 0)).y > (if shape < 28 { 0.659 } else { 0.779 })
   }
 }

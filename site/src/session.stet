@@ -165,7 +165,7 @@ fn pan(by: Vec2) {
 }
 
 // The buttons zoom in on a point just above the shore, since the middle of the window is only sky.
-pub fn zoom_by(factor: F32) { @camera.zoom_by(factor, vec2(0.5, 0.78)) }
+pub fn zoom_by(factor: F32) { @camera.zoom_by(factor, vec2(0.5, 1 - @camera.water_share())) }
 
 // Holding the balloon near an edge of the window scrolls the picture that way.
 fn scroll_toward(point: Vec2, seconds: F32) {
