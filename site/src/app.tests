@@ -153,6 +153,26 @@ test "the first picture has the land, the weather and the spiders where the worl
   expect_fallen_silk(tab, world)
 }
 
+test "thick silk is drawn as a silver sheen" {
+  set_time_limit(20m)
+  tab = open_meadow()
+  var terrarium = Terrarium()
+  tab.click("10×")
+  wait(4s)
+  tab.press("p")
+  terrarium.advance(40s)
+  draw_frame(tab)
+
+  // Scratches would leave most of a column as bare as grass, which has less than 80 of blue.
+  fallen = terrarium.world.colony.fallen
+  expect fallen[0] > 70 and fallen[2] < 20
+  silvered = [F32(2), 12.5].map(x => {
+    List.filled_by(40, k => color(tab, vec2(x, 5 + F32(k) * 0.7))).count(seen => seen.b > 90)
+  })
+
+  expect silvered[0] > 26 and silvered[1] < 12
+}
+
 // The pixels of a square of sky, above this corner, where its formula has a point of light.
 fn stars_near(corner: Vec2, scene: Scene) -> List<Vec2> {
   var found = List<Vec2>()

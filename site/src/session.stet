@@ -59,10 +59,10 @@ var has_opened_notebook = false
 pub live hint = hint_after(@has_rubbed, @has_hurried, @has_opened_notebook)
 
 table hint_after(rubbed: Bool, hurried: Bool, opened: Bool) -> Literal? {
-  false | _ | _ => "Press and hold over a hillside to rub the balloon."
-  true | false | _ => "Now hurry time with 10×, and watch the islands change color."
-  true | true | false => "Why do the islands turn timid? Open the notebook, and experiment."
-  true | true | true => none
+  false | _     | _     => "Press and hold over a hillside to rub the balloon."
+  true  | false | _     => "Now hurry time with 10×, and watch the islands change color."
+  true  | true  | false => "Why do the islands turn timid? Open the notebook, and experiment."
+  true  | true  | true  => none
 }
 
 // The pointer's point in the window, which is none while it's off the picture.
@@ -165,7 +165,9 @@ fn pan(by: Vec2) {
 }
 
 // The buttons zoom in on a point just above the shore, since the middle of the window is only sky.
-pub fn zoom_by(factor: F32) { @camera.zoom_by(factor, vec2(0.5, 1 - @camera.water_share())) }
+pub fn zoom_by(factor: F32) {
+  @camera.zoom_by(factor, vec2(0.5, 1 - @camera.water_share()))
+}
 
 // Holding the balloon near an edge of the window scrolls the picture that way.
 fn scroll_toward(point: Vec2, seconds: F32) {
@@ -211,7 +213,9 @@ pub fn set_speed(times: Int) {
 
 // ## The notebook
 
-pub fn toggle_notebook() { (@shows_notebook, @has_opened_notebook) = (not @shows_notebook, true) }
+pub fn toggle_notebook() {
+  (@shows_notebook, @has_opened_notebook) = (not @shows_notebook, true)
+}
 
 pub fn set_conditions(wanted: Conditions) {
   @terrarium.set_conditions(wanted)

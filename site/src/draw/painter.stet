@@ -9,6 +9,7 @@ import ../meadow/world { World }
 import ./balloon
 import ./fish
 import ./flowers
+import ./gossamer
 import ./grass { Blade }
 import ./hills
 import ./lake
@@ -53,6 +54,7 @@ fn Painter.draw_meadow(self, edit pass: RenderPass, scene: Scene, world: World) 
   fish.draw(edit pass, scene, Buffer.of(world.leaps))
   hills.draw(edit pass, scene)
   grass.draw(edit pass, scene, @blades, ground)
+  gossamer.draw(edit pass, scene, ground)
   silk.draw_fallen(edit pass, scene, world)
   flowers.draw(edit pass, scene, @plants, ground)
   specks.draw_midges(edit pass, scene, world.pasture)

@@ -6,6 +6,7 @@ import ../meadow/flight
 import ../meadow/land
 import ../meadow/world { World }
 import ../rules/place { place_of }
+import ./gossamer
 import ./scene { Scene }
 import ./spiders
 import ./stroke { Stroke }
@@ -13,8 +14,9 @@ import ./stroke { Stroke }
 // `fan` counts from the middle one of a spider's threads, and `unwound` runs from 0 to 1.
 data Thread { spinneret: Vec2, backward: Vec2, fan: F32, unwound: F32, phase: F32 }
 
-// `west` is the edge of its patch, and `seed` decides where on the patch it lies.
-pub data Strand { west: F32, is_afloat: Bool, seed: u32 }
+// `west` is the edge of its patch, and `seed` decides where on the patch it lies. `opacity` falls
+// as the silk there thickens, and on land a sheet of gossamer takes over.
+pub data Strand { west: F32, is_afloat: Bool, seed: u32, opacity: F32 = 1 }
 
 pub fn draw_airborne(edit pass: RenderPass, scene: Scene, world: World) {
   stroke.draw(
@@ -87,8 +89,10 @@ pub fn fallen_strands(world: World) -> List<Strand> {
   var strands = List<Strand>()
   for patch, lengths in world.colony.fallen {
     (west, is_afloat) = (land.x_in(patch, 0), place_of(patch) is none)
+    crowding = F32(lengths) / 22
+    opacity = 1 / (1 + (if is_afloat { crowding / 2 } else { crowding * crowding }))
     for k in 0..lengths {
-      strands.push(Strand { west, is_afloat, seed: u32.wrap(patch * 100_000 + k * 5) })
+      strands.push(Strand { west, is_afloat, seed: u32.wrap(patch * 100_000 + k * 5), opacity })
     }
   }
 
@@ -105,8 +109,7 @@ pub fn Strand.shape(self, scene: Scene) -> Stroke {
   flutter = sin(time * 1.5 + phase) * 0.2 * scene.weather.wind_strength
   billow = vec2(scene.weather.wind_at(middle) * 0.15, flutter - 0.7)
 
-  // Waves of light run across the hillsides.
-  glint = saturate(sin(time * 0.8 - middle * 0.15 - from.y * 0.1 + phase * 0.04)).powi(10)
+  glint = gossamer.glint(from, time + phase * 0.01)
   color = sheen(scene, phase) * (1 + glint)
   Stroke {
     from,
@@ -114,8 +117,8 @@ pub fn Strand.shape(self, scene: Scene) -> Stroke {
     to,
     width: thread_width(scene) * 0.6,
     end_width: thread_width(scene) * 0.6,
-    color: color.with_alpha(0.2 + glint * 0.55),
-    end_color: color.with_alpha(0.06),
+    color: color.with_alpha((0.2 + glint * 0.3) * @opacity),
+    end_color: color.with_alpha(0.06 * @opacity),
   }
 }
 

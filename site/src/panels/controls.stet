@@ -10,7 +10,18 @@ import ./guide { Guide }
 
 const speeds = [1, 3, 10]
 
-type Action = pause | speed(Int) | balloon | follow | notebook | zoom_in | zoom_out | west | east | up | down
+type Action =
+  | pause
+  | speed(Int)
+  | balloon
+  | follow
+  | notebook
+  | zoom_in
+  | zoom_out
+  | west
+  | east
+  | up
+  | down
 
 const commands: List<Command<Action>> = [
   Command { id: Action.pause, label: "Pause or play", keys: "p" },
@@ -83,7 +94,13 @@ pub view Controls() {
       <Icon name={icons.zoom_out}/>
     </IconButton>
     <button class="ghost small" on.click={perform(:follow)}>"Follow one"</button>
-    <button id="notebook-button" class="ghost small" aria-label="Notebook" aria-expanded={session.shows_notebook} on.click={perform(:notebook)}>
+    <button
+      id="notebook-button"
+      class="ghost small"
+      aria-label="Notebook"
+      aria-expanded={session.shows_notebook}
+      on.click={perform(:notebook)}
+    >
       <Icon name={icons.notebook_pen}/><span class="wide-only">"Notebook"</span>
     </button>
     <IconButton label="Field guide" on.click={@shows_guide = true}>
