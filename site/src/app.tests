@@ -255,6 +255,35 @@ test "the keys alone can hold the balloon, rub it, move it and let it go" {
   expect color(tab, place) == bare
 }
 
+test "the threads under a held balloon don't merge into a white blot" {
+  set_time_limit(20m)
+  (tab, place) = (open_meadow(), vec2(50, 60))
+  point_at(tab, place)
+  tab.pointer_down()
+  tab.press("p")
+  wait(7s)
+  draw_frame(tab)
+  expect (tab.texts(css(".census dd"))[2].replace(",", "").to_int() else 0) > 500
+
+  ring = List.filled_by(100, k => color(tab, place + shading.direction(F32(k)) * F32(9 + k % 5)))
+  expect ring.count(seen => min(seen.r, seen.g) > 205) < 15  // At full strength it would be 35.
+}
+
+test "the islands' grass shows between their spiders" {
+  set_time_limit(20m)
+  tab = open_meadow()
+  draw_frame(tab)
+  for island in land.islands {
+    seen = List.filled_by(60, k => {
+      x = shading.mix(island.west + 2, island.east - 2, F32(k) / 60)
+      color(tab, land.slope_at(x, 0.35 + F32(k % 6) * 0.12))
+    })
+
+    // With spiders of full size, Pebble would have 12.
+    expect seen.count(one => one.g > max(one.r, one.b)) > 24
+  }
+}
+
 // Plays the page and the test's own world alike, a frame at a time, until `is_done`.
 fn play_until(tab: BrowserTab, edit world: World, is_done: fn(World) -> Bool) {
   tab.click("Play")

@@ -32,7 +32,9 @@ fn color_at(at: Vec2, scene: Scene, ground: [Turf]) -> Rgba? {
   grain = mix(0.55, fibers, smoothstep(0.3, 0.04, scene.pixel))
   gleam = glint(at, scene.weather.time + swathes * 0.8)
   cover = (0.1 + swathes * (0.3 + gleam * 0.2)) * (0.25 + grain * grain * 2.2)
-  edges = smoothstep(top, top - 2, at.y) * smoothstep(0.3, 2.5, at.y)
+
+  // It thins toward the skyline and the water, which leaves most of a low island green.
+  edges = smoothstep(top, top - 3, at.y) * smoothstep(-1, 9, at.y)
   silver = scene.silk_color() * rgb(0.9, 0.92, 0.95) * (1 + gleam * 0.6)
   silver.with_alpha(saturate(thickness * cover * edges))
 }

@@ -11,8 +11,9 @@ import ./scene { Scene }
 import ./spiders
 import ./stroke { Stroke }
 
-// `fan` counts from the middle one of a spider's threads, and `unwound` runs from 0 to 1.
-data Thread { spinneret: Vec2, backward: Vec2, fan: F32, unwound: F32, phase: F32 }
+// `fan` counts from the middle one of a spider's threads, and `unwound` runs from 0 to 1. So does
+// `huddle`, which is how thickly the balloon has gathered other threads around it.
+data Thread { spinneret: Vec2, backward: Vec2, fan: F32, unwound: F32, phase: F32, huddle: F32 = 0 }
 
 // `west` is the edge of its patch, and `seed` decides where on the patch it lies. `opacity` falls
 // as the silk there thickens, and on land a sheet of gossamer takes over.
@@ -33,9 +34,11 @@ fn airborne_threads(world: World) -> List<Thread> {
     result.size == world.colony.spiders.sum(one => one.threads)
   }
 
+  throng = throng_at_balloon(world)
   var threads = List<Thread>()
   for index, body in world.bodies {
     count = world.colony.spiders[index].threads
+    huddle = throng * saturate(world.weather.balloon_field(body.at) * 1.5)
     for k in 0..count {
       threads.push(Thread {
         spinneret: body.at - body.heading * (spiders.size_of(body) * 0.5),
@@ -48,6 +51,7 @@ fn airborne_threads(world: World) -> List<Thread> {
           else => saturate(0.6 + body.elapsed * 0.4)
         },
         phase: random(body.id * 6 + k) * 100,
+        huddle,
       })
     }
   }
@@ -55,13 +59,25 @@ fn airborne_threads(world: World) -> List<Thread> {
   threads
 }
 
-// Charged threads repel each other, so they fan out wider in charged air.
+// It runs from 0, when the balloon holds no threads, toward 1, when it holds hundreds.
+fn throng_at_balloon(world: World) -> F32 {
+  var held: F32 = 0
+  for index, body in world.bodies {
+    held += F32(world.colony.spiders[index].threads)
+      * saturate(world.weather.balloon_field(body.at))
+  }
+
+  held / (held + 80)
+}
+
+// Charged threads repel each other, so they fan out wider in charged air. Those at the balloon all
+// point at it, so they're drawn shorter and fainter the more there are, or they'd merge in a blot.
 fn Thread.shape(self, scene: Scene) -> Stroke {
   weather = scene.weather
   spread = @fan * (0.09 + saturate(weather.charge_at(@spinneret)) * 0.14)
   flutter = weather.time * 1.7 + @phase
   way = flight.streaming(@spinneret, weather).normalize_or_zero()
-  length = (15 + sin(@phase) * 4) * @unwound
+  length = (15 + sin(@phase) * 4) * @unwound * (1 - @huddle * 0.55)
   bend = @spinneret
     + @backward.rotate(direction(spread * 0.65 + sin(flutter) * 0.1 * weather.wind_strength))
       * (length * 0.5)
@@ -74,8 +90,8 @@ fn Thread.shape(self, scene: Scene) -> Stroke {
         * (length * 0.5),
     width: thread_width(scene),
     end_width: thread_width(scene) * 0.7,
-    color: color.with_alpha(0.62),
-    end_color: color.with_alpha(0.08),
+    color: color.with_alpha(0.62 * (1 - @huddle * 0.62)),
+    end_color: color.with_alpha(0.08 * (1 - @huddle)),
   }
 }
 

@@ -3,6 +3,7 @@ import gpu { Buffer }
 import graphics { RenderPass }
 import shading { Quad, Rgb, Rgba, Vec2, direction, mix, rgb, saturate, sign, sin, smoothstep, vec2 }
 import ../meadow/body { Body }
+import ../meadow/land
 import ../meadow/life
 import ../meadow/world { World }
 import ../rules/spider { Spider }
@@ -10,7 +11,7 @@ import ../rules/takeoff
 import ./scene { Scene }
 
 // `size` is the reach of its legs, and `gait` is the angle that they've come to in their cycle.
-// `plumpness` and `tiptoe` run from 0 to 1.
+// `plumpness`, `tiptoe` and `depth`, which is in an island's grass, run from 0 to 1.
 data Figure {
   at: Vec2,
   heading: Vec2,
@@ -19,6 +20,7 @@ data Figure {
   plumpness: F32,
   gait: F32,
   tiptoe: F32,
+  depth: F32,
 }
 
 pub fn draw(edit pass: RenderPass, scene: Scene, world: World) {
@@ -38,7 +40,17 @@ pub fn draw(edit pass: RenderPass, scene: Scene, world: World) {
   )
 }
 
-pub fn size_of(body: Body) -> F32 { mix(0.45, 1.35, saturate(body.age / life.adult_age)) }
+// An island's spiders have far less grass each than the meadow's, so they're drawn smaller while
+// they're down in it. They grow as they climb out.
+pub fn size_of(body: Body) -> F32 {
+  mix(0.45, 1.35, saturate(body.age / life.adult_age)) * (1 - depth_in_island(body.at) * 0.42)
+}
+
+// It's 1 in an island's grass, and falls to 0 a little way above it or off its shores.
+fn depth_in_island(at: Vec2) -> F32 {
+  island = land.islands.first_where(hill => hill.west - 7 < at.x < hill.east + 7) else return 0
+  smoothstep(7, 0.5, at.y - island.height_at(at.x))
+}
 
 fn color_of(boldness: F32) -> Rgb {
   rgb(0.02, 0.35, 1.6)
@@ -61,6 +73,7 @@ fn Figure.new(spider: Spider, body: Body) -> Figure {
     plumpness: F32(spider.meals) / F32(takeoff.full_belly),
     gait: body.age * pace,
     tiptoe: if body.activity is :tiptoeing(_) | :sailing { saturate(body.elapsed * 3) } else { 0 },
+    depth: depth_in_island(body.at),
   }
 }
 
@@ -75,11 +88,16 @@ fn Figure.color_at(self, at: Vec2, scene: Scene) -> Rgba {
   chevrons = smoothstep(0.3, 0.8, sin(on_abdomen.x * 11 + on_abdomen.y.abs() * 8))
     * smoothstep(0.6, 0.3, on_abdomen.y.abs())
   coat = @color * ((1 - saturate(on_abdomen.length()).powi(4) * 0.75) * (1 - chevrons * 0.55))
-  limbs = rgb(0.02, 0.012, 0.012) + @color * (0.025 + scene.night * 0.06)
+
+  // From afar an island's spider is only a speck, which has to be all color to show its boldness.
+  speck = @depth * smoothstep(0.05, 0.15, scene.pixel)
+  limbs = rgb(0.02, 0.012, 0.012) + @color * (0.025 + scene.night * 0.06 + speck * 0.45)
   color = limbs
     .mix(coat, scene.cover(abdomen * @size))
     .mix(rgb(1, 1, 1), scene.cover(eyes * @size) * saturate(0.04 / scene.pixel))
-  color.with_alpha(scene.cover(min(min(abdomen, head), @distance_to_legs(at)) * @size))
+  color.with_alpha(
+    scene.cover(min(min(abdomen, head), @distance_to_legs(at) + speck * 0.12) * @size)
+  )
 }
 
 // The two sides are mirror images, half a stride apart. On tiptoe, all of the legs reach forward.

@@ -19,6 +19,8 @@ pub const hills: [Hill; _] = [
   Hill { place: :pebble, west: 180, east: 190, height: 3.8 },
 ]
 
+pub const islands: List<Hill> = hills.filter(hill => hill.place != :meadow)
+
 // It's negative beyond the hill's shores.
 pub fn Hill.height_at(self, x: F32) -> F32 {
   across = (x - @west) / (@east - @west)

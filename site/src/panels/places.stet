@@ -79,7 +79,7 @@ view Trend(place: Place) {
 }
 
 pub view IslandNames() {
-  for hill in land.hills.filter(hill => hill.place != :meadow) key hill.place.name {
+  for hill in land.islands key hill.place.name {
     point = session.camera.to_window(vec2((hill.west + hill.east) / 2, 0)).to_f64() * 100.0
     <span class="island-name" style.left="{point.x}%" style.top="{point.y}%">
       {hill.place.title}
