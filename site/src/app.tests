@@ -388,8 +388,12 @@ test "close up, an island has three kinds of flower, and the lake has waves" {
   expect ears.count(seen => seen.b + 80 < seen.r < 190 and seen.g > 110) >= 3  // Brown foxtails.
   expect florets.count(seen => seen.g > max(seen.b + 25, 170)) >= 6            // Pale cow parsley.
 
-  // Still water would mirror the woods, the mountains and the sky, each brighter than the last.
-  // Waves break their edges up, so the water keeps turning dark again.
+  expect count_waves(tab, camera) >= 4
+}
+
+// Still water would mirror the woods, the mountains and the sky, each brighter than the last.
+// Waves break their edges up, so the water keeps turning dark again.
+fn count_waves(tab: BrowserTab, camera: Camera) -> Int {
   var dips = 0
   for x in 95..105 {
     column =
@@ -399,7 +403,21 @@ test "close up, an island has three kinds of flower, and the lake has waves" {
     }
   }
 
-  expect dips >= 4
+  dips
+}
+
+test "in a calm the lake is still" {
+  set_time_limit(20m)
+  tab = open_meadow()
+  tab.press("n")
+  tab.click("Calm")
+  tab.click("Start again")
+  tab.press("n")
+  var camera = Camera()
+  for _ in 0..2 { tab.click("Zoom in") }
+  camera.zoom_by(4, vec2(0.5, 0.78))
+  draw_frame(tab)
+  expect count_waves(tab, camera) == 0
 }
 
 test "the wheel zooms in and out" {
@@ -599,6 +617,7 @@ test "the field guide opens and closes" {
   tab = open_tab("/")
   tab.click("Field guide")
   expect tab.is_visible("Orange spiders are bold")
+  expect tab.texts(css("dialog h3")) == ["Things to try", "Experiments"]
   tab.click("Back to the meadow")
   expect not tab.is_visible("Orange spiders are bold")
 }

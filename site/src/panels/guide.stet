@@ -22,4 +22,16 @@ pub view Guide() {
     <li>"Tap a spider to follow it. Scroll or pinch to look closer."</li>
     <li>"With no pointer, press B to hold the balloon."</li>
   </ul>
+  <h3>"Experiments"</h3>
+  <p>
+    "Open the notebook, change one condition, and start again. Then run at 10×, and compare each "
+    "graph with its dashed control. The balloon disturbs an experiment, even if you only wave it."
+  </p>
+  <ul>
+    <li>"Change nothing, and read the flights. Whose fliers does the lake take most often?"</li>
+    <li>"Turn the seasons off. If the meadow never withers, is it still worth being bold there?"</li>
+    <li>"Turn the fish off. Do the islands still turn timid when the lake is safer?"</li>
+    <li>"Try a strong wind, and then a calm. How many of an island's spiders were born elsewhere?"</li>
+    <li>"Repeat one in several worlds, to tell its effect from chance."</li>
+  </ul>
 }
