@@ -69,31 +69,28 @@ pub fn Census.new(colony: Colony) -> Census {
 }
 
 pub fn population_of(place: Place, colony: Colony) -> Population {
-  living = residents(place, colony)
+  residents = colony.spiders.filter(one => one.lives_on(place))
   Population {
     place,
-    spiders: living.size,
-    boldness: average(living.sum(one => one.boldness), living.size),
-    generation: average(living.sum(one => one.generation), living.size),
+    spiders: residents.size,
+    boldness: average(residents.sum(one => one.boldness), residents.size),
+    generation: average(residents.sum(one => one.generation), residents.size),
   }
 }
 
 fn survey_of(place: Place, colony: Colony) -> Survey {
   claim result.is_true_of(place, colony)
 
-  living = residents(place, colony)
   Survey {
     bands: List.filled_by(band_count, band => {
-      living.count(one => min(one.boldness / 10, band_count - 1) == band)
+      colony.spiders.count(
+        one => one.lives_on(place) and min(one.boldness / 10, band_count - 1) == band
+      )
     }),
-    born_elsewhere: living.count(one => one.birthplace != place),
+    born_elsewhere: colony.spiders.count(one => one.lives_on(place) and one.birthplace != place),
     flights: colony.flights[Int(place)],
     adrift: adrift_from(place, colony.spiders),
   }
-}
-
-fn residents(place: Place, colony: Colony) -> List<Spider> {
-  colony.spiders.filter(one => not one.is_aloft() and one.place == place)
 }
 
 fn average(total: Int, count: Size) -> Int? {

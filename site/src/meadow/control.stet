@@ -10,15 +10,24 @@ pub type Control {
   pub readonly history: History,
 }
   // It depends on nothing but its number and its age.
-  claim @history.steps >= 0 and identical((@world, @history), left_alone(@number, @history.steps))
+  claim @history.steps >= 0
+    and identical(left_alone(@number, @history.steps), some((@world, @history)))
 
-spec fn left_alone(number: WorldNumber, steps: Int) -> (World, History) {
-  if steps <= 0 {
-    founders = World.new(u32(number), climate.ordinary)
-    return (founders, History(founders.colony))
-  }
+// A world and its history, after this many steps that nobody interfered with. These three are only
+// for the claim, and their results are optional so that a proof can take a panic as none.
+spec fn left_alone(number: WorldNumber, steps: Int) -> (World, History)? {
+  if steps <= 0 { return founded(number) }
+  (world, history) = try left_alone(number, steps - 1)
+  stepped(world, history)
+}
 
-  var (world, history) = left_alone(number, steps - 1)
+fn founded(number: WorldNumber) -> (World, History)? {
+  world = World.new(u32(number), climate.ordinary)
+  history = History(world.colony)
+  (world, history)
+}
+
+fn stepped(take world: World, take history: History) -> (World, History)? {
   world.advance(step_seconds)
   history.note_step(world.colony)
   (world, history)

@@ -29,9 +29,13 @@ pub view Guide() {
   </p>
   <ul>
     <li>"Change nothing, and read the flights. Whose fliers does the lake take most often?"</li>
-    <li>"Turn the seasons off. If the meadow never withers, is it still worth being bold there?"</li>
+    <li>
+      "Turn the seasons off. If the meadow never withers, is it still worth being bold there?"
+    </li>
     <li>"Turn the fish off. Do the islands still turn timid when the lake is safer?"</li>
-    <li>"Try a strong wind, and then a calm. How many of an island's spiders were born elsewhere?"</li>
+    <li>
+      "Try a strong wind, and then a calm. How many of an island's spiders were born elsewhere?"
+    </li>
     <li>"Repeat one in several worlds, to tell its effect from chance."</li>
   </ul>
 }

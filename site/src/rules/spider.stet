@@ -62,6 +62,9 @@ pub fn Spider.founder(boldness: Boldness, patch: Patch) -> Spider {
 
 pub fn Spider.is_aloft(self) -> Bool { @patch is none }
 
+// A spider that's adrift belongs to no place.
+pub fn Spider.lives_on(self, place: Place) -> Bool { not @is_aloft() and @place == place }
+
 pub fn Spider.wants_to_leave(self, neighbors: Size, air: Air) -> Bool {
   takeoff.wants_to_leave(@boldness, @meals, neighbors, air)
 }
