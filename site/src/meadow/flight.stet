@@ -141,6 +141,14 @@ pub fn fly(edit world: World, index: Size, depth: F32, seconds: F32) {
 // On the water its threads make a sail. It has a few seconds to get ashore before a fish comes,
 // and with no fish it has until it drowns.
 pub fn sail(edit world: World, index: Size, seconds: F32) {
+  require index < world.bodies.size
+
+  // With the fish off none leaps, and no spider is lost in its first 30 seconds on the water.
+  claim if not old world.climate.conditions.has_fish {
+    identical(world.leaps, old world.leaps)
+      and (old world.bodies[index].elapsed > 30 or world.bodies.size == old world.bodies.size)
+  }
+
   (weather, has_fish) = (world.weather, world.climate.conditions.has_fish)
   edit body = world.bodies[index]
   body.at.x += weather.wind_at(body.at.x) * 0.2 * seconds

@@ -56,6 +56,13 @@ pub fn live(edit world: World, index: Size, seconds: F32) {
     (world.colony.aloft() > old world.colony.aloft()) == is_ready
   }
 
+  // No flight is counted as lost unless its spider was on the lake.
+  claim if was_in_step and old (world.bodies[index].activity is not :sailing) {
+    every from, counted in world.colony.flights {
+      counted.lost == old world.colony.flights[from].lost
+    }
+  }
+
   // Any spiderlings that hatch are its own, and have had their roll.
   claim takes_after(old world.colony.spiders, world.colony.spiders, index)
   claim never uses Colony.hatch except [breed]
