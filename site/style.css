@@ -95,6 +95,7 @@ main > footer { margin-top: auto; display: flex; flex-wrap: wrap; gap: 0.4rem; a
 
 dialog { pointer-events: auto; user-select: text; background: #111c33; }
 dialog p { color: inherit; }
+dialog h2 { outline: none; }
 
 /* On a small screen the panels shrink, so that they stay on the water. They may still cover an
    island's name, which mustn't show through their figures. */
@@ -105,11 +106,18 @@ dialog p { color: inherit; }
   .census td:last-child { min-width: 0; }
   .census dl > div { width: 6.6rem; }
   .trend { display: none; }
-  .controls { gap: 0; max-width: 100%; }
+  .controls { gap: 0; min-width: 0; }
   .controls button { flex-shrink: 1; min-width: 0; }
+  #notebook-button { min-width: 2.2rem; }
+  .experiment button { padding-inline: 0.5rem; font-size: 0.8rem; }
   .controls button:not(.icon) { padding-inline: 0.4rem; font-size: 0.8rem; }
   .notebook { font-size: 0.8rem; }
   main:has(.notebook) :is(h1, .census, .followed) { display: none; }
+}
+
+/* A phone on its side has no height to stack them in. */
+@media (min-width: 641px) and (max-height: 560px) {
+  main > footer { flex-wrap: nowrap; }
 }
 
 /* Where there's no room for both, a followed spider's card takes the place of the census. */

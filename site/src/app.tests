@@ -617,6 +617,7 @@ test "the field guide opens and closes" {
   tab = open_tab("/")
   tab.click("Field guide")
   expect tab.is_visible("Orange spiders are bold")
+  expect tab.is_focused(css("dialog h2"))
   expect tab.texts(css("dialog h3")) == ["Things to try", "Experiments"]
   tab.click("Back to the meadow")
   expect not tab.is_visible("Orange spiders are bold")

@@ -1,7 +1,8 @@
 // A short field guide, for a viewer who asks what they're looking at.
 
 pub view Guide() {
-  <h2>"A field guide"</h2>
+  // Or else the focus would start at the buttons, and scroll a long guide to its end.
+  <h2 tabindex="-1" autofocus>"A field guide"</h2>
   <p>
     "A hungry or crowded spiderling climbs a stem, waits until the breeze and the air's charge could "
     "lift it, and then lets out silk. It can't steer. Its threads silver the grass where it lands, "
