@@ -513,6 +513,15 @@ test "a tap on a spider shows what it's weighing up, and a long press doesn't" {
   expect tab.count(css(".followed, .marker")) == 0
 }
 
+test "the card of a spider from an island names that island" {
+  set_time_limit(20m)
+  (tab, world) = (open_meadow(), Terrarium().world)
+  point_at(tab, loneliest(world, index => world.colony.spiders[index].birthplace == :tussock).at)
+  tab.pointer_down()
+  tab.pointer_up()
+  expect tab.has_text(css(".followed"), "born on Tussock")
+}
+
 test "no click that asks for the browser's menu picks a spider" {
   set_time_limit(20m)
   tab = open_meadow()

@@ -104,3 +104,32 @@ test "a random world shows its number, by which it can be had again" {
     expect tab.texts(css(".pages")) == wanted
   }
 }
+
+test "world 7's graphs are the same at 1× and 30 frames a second as at 10× and 10, with a pause" {
+  set_time_limit(20m)
+  graphs = [("1", 30, 30s), ("3", 10, 3s)].map(((key, frame_rate, half)) => {
+    tab = open_meadow()
+    tab.set_frame_rate(frame_rate)
+    tab.press("n")
+    tab.type("World number", "7")
+    tab.click("Start again")
+    for _ in 0..2 {
+      tab.press(key)
+      wait(half)
+      tab.press("p")
+      wait(1s)
+    }
+
+    lines = ["meadow", "holm", "tussock", "pebble"].map(place => {
+      line = tab.attribute(css(".{place} .graph .world"), "d") else ""
+      expect line.words().list().size == 15
+      expect tab.attribute(css(".{place} .graph .control"), "d") == line
+      line
+    })
+
+    tab.close()
+    lines
+  })
+
+  expect graphs[0] == graphs[1]
+}
