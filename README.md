@@ -29,15 +29,17 @@ For each place it shows the spread of boldness in ten bands, how many of its spi
 elsewhere, how the flights from it have ended, and a graph of its average boldness.
 
 - **A spider adrift belongs to no place,** and its flight counts for the place that it left. The meadow is one place, on both sides of the lake. Sailing ashore is landing, and being eaten or drowning is being lost.
-- **Every launch is counted once,** under exactly one outcome, and those still adrift add up to the census's figure.
 - **The wind** is calm (none), ordinary or strong (double). It moves the spiders, their eddies, the stems, the grass, the threads and the ripples. The clouds keep their pace.
 - **With the seasons off,** the whole meadow is as green as the islands. Wind and greenness ease to a new setting over three seconds of the world's time.
 - **With the fish off,** a spider on the lake sails until it's ashore, or drowns after 30 seconds on the water. If they come back, they take at once any that has been there for over three seconds.
-- **Under all conditions,** the rules for launching, silk and inheritance hold.
-- **The control** is an unseen twin that grows from the same founders, under ordinary conditions and with no balloon. Nothing that the viewer does alters its history, except starting again.
+- **The control** is an unseen twin that grows from the same founders, under ordinary conditions and with no balloon.
 - **A graph** has a reading from every five seconds since the founders, so a place that's empty for less time may show no gap. Each change of a condition adds a mark.
 - **Starting again** takes a world number from 1 to 9999, in digits. Conditions, speed, pause and the camera are kept, following stops, and all records begin again. A world opens 14 seconds after its founders.
 - **The same number and conditions give the same history,** at any speed or frame rate, if there's no balloon and no condition changes. Just moving the pointer over the picture waves the balloon, which is enough to part a world from its control.
+
+The hint under the title suggests the first thing that the viewer hasn't tried: rubbing the balloon,
+hurrying time, and then the notebook. Spiders are drawn smaller in an island's grass, and threads are
+drawn shorter and fainter where many huddle at the balloon. Neither changes what happens.
 
 ## Settled by the owner
 
@@ -47,6 +49,8 @@ elsewhere, how the flights from it have ended, and a graph of its average boldne
 
 ## The rules, which are proved
 
+These hold under all conditions.
+
 - **A spider launches only when it wants to leave and its threads can lift its weight.** One on tiptoe goes exactly when its urge is greater than its fear and its lift is at least its weight, in the air at its stem's tip at that moment. The crowd that it feels is the true count on its patch. Nothing else puts a spider in the air, and none is adrift that hasn't launched.
 - **Nothing flies for no reason.** No spider launches without silk, in still air that has no charge, with a boldness of 0, or when it's full and alone. More boldness, hunger, crowding or charge never makes one want to stay, and more threads, wind or charge never hold one down.
 - **Silk is counted in whole lengths.** Every length that was ever made is in a body, in the air or on the ground, or has worn away. Only a meal makes silk, one length at most, and once the founders have been fed, each length takes a midge. Only weathering takes silk away.
@@ -54,15 +58,20 @@ elsewhere, how the flights from it have ended, and a graph of its average boldne
 - **Silk falls where its spider is.** A flier keeps its threads until it lands, and then they all fall on that patch. A dead spider's silk falls on the patch where it dies.
 - **Offspring inherit their boldness with only small changes.** It runs from 0 to 100, and never changes in a spider's life. A spiderling has its mother's, plus a roll of its own from -6 to 6, as far as that range allows.
 - **One spider's turn changes no other's** meals, silk, boldness or patch.
+- **Every launch is counted once,** for the place that it left, and is under exactly one outcome: landed there, landed elsewhere, lost or still adrift. Only a spider on the lake is ever lost, and those still adrift add up to the census's figure.
+- **A founder is born where it starts,** and a spiderling where its mother stands. A birthplace never changes. A place's ten bands and its count of those born elsewhere are the true ones, and leave out any spider that's adrift.
+- **Nothing that the viewer does alters the control's history, except starting again.** The control and its readings are exactly those of its number's world, left alone under ordinary conditions for as many steps as the viewer's has taken.
+- **With the fish off,** a spider on the lake brings no fish, and isn't lost in its first 30 seconds there. That it then drowns is only tested.
 - **The figures are the true ones.** The census counts the spiders adrift and the silk in each of its three places, which add up to all that's left. A followed spider's urge, fear, lift and weight are those of the launch rule, and each bar is marked to light exactly when its half of the rule is met. The picture is handed as many threads as there are lengths in the air and on the ground.
 
 Threads count as in the air once they're let out, and silk on the lake counts as on the ground.
 
 ### Where the proofs stop
 
-- They take on trust the formulas for the weather, the air at a place, a stem's tip and the patch that a place is on. The formulas for urge, fear, lift and weight are the rule itself, and are only held to the limits above.
-- They're about the world as it's made and stepped. The page has its world in a `Terrarium`, through which it can only let time pass and move the balloon. Inside meadow/, the compiler checks that there's no other way to launch, feed, land, hatch or kill a spider, or to spend its silk. That a step gives each spider one turn, and does nothing else to it, is only tested.
-- They say nothing of a step that panics. Indexes, that a spider which sets out is on a patch with a stem, and that no chance is over 1 are checked at run time.
+- They take on trust the formulas for the weather, the air at a place, a stem's tip, the patch that a point is on and the place that a patch belongs to. The formulas for urge, fear, lift and weight are the rule itself, and are only held to the limits above.
+- They're about the world as it's made and stepped. The page has its world in a `Terrarium`, through which it can only let time pass, move the balloon and change the conditions. Inside meadow/, the compiler checks that there's no other way to launch, feed, land, hatch or kill a spider, or to spend its silk. That a step gives each spider one turn, and does nothing else to it, is only tested.
+- They say nothing of a step that panics. Indexes, that a spider which sets out is on a patch with a stem, that none stands on open water, and that no chance is over 1 are checked at run time.
+- The picture and a followed spider's card are of a copy of the world, between its last two steps. That the copy has the same meals, silk and boldness is proved, and where it puts things is only tested.
 - They end at the figures and the lists. What the panels and the shaders make of those is only tested.
 
 ## What's only tested
@@ -73,8 +82,11 @@ Threads count as in the air once they're let out, and silk on the lake counts as
 - That silk wears away at the same rate when time is hurried, and that a spider's card says truly how it died.
 - That a flier can't steer, and that no spider jumps. Jumps are looked for in runs from one seed: with no balloon, with one that's swung about, and as the weather starts over.
 - That flights end, the spiders neither die out nor overrun the meadow, and the islands grow more timid than the meadow. These are runs of some minutes, from up to three seeds.
+- What each condition does, that it eases in, and that the meadow grows timid without seasons, in worlds 1 to 3.
+- That a world's history is the same at any speed and frame rate, and that motion is smooth between steps. It's not known to be the same from one browser or machine to another.
+- The averages, the graphs with their gaps and marks, starting again, the hints, and the notebook's keys and its fit on a phone.
 - The weather, the midges, the balloon, the keys, the camera, the census's table, and the words and figures on the page.
-- The picture. Page tests look for the sky, sun, high clouds, reflections, waves, glitter, grass, stems, three kinds of flower head, spiders, silk in the air and on the grass, thundercloud, sparks, midges, fish, their rings and the balloon, and at night for the dark, the moon and the stars. That flowers close and that silk silvers the grass are tested of the shaders' formulas, on the CPU.
+- The picture. Page tests look for the sky, sun, high clouds, reflections, waves, glitter, grass, stems, three kinds of flower head, spiders, silk in the air and on the grass, its sheen, thundercloud, sparks, midges, fish, their rings and the balloon, and at night for the dark, the moon and the stars. They also look for grass on the islands, a still lake in a calm, and no blot at the balloon. That flowers close and that silk silvers the grass are tested of the shaders' formulas, on the CPU.
 
 It has only been run on a software GPU, so its frame rate on a real one is unmeasured.
 
@@ -82,11 +94,14 @@ It has only been run on a software GPU, so its frame rate on a real one is unmea
 
 | In site/src | |
 |-|-|
-| rules/ | Meals, silk and boldness, in whole numbers. Other modules can only change them through a `Colony`. |
-| meadow/ | The land, the weather, and how spiders move. Start with world.stet. The page reaches it through terrarium.stet. |
+| rules/ | Meals, silk, boldness, places and the count of flights, in whole numbers. Other modules can only change them through a `Colony`. |
+| meadow/ | The land, the weather, and how spiders move. Start with world.stet. The page reaches it through terrarium.stet, which steps it and its control a tenth of a second at a time. |
 | draw/ | The shaders. Start with painter.stet. |
 | panels/, session.stet, app.stet | The page, its state and its input. |
 
 The page uses Stet's look, data table, icons, dialog, tooltips, shortcuts and gestures. It leaves out
 extra/zoomable, which would stretch the canvas's pixels and take the drag that rubs the balloon, and
-toasts, since the census already shows what changes.
+toasts, since the census already shows what changes. The notebook isn't a dialog or a sheet, which
+would shut off the speeds and the balloon while it's open. It has no tabs, so that the places can be
+compared, and no panes, since it floats over the picture. Each place's flights are a list on its page,
+and not a table.
