@@ -10,7 +10,10 @@ fn covers(x: F32, silver: F32) -> List<F32> {
 
 test "thick silk is an unbroken sheet that the grass shows through, and thin silk is no sheet" {
   sheet = covers(20, 1)
-  expect sheet.all(cover => 0.05 < cover < 0.7) and sheet.any(cover => cover > 0.3)
+  expect sheet.all(cover => 0 < cover < 0.7) and sheet.any(cover => cover > 0.3)
+
+  // It only thins out in the lowest part, which is as high as an island.
+  expect sheet[25..].all(cover => cover > 0.05) and sheet[0] < 0.15
   expect covers(20, 0.05).all(cover => cover == 0)
 }
 
