@@ -29,6 +29,8 @@ For each place it shows the spread of boldness in ten bands, how many of its spi
 elsewhere, how the flights from it have ended, and a graph of its average boldness.
 
 - **A spider adrift belongs to no place,** and its flight counts for the place that it left. The meadow is one place, on both sides of the lake. Sailing ashore is landing, and being eaten or drowning is being lost.
+- **"Count afresh"** begins the flight counts of all four places again, and heads them with the world's time since the founders, as in "Flights from here since 8:32". The count goes on until the next press, or until the viewer starts again. It changes nothing in the world, its control, the graphs or the bands.
+- **A flight that's still adrift at the press carries over,** as launched and still adrift, and its end is counted when it comes. So a place only reads all zeros if none of its fliers is out.
 - **The wind** is calm (none), ordinary or strong (double). It moves the spiders, their eddies, the stems, the grass, the threads and the ripples. The clouds keep their pace.
 - **With the seasons off,** the whole meadow is as green as the islands. Wind and greenness ease to a new setting over three seconds of the world's time.
 - **With the fish off,** a spider on the lake sails until it's ashore, or drowns after 30 seconds on the water. If they come back, they take at once any that has been there for over three seconds.
@@ -40,6 +42,13 @@ elsewhere, how the flights from it have ended, and a graph of its average boldne
 The hint under the title suggests the first thing that the viewer hasn't tried: rubbing the balloon,
 hurrying time, and then the notebook. Spiders are drawn smaller in an island's grass, and threads are
 drawn shorter and fainter where many huddle at the balloon. Neither changes what happens.
+
+## A question for the owner
+
+Should "Launched" include the flights that were adrift when "Count afresh" was pressed? They left
+before the time in the heading, and the ticket's cases have none. It does for now, because every launch
+has to be under one outcome, and those still adrift have to add up to the census's figure. Leaving
+those flights out would break one rule or the other until the last of them had come down.
 
 ## Settled by the owner
 
