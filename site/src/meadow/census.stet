@@ -11,15 +11,23 @@ pub const band_count = 10
 pub data Population { place: Place, spiders: Int, boldness: Int?, generation: Int? }
 pub Population is fields.Fields
 
+// The viewer began to count flights afresh at this time since the founders, when the colony had
+// counted these for each place.
+pub data Recount { time: Duration, flights: List<Flights> } where flights.size == Place.all.size
+
 // A closer look at one place. `bands` counts its spiders by boldness, from 0–9 up to 90–100, and
 // `adrift` counts those that have launched from it and are still in the air or on the lake.
+// `flights` leaves out those that ended before a recount.
 pub data Survey { bands: List<Int>, born_elsewhere: Int, flights: Flights, adrift: Int }
 
 spec fn stands_on(place: Place, one: Spider) -> Bool {
   one.patch is some(patch) and place_of(patch) == place
 }
 
-spec fn Survey.is_true_of(self, place: Place, colony: Colony) -> Bool {
+spec fn Survey.is_true_of(self, place: Place, colony: Colony, recount: Recount?) -> Bool {
+  total = colony.flights[Int(place)]
+  before = if recount is some(start) { start.flights[Int(place)] } else { Flights {} }
+
   @bands.size == 10
     and every band, count in @bands {
       highest = if band == 9 { 100 } else { band * 10 + 9 }
@@ -29,7 +37,11 @@ spec fn Survey.is_true_of(self, place: Place, colony: Colony) -> Bool {
     }
     and @born_elsewhere
       == colony.spiders.count(one => stands_on(place, one) and one.birthplace != place)
-    and @flights == colony.flights[Int(place)]
+    and (recount is not none or @flights == total)
+    and before.same_place + @flights.same_place == total.same_place
+    and before.elsewhere + @flights.elsewhere == total.elsewhere
+    and before.lost + @flights.lost == total.lost
+    and @adrift == adrift_from(place, colony.spiders)
     and @flights.launched == @flights.same_place + @flights.elsewhere + @flights.lost + @adrift
 }
 
@@ -43,7 +55,7 @@ pub data Census {
   silk_fallen: Int,
 }
 
-pub fn Census.new(colony: Colony) -> Census {
+pub fn Census.new(colony: Colony, recount: Recount? = none) -> Census {
   // The three figures that the viewer sees are all the silk that's been made and hasn't worn away.
   claim result.silk_in_bodies + result.silk_in_air + result.silk_fallen
     == colony.made - colony.weathered
@@ -54,13 +66,15 @@ pub fn Census.new(colony: Colony) -> Census {
   claim result.aloft == colony.spiders.count(one => one.patch is none)
 
   // Each place's survey is its own, and every spider that's adrift is in just one of them.
-  claim result.surveys.size == 4
-    and every place: Place { result.surveys[Int(place)].is_true_of(place, colony) }
+  claim result.surveys.size == 4 and every place: Place {
+    result.surveys[Int(place)].is_true_of(place, colony, recount)
+  }
+
   claim result.surveys.sum(one => one.adrift) == result.aloft
 
   Census {
     populations: Place.all.map(place => population_of(place, colony)),
-    surveys: Place.all.map(place => survey_of(place, colony)),
+    surveys: Place.all.map(place => survey_of(place, colony, recount)),
     aloft: colony.aloft(),
     silk_in_bodies: colony.spiders.sum(one => one.silk),
     silk_in_air: colony.spiders.sum(one => one.threads),
@@ -78,9 +92,10 @@ pub fn population_of(place: Place, colony: Colony) -> Population {
   }
 }
 
-fn survey_of(place: Place, colony: Colony) -> Survey {
-  claim result.is_true_of(place, colony)
+fn survey_of(place: Place, colony: Colony, recount: Recount? = none) -> Survey {
+  claim result.is_true_of(place, colony, recount)
 
+  total = colony.flights[Int(place)]
   Survey {
     bands: List.filled_by(band_count, band => {
       colony.spiders.count(
@@ -88,7 +103,7 @@ fn survey_of(place: Place, colony: Colony) -> Survey {
       )
     }),
     born_elsewhere: colony.spiders.count(one => one.lives_on(place) and one.birthplace != place),
-    flights: colony.flights[Int(place)],
+    flights: if recount is some(start) { total.since(start.flights[Int(place)]) } else { total },
     adrift: adrift_from(place, colony.spiders),
   }
 }

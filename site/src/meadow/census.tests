@@ -71,3 +71,23 @@ test "a spider that lands on another place was born elsewhere, but not her young
   colony.settle(0, 30)
   expect Census(colony).surveys.all(one => one.born_elsewhere == 0)
 }
+
+test "a recount drops the flights that have ended, and follows those that are adrift to their ends" {
+  var colony = Colony()
+  for index in 0..7 { colony.add_founder(100, 31) }
+  for index in 0..6 { send_up(edit colony, index) }
+  colony.settle(0, 32)
+  colony.settle(1, 36)
+  colony.remove(5, 34)
+  recount = Recount { time: 20s, flights: colony.flights }
+  begun = survey_of(:tussock, colony, recount: recount)
+  expect (begun.flights, begun.adrift) == (Flights { launched: 3 }, 3)
+
+  send_up(edit colony, 5)
+  colony.settle(2, 30)
+  colony.settle(3, 42)
+  colony.remove(4, 34)
+  later = survey_of(:tussock, colony, recount: recount)
+  expect later.flights == Flights { launched: 4, same_place: 1, elsewhere: 1, lost: 1 }
+  expect later.adrift == 1
+}

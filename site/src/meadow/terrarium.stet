@@ -1,6 +1,10 @@
 // The world and its control, as the page has them. The page can look at all of them, but can only
-// let time pass, move the balloon and change the conditions.
+// let time pass, move the balloon, change the conditions and count the flights afresh.
 import shading { Vec2 }
+import ../rules/colony { adrift_from }
+import ../rules/flights { Flights }
+import ../rules/place { Place }
+import ./census { Census, Recount }
 import ./climate { Conditions }
 import ./control { Control }
 import ./history { History }
@@ -19,6 +23,7 @@ pub type Terrarium {
   pub readonly world: World,
   pub readonly history: History,
   pub readonly marks: List<Mark> = [],
+  pub readonly recount: Recount? = none,
   pub readonly control: Control,
   earlier: Weather,
   lead: Duration = 0s,
@@ -29,12 +34,14 @@ pub type Terrarium {
   claim @control.history.steps == @history.steps
   claim every method { @control.number == old @control.number }
   claim every method except [advance] { identical(@control, old @control) }
+  // Nothing begins a new count of flights unasked.
+  claim every method except [count_afresh] { @recount == old @recount }
 
 pub fn Terrarium.new(
   number: WorldNumber = 1,
   conditions: Conditions = climate.ordinary,
 ) -> Terrarium {
-  claim result.control.number == number and result.marks.is_empty()
+  claim result.control.number == number and result.marks.is_empty() and result.recount is none
 
   founders = World.new(u32(number), conditions)
   var terrarium = Terrarium {
@@ -91,4 +98,20 @@ pub fn Terrarium.set_conditions(edit self, conditions: Conditions) {
   if conditions == @conditions() { return }
   @marks.push(Mark { time: @history.elapsed(), conditions })
   @world.climate.change(conditions, @world.time)
+}
+
+pub fn Terrarium.census(self) -> Census { Census(@world.colony, recount: @recount) }
+
+pub fn Terrarium.count_afresh(edit self) {
+  // The world, its control, their histories and the marks are all as they were.
+  claim identical(self, Terrarium { ..old self, recount: @recount })
+  claim @recount?.time == @history.elapsed()
+
+  // No flight that has ended is left in the count, and none that's adrift has gone from it.
+  claim every place: Place {
+    @census().surveys[Int(place)].flights
+      == Flights { launched: adrift_from(place, @world.colony.spiders) }
+  }
+
+  @recount = Recount { time: @history.elapsed(), flights: @world.colony.flights }
 }

@@ -1,5 +1,3 @@
-import ../rules/place { Place }
-import ./census
 import ./land
 import ./stems
 
@@ -129,5 +127,79 @@ test "with no seasons, in fifteen minutes the meadow grows more timid than its c
   for time in [15m - opening, opening] {
     terrarium.advance(time)
     expect meadow_boldness(terrarium.world) <= meadow_boldness(terrarium.control.world) - 10
+  }
+}
+
+// Each place's flights, in the notebook's order.
+fn figures(terrarium: Terrarium) -> List<List<Int>> {
+  terrarium.census().surveys.map(one => {
+    [
+      one.flights.launched,
+      one.flights.same_place,
+      one.flights.elsewhere,
+      one.flights.lost,
+      one.adrift,
+    ]
+  })
+}
+
+test "counting afresh tells of the flights from then on, and changes nothing else" {
+  set_time_limit(5m)
+  var counted = Terrarium(1, Conditions { has_seasons: false })
+  counted.advance(512s - opening)
+  expect figures(counted)[..2] == [[935, 610, 137, 188, 0], [218, 34, 103, 81, 0]]
+
+  var untouched = copy counted
+  counted.count_afresh()
+  expect figures(counted) == List.filled(4, List.filled(5, 0)) and counted.recount?.time == 512s
+
+  counted.advance(120s)
+  untouched.advance(120s)
+  expect figures(counted) == [[40, 29, 1, 6, 4], [22, 5, 7, 9, 1], [0, 0, 0, 0, 0], [8, 2, 0, 1, 5]]
+  expect Terrarium { ..counted, recount: none } == untouched
+}
+
+// Each spider's place, and whether it's adrift, by its id.
+fn whereabouts(world: World) -> Map<Int, (Place, Bool)> {
+  var found = Map<Int, (Place, Bool)>()
+  for index, one in world.colony.spiders {
+    found[world.bodies[index].id] = (one.place, one.is_aloft())
+  }
+
+  found
+}
+
+// This keeps its own count, from what it sees the spiders do.
+test "a count that's begun again and again in mid-flight follows every flight that it sees" {
+  set_time_limit(5m)
+  var terrarium =
+    Terrarium(3, each(climate.ordinary, Conditions { wind: :strong, has_fish: false }))
+  var seen = List<List<Int>>()
+  for step in 0..900 {
+    before = whereabouts(terrarium.world)
+    if [0, 70, 71, 300].has(step) {
+      expect terrarium.world.colony.aloft() > 0
+      terrarium.count_afresh()
+      seen = Place.all.map(place => {
+        adrift: Int = before.values().count(one => one == (place, true))
+        [adrift, 0, 0, 0, adrift]
+      })
+    }
+
+    expect figures(terrarium) == seen
+    terrarium.advance(100ms)
+    after = whereabouts(terrarium.world)
+    for id, (from, was_adrift) in before {
+      edit row = seen[Int(from)]
+      match (was_adrift, after.get(id)) {
+        (false, some((_, true))) => (row[0], row[4]) = (row[0] + 1, row[4] + 1)
+        (true, some((place, false))) => {
+          row[if place == from { 1 } else { 2 }] += 1
+          row[4] -= 1
+        }
+        (true, none) => (row[3], row[4]) = (row[3] + 1, row[4] - 1)
+        else => {}
+      }
+    }
   }
 }
