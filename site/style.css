@@ -65,6 +65,7 @@ main > footer { margin-top: auto; display: flex; flex-wrap: wrap; gap: 0.4rem; a
 .experiment form input { width: 4.2rem; min-height: 0; padding: 0.25rem 0.5rem; }
 .experiment form button { align-self: center; }
 .experiment form p { margin: 0; }
+.recount { display: flex; align-items: center; gap: 0.5rem; color: #aebbd6; }
 .pages { display: grid; grid-template-columns: repeat(4, 1fr); gap: 0.8rem 1.4rem; }
 .pages article { position: relative; min-width: 0; padding-top: 0.3rem; border-top: 1px solid #ffffff24; }
 .pages dl { display: grid; grid-template-columns: repeat(5, 1fr); margin: 0; text-align: center; line-height: 1.2; }

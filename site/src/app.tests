@@ -628,6 +628,7 @@ test "the field guide opens and closes" {
   expect tab.is_visible("Orange spiders are bold")
   expect tab.is_focused(css("dialog h2"))
   expect tab.texts(css("dialog h3")) == ["Things to try", "Experiments"]
+  expect tab.has_text(css("dialog"), "press “Count afresh”")
   tab.click("Back to the meadow")
   expect not tab.is_visible("Orange spiders are bold")
 }

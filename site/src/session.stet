@@ -33,6 +33,7 @@ pub var is_paused = Window.matches_media("(prefers-reduced-motion: reduce)")
 // The figures that the panels show, which were all taken at one moment.
 pub data Records {
   census: Census,
+  counted_since: Duration?,
   history: History,
   marks: List<Mark>,
   control_census: Census,
@@ -41,7 +42,8 @@ pub data Records {
 
 fn Records.new(of: Terrarium) -> Records {
   Records {
-    census: Census(of.world.colony),
+    census: of.census(),
+    counted_since: of.recount?.time,
     history: of.history,
     marks: of.marks,
     control_census: Census(of.control.world.colony),
@@ -219,6 +221,11 @@ pub fn toggle_notebook() {
 
 pub fn set_conditions(wanted: Conditions) {
   @terrarium.set_conditions(wanted)
+  take_records()
+}
+
+pub fn count_afresh() {
+  @terrarium.count_afresh()
   take_records()
 }
 

@@ -1,4 +1,4 @@
-// What the viewer can try: other conditions, and other worlds.
+// What the viewer can try: other conditions, a new count of flights, and other worlds.
 import ../meadow/climate { Conditions, Wind }
 import ../meadow/world { WorldNumber, last_number }
 import ../session
@@ -38,6 +38,13 @@ view Switch(label: Str, is_on: Bool, on.flip: Bool) {
   <label>
     <input type="checkbox" role="switch" checked={is_on} on.change={on.flip(checked)}/>{label}
   </label>
+}
+
+pub view CountAfresh() {
+  <div class="recount">
+    <button class="small" on.click={session.count_afresh()}>"Count afresh"</button>
+    "Flights still adrift carry over."
+  </div>
 }
 
 pub view StartAgain() {

@@ -35,6 +35,10 @@ pub view Guide() {
     </li>
     <li>"Turn the fish off. Do the islands still turn timid when the lake is safer?"</li>
     <li>
+      "Or change a condition in the middle of a run, and press “Count afresh”, so that old flights "
+      "don't bury its effect. Spiders that are still adrift stay in the new count, as launched."
+    </li>
+    <li>
       "Try a strong wind, and then a calm. How many of an island's spiders were born elsewhere?"
     </li>
     <li>"Repeat one in several worlds, to tell its effect from chance."</li>

@@ -4,7 +4,7 @@ import ../meadow/census { band_count }
 import ../rules/place { Place }
 import ../session
 import ./controls { IconButton }
-import ./experiment { ConditionControls, StartAgain }
+import ./experiment { ConditionControls, CountAfresh, StartAgain }
 import ./graph { Graph }
 import ./places { Tally, temper }
 
@@ -22,7 +22,7 @@ pub view Notebook() {
         <Icon name={icons.x}/>
       </IconButton>
     </header>
-    <div class="experiment"><ConditionControls/><StartAgain/></div>
+    <div class="experiment"><ConditionControls/><CountAfresh/><StartAgain/></div>
     <p class="legend">
       "The dashed line is the control: an unseen twin from the same founders, with ordinary conditions "
       "and no balloon. Chance alone can part the two, so try several worlds. A violet mark is a "
@@ -54,7 +54,7 @@ view PlacePage(place: Place) {
       "{@spiders.with_noun("spider", "spiders")} by boldness, {@survey.born_elsewhere} born elsewhere"
     </h4>
     <Bands counts={@survey.bands}/>
-    <h4>"Flights from here"</h4>
+    <h4>{flights_heading(session.latest.counted_since)}</h4>
     <dl>
       <Tally label="Launched" count={@survey.flights.launched}/>
       <Tally label="Landed here" count={@survey.flights.same_place}/>
@@ -63,6 +63,11 @@ view PlacePage(place: Place) {
       <Tally label="Still adrift" count={@survey.adrift}/>
     </dl>
   </article>
+}
+
+fn flights_heading(since: Duration?) -> Text {
+  time = since else return "Flights from here"
+  "Flights from here since {time / 1m}:{(time / 1s % 60).zero_pad(2)}"
 }
 
 // The fullest band is as tall as there's room for.

@@ -1,4 +1,4 @@
-import test_tabs { BrowserTab, css, open_blank_tab, open_tab, wait }
+import test_tabs { BrowserTab, css, open_blank_tab, open_tab, role, wait }
 import ../helpers { open_meadow }
 import ../meadow/census { Census }
 import ../meadow/terrarium { Terrarium }
@@ -74,6 +74,10 @@ test "on a phone the notebook fits above the controls, and scrolls to its last p
   expect buttons.y + buttons.height < F64(height)
     and not tab.overflows_horizontally(css(".notebook"))
 
+  tab.tap("Count afresh")
+  expect headings(tab) == List.filled(4, "Flights from here since 0:14")
+    and not tab.overflows_horizontally(css(".notebook"))
+
   tab.scroll_by(css(".notebook"), 0.0, 5000.0)
   last = tab.bounding_box(css(".pebble dl"))
   expect notebook.y < last.y and last.y + last.height < notebook.y + notebook.height
@@ -119,4 +123,97 @@ test "a graph has labeled axes, and lies on its control's until the balloon part
   }
 
   expect line_of(tab, ".meadow .graph .world") != line_of(tab, ".meadow .graph .control")
+}
+
+test "a count's heading has its time in minutes and whole seconds, rounded down" {
+  expect flights_heading(none) == "Flights from here"
+  expect flights_heading(65.9s) == "Flights from here since 1:05"
+  expect flights_heading(4503s) == "Flights from here since 75:03"
+  expect flights_heading(59.9s) == "Flights from here since 0:59"
+  expect flights_heading(60s) == "Flights from here since 1:00"
+}
+
+fn headings(tab: BrowserTab) -> List<Text> { tab.texts(css(".pages .bands + h4")) }
+
+// Each place's five figures, on a line.
+fn flights(tab: BrowserTab) -> List<Text> {
+  Place.all.map(place => tab.texts(css(".pages .{place.name} dd")).join(" "))
+}
+
+// All that counting afresh has to leave alone.
+fn other_records(tab: BrowserTab) -> List<Text> {
+  tab.texts(css(".census, .averages, .graph + h4, .bands")) + Place.all.flat_map(place => {
+    ["world", "control"].map(line => line_of(tab, ".{place.name} .graph .{line}"))
+  })
+}
+
+// Lets this much of the world's time pass, and then pauses until the figures have caught up.
+fn hurry(tab: BrowserTab, time: Duration) {
+  tab.press("3")
+  wait(time / 10)
+  tab.press("p")
+  wait(1s)
+}
+
+fn open_without_seasons() -> BrowserTab {
+  tab = open_meadow()
+  tab.press("n")
+  tab.click(role(:switch, "Seasons"))
+  tab.click("Start again")
+  tab
+}
+
+test "a new count begins at once, changes no other record, and lasts until the world starts again" {
+  set_time_limit(20m)
+  unpressed = open_without_seasons()
+  opening = flights(unpressed)
+  hurry(unpressed, 618s)
+  records = other_records(unpressed)
+  unpressed.close()
+
+  tab = open_without_seasons()
+  hurry(tab, 498s)
+  expect flights(tab)[..2] == ["935 610 137 188 0", "218 34 103 81 0"]
+  expect headings(tab) == List.filled(4, "Flights from here")
+
+  since = List<Text>.filled(4, "Flights from here since 8:32")
+  if each(true, false) {
+    tab.click("Count afresh")
+  } else {
+    tab.focus(role(:switch, "Fish"))
+    for key in ["tab", "enter", "enter"] { tab.press(key) }
+    expect tab.is_focused("Count afresh")
+  }
+
+  expect flights(tab) == List.filled(4, "0 0 0 0 0") and headings(tab) == since
+  expect tab.is_visible("The meadow is paused.") and tab.count(css(".mark")) == 0
+
+  hurry(tab, 120s)
+  later: List<Text> = ["40 29 1 6 4", "22 5 7 9 1", "0 0 0 0 0", "8 2 0 1 5"]
+  expect flights(tab) == later and other_records(tab) == records
+
+  tab.click(role(:switch, "Fish"))
+  for _ in 0..2 { tab.press("n") }
+  expect flights(tab) == later and headings(tab) == since
+
+  tab.click("Start again")
+  expect flights(tab) == opening and headings(tab) == List.filled(4, "Flights from here")
+}
+
+test "each press in a running world begins a count that has just the flights that are adrift" {
+  set_time_limit(20m)
+  tab = open_meadow()
+  tab.press("n")
+  tab.press("3")
+  var terrarium = Terrarium()
+  for time in ["0:27", "0:40"] {
+    // The panels' figures are from a few frames before the press.
+    wait(1300ms)
+    tab.click("Count afresh")
+    terrarium.advance(13s)
+    adrift = Census(terrarium.world.colony).surveys.map(one => one.adrift)
+    expect flights(tab) == adrift.map(count => "{count} 0 0 0 {count}")
+    expect adrift.sum() > 0 and tab.texts(css(".census dd"))[0] == "{adrift.sum()}"
+    expect headings(tab) == List.filled(4, "Flights from here since {time}")
+  }
 }
