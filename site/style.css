@@ -68,7 +68,7 @@ main > footer { margin-top: auto; display: flex; flex-wrap: wrap; gap: 0.4rem; a
 .recount { display: flex; align-items: center; gap: 0.5rem; color: #aebbd6; }
 .pages { display: grid; grid-template-columns: repeat(4, 1fr); gap: 0.8rem 1.4rem; }
 .pages article { position: relative; min-width: 0; padding-top: 0.3rem; border-top: 1px solid #ffffff24; }
-.pages dl { display: grid; grid-template-columns: repeat(5, 1fr); margin: 0; text-align: center; line-height: 1.2; }
+.pages dl { display: grid; grid-template-columns: repeat(5, 1fr); column-gap: 0.75rem; margin: 0; text-align: center; line-height: 1.2; }
 .pages dl > div { display: flex; flex-direction: column-reverse; justify-content: start; }
 .pages dt { font: inherit; font-size: 0.7rem; color: #aebbd6; }
 .pages dd { margin: 0; font-size: 0.95rem; }
@@ -116,9 +116,12 @@ dialog h2 { outline: none; }
   main:has(.notebook) :is(h1, .census, .followed) { display: none; }
 }
 
-/* A phone on its side has no height to stack them in. */
+/* A phone on its side has no height to stack them in, so the census has to end before Long Holm. */
 @media (min-width: 641px) and (max-height: 560px) {
   main > footer { flex-wrap: nowrap; }
+  .census { padding-right: 0.35rem; gap: 0.25rem; }
+  .census :is(th, td) { padding: 0 0.15rem; }
+  .census dl > div { width: 6.2rem; }
 }
 
 /* Where there's no room for both, a followed spider's card takes the place of the census. */

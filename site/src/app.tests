@@ -663,3 +663,18 @@ test "on a phone, neither the census nor a spider's card hides the islands' name
   tab.tap("Follow one")
   expect name.y + name.height < tab.bounding_box(css(".followed")).y
 }
+
+test "on a phone on its side, the page opens with the names of all three islands in full view" {
+  set_time_limit(5m)
+  tab = open_blank_tab()
+  tab.add_touch_screen()
+  tab.resize(667, 375)
+  tab.visit("/")
+  (census, buttons) = (tab.bounding_box(css(".census")), tab.bounding_box(css(".controls")))
+  names = tab.bounding_boxes(css(".island-name"))
+  expect names.size == 3 and not tab.overflows_horizontally(css(".census"))
+  for name in names {
+    expect census.x + census.width + 5.0 < name.x and name.x + name.width < 667.0
+    expect 0.0 < name.y and name.y + name.height < buttons.y
+  }
+}

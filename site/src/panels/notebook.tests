@@ -85,6 +85,18 @@ test "on a phone the notebook fits above the controls, and scrolls to its last p
   expect tab.is_visible(css(".census"))
 }
 
+test "on a laptop the flights' labels stand well apart" {
+  set_time_limit(5m)
+  tab = open_tab("/")
+  tab.resize(1280, 720)
+  tab.press("n")
+  labels = tab.bounding_boxes(css(".pages dt"))
+  expect labels.size == 20 and not tab.overflows_horizontally(css(".notebook"))
+  for k in 1..labels.size {
+    expect labels[k].x - (labels[k - 1].x + labels[k - 1].width) >= 10.0
+  }
+}
+
 fn line_of(tab: BrowserTab, selector: Str) -> Text {
   tab.attribute(css(selector), "d") else panic("there's no such line")
 }
