@@ -24,7 +24,7 @@ spec fn stands_on(place: Place, one: Spider) -> Bool {
   one.patch is some(patch) and place_of(patch) == place
 }
 
-spec fn Survey.is_true_of(self, place: Place, colony: Colony, recount: Recount?) -> Bool {
+pub spec fn Survey.is_true_of(self, place: Place, colony: Colony, recount: Recount?) -> Bool {
   total = colony.flights[Int(place)]
   before = if recount is some(start) { start.flights[Int(place)] } else { Flights {} }
 

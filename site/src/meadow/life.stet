@@ -1,6 +1,7 @@
 // A spider's everyday life: it wanders, hunts, breeds and dies.
 import shading { vec2 }
 import ../rules/colony { Colony, adds_fallen, leaves_others, loses_one }
+import ../rules/flights { keeps_outcomes }
 import ../rules/heredity { largest_mutation }
 import ../rules/spider { Spider }
 import ./dice { Dice }
@@ -62,6 +63,8 @@ pub fn live(edit world: World, index: Size, seconds: F32) {
       counted.lost == old world.colony.flights[from].lost
     }
   }
+
+  claim keeps_outcomes(old world.colony.flights, world.colony.flights)
 
   // Any spiderlings that hatch are its own, and have had their roll.
   claim takes_after(old world.colony.spiders, world.colony.spiders, index)

@@ -2,7 +2,7 @@
 // let time pass, move the balloon, change the conditions and count the flights afresh.
 import shading { Vec2 }
 import ../rules/colony { adrift_from }
-import ../rules/flights { Flights }
+import ../rules/flights { Flights, keeps_outcomes }
 import ../rules/place { Place }
 import ./census { Census, Recount }
 import ./climate { Conditions }
@@ -34,6 +34,8 @@ pub type Terrarium {
   claim @control.history.steps == @history.steps
   claim every method { @control.number == old @control.number }
   claim every method except [advance] { identical(@control, old @control) }
+  // A recount only takes off flights that the world has had.
+  claim if @recount is some(start) { keeps_outcomes(start.flights, @world.colony.flights) }
   // Nothing begins a new count of flights unasked.
   claim every method except [count_afresh] { @recount == old @recount }
 
@@ -100,7 +102,23 @@ pub fn Terrarium.set_conditions(edit self, conditions: Conditions) {
   @world.climate.change(conditions, @world.time)
 }
 
-pub fn Terrarium.census(self) -> Census { Census(@world.colony, recount: @recount) }
+pub fn Terrarium.census(self) -> Census {
+  claim result.surveys.size == 4 and every place: Place {
+    result.surveys[Int(place)].is_true_of(place, @world.colony, @recount)
+  }
+
+  // Whenever the count began, no figure is below zero, and no flier has gone missing from it.
+  claim every one in result.surveys {
+    one.flights.same_place >= 0
+      and one.flights.elsewhere >= 0
+      and one.flights.lost >= 0
+      and 0 <= one.adrift <= one.flights.launched
+  }
+
+  claim result.surveys.sum(one => one.adrift) == result.aloft
+
+  Census(@world.colony, recount: @recount)
+}
 
 pub fn Terrarium.count_afresh(edit self) {
   // The world, its control, their histories and the marks are all as they were.

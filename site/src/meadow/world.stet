@@ -2,6 +2,7 @@
 // silk or boldness by asking the colony.
 import shading { Vec2, mix }
 import ../rules/colony { Colony, adds_fallen, loses_one }
+import ../rules/flights { keeps_outcomes }
 import ./balloon { Balloon }
 import ./body { Body }
 import ./climate { Climate, Conditions }
@@ -73,6 +74,7 @@ pub fn World.new(seed: u32, conditions: Conditions = climate.ordinary) -> World 
 
 pub fn World.advance(edit self, seconds: F32) {
   claim if old @is_in_step() { @is_in_step() }
+  claim keeps_outcomes(old @colony.flights, @colony.flights)
 
   steps = (seconds / step_seconds).ceil().to_int_clamped()
   for _ in 0..steps { @step(seconds / F32(steps)) }
@@ -80,6 +82,7 @@ pub fn World.advance(edit self, seconds: F32) {
 
 fn World.step(edit self, seconds: F32) {
   claim if old @is_in_step() { @is_in_step() }
+  claim keeps_outcomes(old @colony.flights, @colony.flights)
 
   // The spiders feel the weather of this moment, under this balloon and these conditions, which is
   // the one that's drawn.

@@ -1,6 +1,6 @@
 // All of the spiders and all of their silk. Other modules can only change a Colony through these
 // methods, so its books balance whatever they do.
-import ./flights { Flights, adds_flights }
+import ./flights { Flights, adds_flights, keeps_outcomes }
 import ./heredity { Boldness, Mutation }
 import ./place { Place, place_of }
 import ./spider { Facts, Patch, Spider, patch_count }
@@ -30,12 +30,16 @@ pub type Colony {
     counted.launched
       == counted.same_place + counted.elsewhere + counted.lost + adrift_from(from, @spiders)
   }
+  claim every counted in @flights {
+    min(counted.same_place, min(counted.elsewhere, counted.lost)) >= 0
+  }
   // These cover any method that's added later, too.
   claim every method except [feed] { @made == old @made }
   claim every method except [weather] { @weathered == old @weathered }
   claim every method except [remove, settle, weather] { @fallen == old @fallen }
   claim every method except [launch] { @aloft() <= old @aloft() }
   claim every method except [launch, remove, settle] { @flights == old @flights }
+  claim every method { keeps_outcomes(old @flights, @flights) }
   claim every method except [add_founder, hatch, remove] {
     @spiders.size == old @spiders.size and every index, one in @spiders {
       one.boldness == old @spiders[index].boldness

@@ -15,6 +15,15 @@ pub fn Flights.since(self, earlier: Flights) -> Flights {
   }
 }
 
+// No place has fewer flights under any outcome than it had before.
+pub spec fn keeps_outcomes(before: [Flights], after: [Flights]) -> Bool {
+  after.size == before.size and every index, was in before {
+    after[index].same_place >= was.same_place
+      and after[index].elsewhere >= was.elsewhere
+      and after[index].lost >= was.lost
+  }
+}
+
 // The count for `from` has grown by `added`, and no other place's has changed.
 pub spec fn adds_flights(before: [Flights], after: [Flights], from: Place, added: Flights) -> Bool {
   after.size == before.size and every index, was in before {
