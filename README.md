@@ -68,6 +68,8 @@ These hold under all conditions.
 - **Offspring inherit their boldness with only small changes.** It runs from 0 to 100, and never changes in a spider's life. A spiderling has its mother's, plus a roll of its own from -6 to 6, as far as that range allows.
 - **One spider's turn changes no other's** meals, silk, boldness or patch.
 - **Every launch is counted once,** for the place that it left, and is under exactly one outcome: landed there, landed elsewhere, lost or still adrift. Only a spider on the lake is ever lost, and those still adrift add up to the census's figure.
+- **Counting afresh drops just the flights that have ended.** From then on each place's outcomes are those since the press, they and its adrift add up to its launches, and no figure is below zero. The adrift still add up to the census's figure. Neither time nor a change of conditions begins a new count, and a new world has none.
+- **Pressing "Count afresh" leaves the world, its control, their readings and the marks exactly as they were.** The control's later history is the same too. That the world's is, is only tested.
 - **A founder is born where it starts,** and a spiderling where its mother stands. A birthplace never changes. A place's ten bands and its count of those born elsewhere are the true ones, and leave out any spider that's adrift.
 - **Nothing that the viewer does alters the control's history, except starting again.** The control and its readings are exactly those of its number's world, left alone under ordinary conditions for as many steps as the viewer's has taken.
 - **With the fish off,** a spider on the lake brings no fish, and isn't lost in its first 30 seconds there. That it then drowns is only tested.
@@ -78,7 +80,7 @@ Threads count as in the air once they're let out, and silk on the lake counts as
 ### Where the proofs stop
 
 - They take on trust the formulas for the weather, the air at a place, a stem's tip, the patch that a point is on and the place that a patch belongs to. The formulas for urge, fear, lift and weight are the rule itself, and are only held to the limits above.
-- They're about the world as it's made and stepped. The page has its world in a `Terrarium`, through which it can only let time pass, move the balloon and change the conditions. Inside meadow/, the compiler checks that there's no other way to launch, feed, land, hatch or kill a spider, or to spend its silk. That a step gives each spider one turn, and does nothing else to it, is only tested.
+- They're about the world as it's made and stepped. The page has its world in a `Terrarium`, through which it can only let time pass, move the balloon, change the conditions and count the flights afresh. Inside meadow/, the compiler checks that there's no other way to launch, feed, land, hatch or kill a spider, or to spend its silk. That a step gives each spider one turn, and does nothing else to it, is only tested.
 - They say nothing of a step that panics. Indexes, that a spider which sets out is on a patch with a stem, that none stands on open water, and that no chance is over 1 are checked at run time.
 - The picture and a followed spider's card are of a copy of the world, between its last two steps. That the copy has the same meals, silk and boldness is proved, and where it puts things is only tested.
 - They end at the figures and the lists. What the panels and the shaders make of those is only tested.
@@ -94,6 +96,7 @@ Threads count as in the air once they're let out, and silk on the lake counts as
 - What each condition does, that it eases in, and that the meadow grows timid without seasons, in worlds 1 to 3.
 - That a world's history is the same at any speed and frame rate, and that motion is smooth between steps. It's not known to be the same from one browser or machine to another.
 - The averages, the graphs with their gaps and marks, starting again, the hints, and the notebook's keys and its fit on a phone.
+- The "Count afresh" button and its headings, that closing the notebook keeps the count, and that a world goes on as it would have without the press.
 - The weather, the midges, the balloon, the keys, the camera, the census's table, and the words and figures on the page.
 - The picture. Page tests look for the sky, sun, high clouds, reflections, waves, glitter, grass, stems, three kinds of flower head, spiders, silk in the air and on the grass, its sheen, thundercloud, sparks, midges, fish, their rings and the balloon, and at night for the dark, the moon and the stars. They also look for grass on the islands, a still lake in a calm, and no blot at the balloon. That flowers close and that silk silvers the grass are tested of the shaders' formulas, on the CPU.
 
