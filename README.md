@@ -67,20 +67,22 @@ These hold under all conditions.
 - **Silk falls where its spider is.** A flier keeps its threads until it lands, and then they all fall on that patch. A dead spider's silk falls on the patch where it dies.
 - **Offspring inherit their boldness with only small changes.** It runs from 0 to 100, and never changes in a spider's life. A spiderling has its mother's, plus a roll of its own from -6 to 6, as far as that range allows.
 - **One spider's turn changes no other's** meals, silk, boldness or patch.
-- **Every launch is counted once,** for the place that it left, and is under exactly one outcome: landed there, landed elsewhere, lost or still adrift. Only a spider on the lake is ever lost, and those still adrift add up to the census's figure.
-- **Counting afresh drops just the flights that have ended.** From then on each place's outcomes are those since the press, they and its adrift add up to its launches, and no figure is below zero. The adrift still add up to the census's figure. Neither time nor a change of conditions begins a new count, and a new world has none.
-- **Pressing "Count afresh" leaves the world, its control, their readings and the marks exactly as they were.** The control's later history is the same too. That the world's is, is only tested.
+- **Every launch is counted once,** for the place that it left, and is under exactly one outcome: landed there, landed elsewhere, lost or still adrift. Those still adrift add up to the census's figure. Only a spider that's sailing is ever lost.
+- **Counting afresh drops just the flights that have ended.** From then on a place counts the flights that have ended since the press and those still adrift, which add up to its launches. No figure is below zero. Neither time nor a change of conditions begins a new count, and a new world has none.
+- **Pressing "Count afresh" leaves the world, its control, their readings and the marks exactly as they were.** That the world then goes on as it would have is only tested.
 - **A founder is born where it starts,** and a spiderling where its mother stands. A birthplace never changes. A place's ten bands and its count of those born elsewhere are the true ones, and leave out any spider that's adrift.
-- **Nothing that the viewer does alters the control's history, except starting again.** The control and its readings are exactly those of its number's world, left alone under ordinary conditions for as many steps as the viewer's has taken.
-- **With the fish off,** a spider on the lake brings no fish, and isn't lost in its first 30 seconds there. That it then drowns is only tested.
-- **The figures are the true ones.** The census counts the spiders adrift and the silk in each of its three places, which add up to all that's left. A followed spider's urge, fear, lift and weight are those of the launch rule, and each bar is marked to light exactly when its half of the rule is met. The picture is handed as many threads as there are lengths in the air and on the ground.
+- **Nothing that the viewer does alters the control's history, except starting again.** The control and its readings are exactly those of the world with that number, left alone under ordinary conditions. That the viewer's world has the same founders and keeps pace with it is only tested.
+- **With the fish off,** no fish comes for a sailing spider, and it isn't lost until it has sailed for 30 seconds. That it then drowns is only tested.
+- **The census's counts of silk and of spiders adrift are true.** The silk in bodies, in the air and fallen adds up to all that's left. The picture is handed one thread for each length in the air or on the ground. Each place's number of spiders and its averages are only tested.
+- **A followed spider's urge, fear, lift and weight are those of the launch rule,** and each bar is marked to light exactly when its half of the rule is met. That its card is kept up to date is only tested.
 
 Threads count as in the air once they're let out, and silk on the lake counts as on the ground.
 
 ### Where the proofs stop
 
-- They take on trust the formulas for the weather, the air at a place, a stem's tip, the patch that a point is on and the place that a patch belongs to. The formulas for urge, fear, lift and weight are the rule itself, and are only held to the limits above.
-- They're about the world as it's made and stepped. The page has its world in a `Terrarium`, through which it can only let time pass, move the balloon, change the conditions and count the flights afresh. Inside meadow/, the compiler checks that there's no other way to launch, feed, land, hatch or kill a spider, or to spend its silk. That a step gives each spider one turn, and does nothing else to it, is only tested.
+- They take on trust the formulas for the weather, the air at a place, a stem's tip, the patch that a point is on and the place that a patch belongs to. The formulas for urge, fear, lift and weight are the launch rule itself, so the proofs only catch a wrong number in one if it breaks a limit such as "Nothing flies for no reason".
+- They're about the world as it's made and stepped. The page has its world in a `Terrarium`, through which it can only let time pass, move the balloon, change the conditions and count the flights afresh. The compiler checks that only the proved code can launch, feed, land, hatch or kill a spider, or spend its silk. That a step gives each spider one turn, and does nothing else to it, is only tested.
+- They don't cover where a flier comes down. That a spider only sails on the lake, and that its 30 seconds begin when it meets the water, are only tested.
 - They say nothing of a step that panics. Indexes, that a spider which sets out is on a patch with a stem, that none stands on open water, and that no chance is over 1 are checked at run time.
 - The picture and a followed spider's card are of a copy of the world, between its last two steps. That the copy has the same meals, silk and boldness is proved, and where it puts things is only tested.
 - They end at the figures and the lists. What the panels and the shaders make of those is only tested.
