@@ -1,5 +1,5 @@
 import test_tabs { BrowserTab, css, open_blank_tab, open_tab, role, wait }
-import ../helpers { open_meadow }
+import ../helpers { hurry, open_meadow, wave }
 import ../meadow/census { Census }
 import ../meadow/terrarium { Terrarium }
 
@@ -159,14 +159,6 @@ fn other_records(tab: BrowserTab) -> List<Text> {
   })
 }
 
-// Lets this much of the world's time pass, and then pauses until the figures have caught up.
-fn hurry(tab: BrowserTab, time: Duration) {
-  tab.press("3")
-  wait(time / 10)
-  tab.press("p")
-  wait(1s)
-}
-
 fn open_without_seasons() -> BrowserTab {
   tab = open_meadow()
   tab.press("n")
@@ -228,4 +220,63 @@ test "each press in a running world begins a count that has just the flights tha
     expect adrift.sum() > 0 and tab.texts(css(".census dd"))[0] == "{adrift.sum()}"
     expect headings(tab) == List.filled(4, "Flights from here since {time}")
   }
+}
+
+// What the notebook says of the balloon, and then how far along each graph its mark is.
+fn balloon_records(tab: BrowserTab) -> List<Text> {
+  tab.texts(css(".felt")) + Place.all.filter_map(place => {
+    line = css(".{place.name} .balloon-mark line")
+    if tab.count(line) == 0 { none } else { tab.attribute(line, "x1") }
+  })
+}
+
+test "the notebook says when the balloon was first felt, and marks it, until the world starts again" {
+  set_time_limit(20m)
+  tab = open_meadow(width: 1280, height: 720)
+  tab.press("n")
+  tab.click("Start again")
+  tab.press("b")
+  wait(1s)
+  expect balloon_records(tab).is_empty()
+
+  tab.press("p")
+  wait(100ms)
+  first = balloon_records(tab)
+  expect first.size == 5 and first[0] == "Balloon first felt at 0:14"
+
+  // Two minutes are 280 wide.
+  expect first[1..].all(x => x.starts_with("32.66"))
+
+  tab.press("b")
+  wait(10s)
+  tab.press("b")
+  wait(1s)
+  tab.click("Count afresh")
+  for _ in 0..2 { tab.press("n") }
+  expect balloon_records(tab) == first and tab.count(css(".mark")) == 0
+
+  tab.press("b")
+  tab.click("Start again")
+  expect balloon_records(tab).is_empty()
+  wait(1s)
+  expect balloon_records(tab).is_empty()
+}
+
+test "a waved balloon is felt, unless its charge has gone before any of the world's time passes" {
+  set_time_limit(20m)
+  tab = open_meadow(width: 1280, height: 720)
+  hurry(tab, 52s)
+  wave(tab, 250.0, 480.0, 1s)
+  tab.hover("1×")
+  wait(2s)
+  tab.click("1×")
+  wait(3s)
+  tab.press("n")
+  expect balloon_records(tab).is_empty()
+
+  tab.press("n")
+  wave(tab, 250.0, 480.0, 1s)
+  tab.press("n")
+  expect tab.texts(css(".felt")) == ["Balloon first felt at 1:09"]
+  expect tab.count(css(".balloon-mark")) == 4
 }
