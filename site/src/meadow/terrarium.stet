@@ -19,10 +19,12 @@ pub data Mark { time: Duration, conditions: Conditions }
 
 // The world only takes whole steps, so that its history doesn't depend on the frames. It runs ahead
 // of the viewer by `lead`, which is less than a step. `earlier` is the weather of the step before.
+// `first_felt` is the time since the founders at which a step first began with a charged balloon.
 pub type Terrarium {
   pub readonly world: World,
   pub readonly history: History,
   pub readonly marks: List<Mark> = [],
+  pub readonly first_felt: Duration? = none,
   pub readonly recount: Recount? = none,
   pub readonly control: Control,
   earlier: Weather,
@@ -34,6 +36,12 @@ pub type Terrarium {
   claim @control.history.steps == @history.steps
   claim every method { @control.number == old @control.number }
   claim every method except [advance] { identical(@control, old @control) }
+  // Nothing parts the world from its control without leaving a record.
+  claim if @first_felt is none
+      and @marks.is_empty()
+      and @world.climate.conditions == climate.ordinary {
+        identical(@world, @control.world) and identical(@history, @control.history)
+      }
   // A recount only takes off flights that the world has had.
   claim if @recount is some(start) { keeps_outcomes(start.flights, @world.colony.flights) }
   // Nothing begins a new count of flights unasked.
