@@ -84,7 +84,7 @@ pub fn tick(time: Duration, aspect: F32) {
   grip = if @keys_hold_balloon { @keyed_hand } else { @hand }
   if is_pressed and grip is some(point) { scroll_toward(point, seconds) }
   @terrarium.move_balloon(grip.map(point => @camera.to_world(point)), is_pressed, seconds)
-  if @terrarium.world.balloon.charge >= rubbed_charge { @has_rubbed = true }
+  if @terrarium.balloon.charge >= rubbed_charge { @has_rubbed = true }
   if not @is_paused { @terrarium.advance(time * @speed) }
   keep_following(is_pressed, seconds)
 

@@ -34,6 +34,8 @@ fn stepped(take world: World, take history: History) -> (World, History)? {
 }
 
 pub fn Control.new(number: WorldNumber) -> Control {
+  claim result.number == number and result.history.steps == 0
+
   world = World.new(u32(number))
   Control { number, history: History(world.colony), world }
 }

@@ -85,7 +85,7 @@ pub fn live(edit world: World, index: Size, seconds: F32) {
     }
   }
 
-  claim identical(world.weather, old world.weather)
+  claim identical(world.weather, old world.weather) and identical(world.climate, old world.climate)
 
   world.bodies[index].start_step(seconds)
   match world.bodies[index].activity {

@@ -4,6 +4,7 @@ import shading { Vec2 }
 import ../rules/colony { adrift_from }
 import ../rules/flights { Flights, keeps_outcomes }
 import ../rules/place { Place }
+import ./balloon { Balloon }
 import ./census { Census, Recount }
 import ./climate { Conditions }
 import ./control { Control }
@@ -20,10 +21,12 @@ pub data Mark { time: Duration, conditions: Conditions }
 // The world only takes whole steps, so that its history doesn't depend on the frames. It runs ahead
 // of the viewer by `lead`, which is less than a step. `earlier` is the weather of the step before.
 // `first_felt` is the time since the founders at which a step first began with a charged balloon.
+// Until then the world isn't told of the balloon at all.
 pub type Terrarium {
   pub readonly world: World,
   pub readonly history: History,
   pub readonly marks: List<Mark> = [],
+  pub readonly balloon: Balloon = Balloon {},
   pub readonly first_felt: Duration? = none,
   pub readonly recount: Recount? = none,
   pub readonly control: Control,
@@ -42,6 +45,10 @@ pub type Terrarium {
       and @world.climate.conditions == climate.ordinary {
         identical(@world, @control.world) and identical(@history, @control.history)
       }
+  claim every method except [advance] { @first_felt == old @first_felt }
+  claim every method except [set_conditions] {
+    @marks == old @marks and @world.climate.conditions == old @world.climate.conditions
+  }
   // A recount only takes off flights that the world has had.
   claim if @recount is some(start) { keeps_outcomes(start.flights, @world.colony.flights) }
   // Nothing begins a new count of flights unasked.
@@ -52,6 +59,7 @@ pub fn Terrarium.new(
   conditions: Conditions = climate.ordinary,
 ) -> Terrarium {
   claim result.control.number == number and result.marks.is_empty() and result.recount is none
+  claim result.first_felt is none and result.conditions() == conditions
 
   founders = World.new(u32(number), conditions)
   var terrarium = Terrarium {
@@ -66,8 +74,18 @@ pub fn Terrarium.new(
 }
 
 pub fn Terrarium.advance(edit self, time: Duration) {
+  // Any charge is felt as soon as the world takes a step, and only the first time is recorded.
+  claim if old (@first_felt is none and @balloon.charge != 0)
+      and @history.steps > old @history.steps {
+    @first_felt == old @history.elapsed()
+  } else {
+    @first_felt == old @first_felt
+  }
+
   @lead -= time
   while @lead < 0s {
+    if @first_felt is none and @balloon.charge != 0 { @first_felt = @history.elapsed() }
+    if @first_felt is not none { @world.balloon = @balloon }
     @earlier = @world.weather
     @world.advance(step_seconds)
     @history.note_step(@world.colony)
@@ -82,6 +100,7 @@ pub fn Terrarium.seen(self) -> World {
 
   share = F32(@lead.float_seconds()) / step_seconds
   var seen = copy @world
+  seen.balloon = @balloon
   seen.time -= @lead.float_seconds()
   seen.weather = @world.weather.rewound(@earlier, share, F32(seen.time % weather.cycle_seconds))
   for edit body in seen.bodies { body.rewind(share, step_seconds) }
@@ -91,10 +110,10 @@ pub fn Terrarium.seen(self) -> World {
 
 // `hand` is none while the viewer isn't holding the balloon.
 pub fn Terrarium.move_balloon(edit self, hand: Vec2?, is_pressed: Bool, seconds: F32) {
-  // It only ever acts on the spiders through the air.
-  claim identical(@world, World { ..old @world, balloon: @world.balloon })
+  // It only ever acts on the spiders through the air of a later step.
+  claim identical(@world, old @world)
 
-  @world.balloon.follow(hand, is_pressed, seconds)
+  @balloon.follow(hand, is_pressed, seconds)
 }
 
 pub fn Terrarium.conditions(self) -> Conditions { @world.climate.conditions }

@@ -94,6 +94,28 @@ test "world 7's graphs are the same at any pace, and its control's whatever the 
   expect Place.all.all(place => meddled.history.readings(place) != slow.history.readings(place))
 }
 
+test "a balloon is drawn at once, but only felt when time passes while it has some charge" {
+  var terrarium = Terrarium()
+  hand = shading.vec2(50, 42)
+  terrarium.move_balloon(hand, false, 0.1)
+  terrarium.advance(2s)
+  expect terrarium.seen().balloon.at == hand
+
+  terrarium.move_balloon(hand, true, 0.0001)
+  terrarium.advance(0s)
+  expect terrarium.first_felt is none and terrarium.world == terrarium.control.world
+
+  for _ in 0..2 {
+    terrarium.advance(1s)
+    expect terrarium.first_felt == 16s and terrarium.world.weather.balloon_charge > 0
+  }
+
+  terrarium.move_balloon(none, false, 0.1)
+  terrarium.move_balloon(none, false, 0.1)
+  terrarium.advance(1s)
+  expect terrarium.first_felt == 16s and terrarium.world.weather.balloon_charge == 0
+}
+
 test "a reading is the census's average at each five seconds, from the founders on" {
   terrarium = Terrarium(7)
   var grown = World.new(7)

@@ -50,7 +50,7 @@ pub spec fn World.is_in_step(self) -> Bool {
 
 // Every place starts with the same mix of spiders, so any difference later on has evolved.
 pub fn World.new(seed: u32, conditions: Conditions = climate.ordinary) -> World {
-  claim result.is_in_step()
+  claim result.is_in_step() and result.climate.conditions == conditions
 
   var world = World { dice: Dice(seed), climate: Climate(conditions) }
   world.weather = world.weather_now()
@@ -75,6 +75,7 @@ pub fn World.new(seed: u32, conditions: Conditions = climate.ordinary) -> World 
 pub fn World.advance(edit self, seconds: F32) {
   claim if old @is_in_step() { @is_in_step() }
   claim keeps_outcomes(old @colony.flights, @colony.flights)
+  claim identical(@climate, old @climate)
 
   steps = (seconds / step_seconds).ceil().to_int_clamped()
   for _ in 0..steps { @step(seconds / F32(steps)) }
@@ -83,6 +84,7 @@ pub fn World.advance(edit self, seconds: F32) {
 fn World.step(edit self, seconds: F32) {
   claim if old @is_in_step() { @is_in_step() }
   claim keeps_outcomes(old @colony.flights, @colony.flights)
+  claim identical(@climate, old @climate)
 
   // The spiders feel the weather of this moment, under this balloon and these conditions, which is
   // the one that's drawn.
