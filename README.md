@@ -35,7 +35,8 @@ elsewhere, how the flights from it have ended, and a graph of its average boldne
 - **With the seasons off,** the whole meadow is as green as the islands. Wind and greenness ease to a new setting over three seconds of the world's time.
 - **With the fish off,** a spider on the lake sails until it's ashore, or drowns after 30 seconds on the water. If they come back, they take at once any that has been there for over three seconds.
 - **The control** is an unseen twin that grows from the same founders, under ordinary conditions and with no balloon.
-- **A graph** has a reading from every five seconds since the founders, so a place that's empty for less time may show no gap. Each change of a condition adds a mark.
+- **A graph** has a reading from every five seconds since the founders, so a place that's empty for less time may show no gap. Each change of a condition adds a mark, which is a plain upright line.
+- **Once the world has taken a step with any charge on the balloon,** the notebook says so, as in "Balloon first felt at 2:05", and each graph gets a balloon on a dotted string at that time since the founders. Later uses add nothing, and only starting again clears them. Charge that comes and goes during a pause isn't felt.
 - **Starting again** takes a world number from 1 to 9999, in digits. Conditions, speed, pause and the camera are kept, following stops, and all records begin again. A world opens 14 seconds after its founders.
 - **The same number and conditions give the same history,** at any speed or frame rate, if there's no balloon and no condition changes. Just moving the pointer over the picture waves the balloon, which is enough to part a world from its control.
 
@@ -71,7 +72,8 @@ These hold under all conditions.
 - **Counting afresh drops just the flights that have ended.** From then on a place counts the flights that have ended since the press and those still adrift, which add up to its launches. No figure is below zero. Neither time nor a change of conditions begins a new count, and a new world has none.
 - **Pressing "Count afresh" leaves the world, its control, their readings and the marks exactly as they were.** That the world then goes on as it would have is only tested.
 - **A founder is born where it starts,** and a spiderling where its mother stands. A birthplace never changes. A place's ten bands and its count of those born elsewhere are the true ones, and leave out any spider that's adrift.
-- **Nothing that the viewer does alters the control's history, except starting again.** The control and its readings are exactly those of the world with that number, left alone under ordinary conditions. That the viewer's world has the same founders and keeps pace with it is only tested.
+- **Nothing that the viewer does alters the control's history, except starting again.** The control and its readings are exactly those of the world with that number, left alone under ordinary conditions.
+- **A world is exactly its control, and has the same readings,** if its conditions have always been ordinary and the balloon isn't recorded as felt. That record is made at the first step that begins with any charge on the balloon, has that step's time, and then never changes. That the notebook shows it is only tested, as is that a world under other conditions has its control's founders.
 - **With the fish off,** no fish comes for a sailing spider, and it isn't lost until it has sailed for 30 seconds. That it then drowns is only tested.
 - **The census's counts of silk and of spiders adrift are true.** The silk in bodies, in the air and fallen adds up to all that's left. The picture is handed one thread for each length in the air or on the ground. Each place's number of spiders and its averages are only tested.
 - **A followed spider's urge, fear, lift and weight are those of the launch rule,** and each bar is marked to light exactly when its half of the rule is met. That its card is kept up to date is only tested.

@@ -80,9 +80,14 @@ main > footer { margin-top: auto; display: flex; flex-wrap: wrap; gap: 0.4rem; a
 .graph text { fill: #aebbd6; font-size: 11px; }
 .graph .grid { stroke: #ffffff24; }
 .graph .mark { stroke: #b99cff; }
+.balloon-mark { color: #ff8a8a; fill: currentColor; }
+.balloon-mark line { stroke: currentColor; stroke-width: 2; stroke-dasharray: 0 5; stroke-linecap: round; }
 .graph path { fill: none; stroke: currentColor; stroke-width: 1.8; stroke-linecap: round; stroke-linejoin: round; }
 .graph .control { stroke-width: 1.2; stroke-dasharray: 3 4; }
 .notebook .control { color: #c9d3e8; }
+/* The balloon before these words is the key to its mark. */
+.felt { margin: 0; color: #ff8a8a; }
+.felt::before { content: ""; display: inline-block; margin-right: 0.4rem; vertical-align: middle; border: solid; border-width: 5.5px 4.5px; border-radius: 50%; }
 .legend { margin: 0.4rem 0; color: #aebbd6; }
 
 .bands { display: grid; grid-template-columns: repeat(10, 1fr); gap: 2px; height: 5rem; margin: 0; padding: 0; list-style: none; text-align: center; }

@@ -36,6 +36,7 @@ pub data Records {
   counted_since: Duration?,
   history: History,
   marks: List<Mark>,
+  first_felt: Duration?,
   control_census: Census,
   control_history: History,
 }
@@ -46,6 +47,7 @@ fn Records.new(of: Terrarium) -> Records {
     counted_since: of.recount?.time,
     history: of.history,
     marks: of.marks,
+    first_felt: of.first_felt,
     control_census: Census(of.control.world.colony),
     control_history: of.control.history,
   }
@@ -88,9 +90,9 @@ pub fn tick(time: Duration, aspect: F32) {
   if not @is_paused { @terrarium.advance(time * @speed) }
   keep_following(is_pressed, seconds)
 
-  // Figures that changed at every frame would be unreadable.
+  // Figures that changed at every frame would be unreadable, but news of the balloon can't wait.
   @census_age += seconds
-  if @census_age >= census_seconds { take_records() }
+  if @census_age >= census_seconds or @latest.first_felt != @terrarium.first_felt { take_records() }
 }
 
 fn take_records() { (@latest, @census_age) = (Records(@terrarium), 0) }

@@ -40,12 +40,22 @@ pub view Graph(place: Place) {
       x = x_of(mark.time, @span)
       <line class="mark" x1={x} x2={x} y2="100"><title>{caption(mark.conditions)}</title></line>
     }
+    if session.latest.first_felt is some(time) { <BalloonMark x={x_of(time, @span)}/> }
     <path class="control" d={outline(session.latest.control_history.readings(place), @span)}/>
     <path
       class="world {temper(@boldness else 50)}"
       d={outline(session.latest.history.readings(place), @span)}
     />
   </svg>
+}
+
+// It's a balloon on a dotted string, so that its shape tells it from a condition's plain line.
+view BalloonMark(x: F64) {
+  <g class="balloon-mark">
+    <title>"The balloon was first felt"</title>
+    <line x1={x} x2={x} y2="100"/>
+    <ellipse cx={x} rx="4.5" ry="5.5"/>
+  </g>
 }
 
 fn figure(average: Int?) -> Text {

@@ -18,6 +18,11 @@ pub view Notebook() {
   >
     <header>
       <h2>"Notebook"</h2>
+      <div role="status">
+        if session.latest.first_felt is some(time) {
+          <p class="felt">"Balloon first felt at {clock_time(time)}"</p>
+        }
+      </div>
       <IconButton label="Close the notebook" on.click={controls.toggle_notebook()}>
         <Icon name={icons.x}/>
       </IconButton>
@@ -25,8 +30,8 @@ pub view Notebook() {
     <div class="experiment"><ConditionControls/><CountAfresh/><StartAgain/></div>
     <p class="legend">
       "The dashed line is the control: an unseen twin from the same founders, with ordinary conditions "
-      "and no balloon. Chance alone can part the two, so try several worlds. A violet mark is a "
-      "change of conditions."
+      "and no balloon. Chance alone can part the two, so try several worlds. A plain upright line "
+      "marks a change of conditions."
     </p>
     <div class="pages">
       for place in Place.all { <PlacePage place={place}/> }
@@ -67,8 +72,10 @@ view PlacePage(place: Place) {
 
 fn flights_heading(since: Duration?) -> Text {
   time = since else return "Flights from here"
-  "Flights from here since {time / 1m}:{(time / 1s % 60).zero_pad(2)}"
+  "Flights from here since {clock_time(time)}"
 }
+
+fn clock_time(time: Duration) -> Text { "{time / 1m}:{(time / 1s % 60).zero_pad(2)}" }
 
 // The fullest band is as tall as there's room for.
 view Bands(counts: List<Int>) {
