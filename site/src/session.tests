@@ -1,4 +1,5 @@
 // What the pointer, the fingers and the keys do to the balloon and the camera.
+import random { Rng }
 import test_tabs { BrowserTab, css, wait }
 import ./helpers { open_meadow, wave }
 
@@ -25,4 +26,43 @@ test "with the notebook open, the mouse can cross the lake without spoiling an e
   tab.click("10×")
   wait(30s)
   expect_undisturbed(tab)
+}
+
+// With the notebook open the picture shows above it, and between it and the other panels.
+fn move_mouse(tab: BrowserTab, edit rng: Rng) {
+  y = if rng.chance(0.5) { rng.between(5, 50) } else { rng.between(540, 560) }
+  tab.point_at(css("canvas"), F64(rng.between(5, 1275)), F64(y))
+}
+
+fn press_camera_key(tab: BrowserTab, edit rng: Rng) {
+  keys = ["i", "o", "f", "left", "right", "up", "down"]
+  tab.press(keys[rng.below(keys.size)])
+}
+
+// This shows that the test would have seen a charge.
+fn expect_a_press_is_felt(tab: BrowserTab) {
+  tab.point_at(css("canvas"), 640.0, 550.0)
+  tab.pointer_down()
+  wait(200ms)
+  expect tab.count(css(".felt")) == 1
+}
+
+test "with the notebook open, nothing charges the balloon but pressing it" {
+  set_time_limit(20m)
+  var rng = random.new(each(1, 2))
+  tab = open_meadow(width: 1280, height: 720)
+  tab.press("n")
+  tab.click("Play")
+  for _ in 0..60 {
+    match rng.below(5) {
+      0 => press_camera_key(tab, edit rng)
+      1 => tab.hover(if rng.chance(0.5) { "10×" } else { "Start again" })
+      else => move_mouse(tab, edit rng)
+    }
+
+    wait(100ms * rng.below(3))
+  }
+
+  expect_undisturbed(tab)
+  expect_a_press_is_felt(tab)
 }
