@@ -36,9 +36,10 @@ elsewhere, how the flights from it have ended, and a graph of its average boldne
 - **With the fish off,** a spider on the lake sails until it's ashore, or drowns after 30 seconds on the water. If they come back, they take at once any that has been there for over three seconds.
 - **The control** is an unseen twin that grows from the same founders, under ordinary conditions and with no balloon.
 - **A graph** has a reading from every five seconds since the founders, so a place that's empty for less time may show no gap. Each change of a condition adds a mark, which is a plain upright line.
+- **While the notebook is open, waving doesn't charge the balloon.** Only pressing it, even for a tap, or holding it by the keys does. Any charge that it already had leaks away as usual.
 - **Once the world has taken a step with any charge on the balloon,** the notebook says so, as in "Balloon first felt at 2:05", and each graph gets a balloon on a dotted string at that time since the founders. Later uses add nothing, and only starting again clears them. Charge that comes and goes during a pause isn't felt.
 - **Starting again** takes a world number from 1 to 9999, in digits. Conditions, speed, pause and the camera are kept, following stops, and all records begin again. A world opens 14 seconds after its founders.
-- **The same number and conditions give the same history,** at any speed or frame rate, if there's no balloon and no condition changes. Just moving the pointer over the picture waves the balloon, which is enough to part a world from its control.
+- **The same number and conditions give the same history,** at any speed or frame rate, if there's no balloon and no condition changes.
 
 The hint under the title suggests the first thing that the viewer hasn't tried: rubbing the balloon,
 hurrying time, and then the notebook. Spiders are drawn smaller in an island's grass, and threads are

@@ -2,6 +2,7 @@
 import shading { Vec2, saturate, sign, smoothstep, vec2 }
 import extra/gestures
 import ./camera { Camera }
+import ./meadow/balloon { Grip }
 import ./meadow/census { Census }
 import ./meadow/climate { Conditions }
 import ./meadow/history { History }
@@ -83,9 +84,12 @@ pub fn tick(time: Duration, aspect: F32) {
   seconds = F32(time.float_seconds())
   @camera.resize(aspect)
   is_pressed = @keys_hold_balloon or @pointers.count() == 1
-  grip = if @keys_hold_balloon { @keyed_hand } else { @hand }
-  if is_pressed and grip is some(point) { scroll_toward(point, seconds) }
-  @terrarium.move_balloon(grip.map(point => @camera.to_world(point)), is_pressed, seconds)
+  held_at = if @keys_hold_balloon { @keyed_hand } else { @hand }
+  if is_pressed and held_at is some(point) { scroll_toward(point, seconds) }
+
+  // With the notebook open, a pointer that crosses the picture is only on its way to a button.
+  grip: Grip = if is_pressed { :pressing } else if @shows_notebook { :carrying } else { :waving }
+  @terrarium.move_balloon(held_at.map(point => @camera.to_world(point)), grip, seconds)
   if @terrarium.balloon.charge >= rubbed_charge { @has_rubbed = true }
   if not @is_paused { @terrarium.advance(time * @speed) }
   keep_following(is_pressed, seconds)

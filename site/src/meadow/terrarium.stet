@@ -4,7 +4,7 @@ import shading { Vec2 }
 import ../rules/colony { adrift_from }
 import ../rules/flights { Flights, keeps_outcomes }
 import ../rules/place { Place }
-import ./balloon { Balloon }
+import ./balloon { Balloon, Grip }
 import ./census { Census, Recount }
 import ./climate { Conditions }
 import ./control { Control }
@@ -109,11 +109,11 @@ pub fn Terrarium.seen(self) -> World {
 }
 
 // `hand` is none while the viewer isn't holding the balloon.
-pub fn Terrarium.move_balloon(edit self, hand: Vec2?, is_pressed: Bool, seconds: F32) {
+pub fn Terrarium.move_balloon(edit self, hand: Vec2?, grip: Grip, seconds: F32) {
   // It only ever acts on the spiders through the air of a later step.
   claim identical(@world, old @world)
 
-  @balloon.follow(hand, is_pressed, seconds)
+  @balloon.follow(hand, grip, seconds)
 }
 
 pub fn Terrarium.conditions(self) -> Conditions { @world.climate.conditions }

@@ -86,7 +86,7 @@ test "world 7's graphs are the same at any pace, and its control's whatever the 
 
   meddled.set_conditions(Conditions { wind: :strong })
   for _ in 0..600 {
-    meddled.move_balloon(shading.vec2(50, 42), true, 0.1)
+    meddled.move_balloon(shading.vec2(50, 42), :pressing, 0.1)
     meddled.advance(100ms)
   }
 
@@ -97,11 +97,11 @@ test "world 7's graphs are the same at any pace, and its control's whatever the 
 test "a balloon is drawn at once, but only felt when time passes while it has some charge" {
   var terrarium = Terrarium()
   hand = shading.vec2(50, 42)
-  terrarium.move_balloon(hand, false, 0.1)
+  terrarium.move_balloon(hand, :waving, 0.1)
   terrarium.advance(2s)
   expect terrarium.seen().balloon.at == hand
 
-  terrarium.move_balloon(hand, true, 0.0001)
+  terrarium.move_balloon(hand, :pressing, 0.0001)
   terrarium.advance(0s)
   expect terrarium.first_felt is none and terrarium.world == terrarium.control.world
 
@@ -110,8 +110,8 @@ test "a balloon is drawn at once, but only felt when time passes while it has so
     expect terrarium.first_felt == 16s and terrarium.world.weather.balloon_charge > 0
   }
 
-  terrarium.move_balloon(none, false, 0.1)
-  terrarium.move_balloon(none, false, 0.1)
+  terrarium.move_balloon(none, :waving, 0.1)
+  terrarium.move_balloon(none, :waving, 0.1)
   terrarium.advance(1s)
   expect terrarium.first_felt == 16s and terrarium.world.weather.balloon_charge == 0
 }

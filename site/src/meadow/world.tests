@@ -140,7 +140,7 @@ test "no spider jumps under a balloon that's swung all over the world, and off i
       hand = shading.vec2(dice.between(-20, 260), dice.between(-30, 90))
     }
 
-    world.balloon.follow(hand, true, 0.1)
+    world.balloon.follow(hand, :pressing, 0.1)
     (before, earlier) = (Map.of(world.bodies, one => (one.id, one)), world.weather)
     world.advance(0.1)
     expect_bodies_to_match(world)

@@ -26,7 +26,9 @@ pub view Guide() {
   <h3>"Experiments"</h3>
   <p>
     "Open the notebook, change one condition, and start again. Then run at 10×, and compare each "
-    "graph with its dashed control. The balloon disturbs an experiment, even if you only wave it."
+    "graph with its dashed control. The balloon disturbs an experiment, so while the notebook is "
+    "open, only pressing it or holding it with B charges it. If the world has felt any charge, the "
+    "notebook says when, and each graph has a little balloon at that time. Start again to clear it."
   </p>
   <ul>
     <li>"Change nothing, and read the flights. Whose fliers does the lake take most often?"</li>
