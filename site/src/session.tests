@@ -28,6 +28,25 @@ test "with the notebook open, the mouse can cross the lake without spoiling an e
   expect_undisturbed(tab)
 }
 
+test "zooming, panning and following under a resting mouse spoil no experiment" {
+  set_time_limit(20m)
+  tab = open_meadow(width: 1280, height: 720)
+  tab.press("p")
+  tab.point_at(css("canvas"), 300.0, 300.0)
+  for key in ["i", "up", "o", "f"] {
+    wait(1s)
+    tab.press(key)
+  }
+
+  wait(1s)
+  tab.scroll_by(css("canvas"), 0.0, -200.0)
+  wait(1s)
+  tab.press("3")
+  wait(30s)
+  tab.press("n")
+  expect_undisturbed(tab)
+}
+
 // With the notebook open the picture shows above it, and between it and the other panels.
 fn move_mouse(tab: BrowserTab, edit rng: Rng) {
   y = if rng.chance(0.5) { rng.between(5, 50) } else { rng.between(540, 560) }
