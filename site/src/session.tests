@@ -85,3 +85,31 @@ test "with the notebook open, nothing charges the balloon but pressing it" {
   expect_undisturbed(tab)
   expect_a_press_is_felt(tab)
 }
+
+test "nothing charges the balloon under a pointer that only moves while the notebook is open" {
+  set_time_limit(20m)
+  var rng = random.new(each(1, 2))
+  tab = open_meadow(width: 1280, height: 720)
+  tab.press("p")
+  tab.point_at(css("canvas"), 640.0, 360.0)
+  for _ in 0..60 {
+    match rng.below(6) {
+      0 => {
+        // The balloon may still be catching up when the notebook closes.
+        tab.press("n")
+        move_mouse(tab, edit rng)
+        wait(100ms * rng.below(2))
+        tab.press("n")
+      }
+      1 => tab.resize(rng.between(1280, 1400), 720)
+      2 => tab.scroll_by(css("canvas"), 0.0, F64(rng.between(-300, 300)))
+      else => press_camera_key(tab, edit rng)
+    }
+
+    wait(100ms * rng.below(3))
+  }
+
+  tab.press("n")
+  expect_undisturbed(tab)
+  expect_a_press_is_felt(tab)
+}
