@@ -11,6 +11,7 @@ meadow's 3,071 (17%). Bold spiders are orange and timid ones are blue, and after
 islands tend to turn blue.
 
 - **Your pointer is a balloon.** Wave it or hold it down to charge it, lift a hillside's spiders, and tow them where you like.
+- **Only the pointer's own movement across the window is waving.** Zooming, panning and following add no charge under a still pointer.
 - **Tap a spider** to follow it, and see its urge against its fear, and its lift against its weight.
 - **Scroll or pinch** to zoom. To pan, use the arrow keys or two fingers, or hold the balloon at an edge.
 - **With only a keyboard,** press B to hold the balloon, move it with the arrow keys, and press F to follow the spider nearest to it.

@@ -70,8 +70,12 @@ table hint_after(rubbed: Bool, hurried: Bool, opened: Bool) -> Literal? {
   true  | true  | true  => none
 }
 
-// The pointer's point in the window, which is none while it's off the picture.
-var hand: Vec2? = none
+// The pointer's latest event, which is none while it's off the picture.
+var hand: PointerEvent? = none
+
+// How far the pointer has been waved since the last frame, as a share of the window.
+var waved = Vec2.zero()
+
 var pointers = gestures.Pointers.new()
 var pressed_at_ms = 0.0
 
@@ -84,12 +88,10 @@ pub fn tick(time: Duration, aspect: F32) {
   seconds = F32(time.float_seconds())
   @camera.resize(aspect)
   is_pressed = @keys_hold_balloon or @pointers.count() == 1
-  held_at = if @keys_hold_balloon { @keyed_hand } else { @hand }
+  held_at = if @keys_hold_balloon { @keyed_hand } else { @hand.map(point_of) }
   if is_pressed and held_at is some(point) { scroll_toward(point, seconds) }
-
-  // With the notebook open, a pointer that crosses the picture is only on its way to a button.
-  grip: Grip = if is_pressed { :pressing } else if @shows_notebook { :carrying } else { :waving }
-  @terrarium.move_balloon(held_at.map(point => @camera.to_world(point)), grip, seconds)
+  @terrarium.move_balloon(held_at.map(point => @camera.to_world(point)), grip(is_pressed), seconds)
+  @waved = Vec2.zero()
   if @terrarium.balloon.charge >= rubbed_charge { @has_rubbed = true }
   if not @is_paused { @terrarium.advance(time * @speed) }
   keep_following(is_pressed, seconds)
@@ -97,6 +99,12 @@ pub fn tick(time: Duration, aspect: F32) {
   // Figures that changed at every frame would be unreadable, but news of the balloon can't wait.
   @census_age += seconds
   if @census_age >= census_seconds or @latest.first_felt != @terrarium.first_felt { take_records() }
+}
+
+// With the notebook open, a pointer that crosses the picture is only on its way to a button.
+fn grip(is_pressed: Bool) -> Grip {
+  if is_pressed { return :pressing }
+  if @shows_notebook { :carrying } else { :waving(@waved * @camera.size() * vec2(1, -1)) }
 }
 
 fn take_records() { (@latest, @census_age) = (Records(@terrarium), 0) }
@@ -116,12 +124,16 @@ pub fn press(event: PointerEvent) {
   @pointers.press(event)
   @keyed_hand = none
   @pressed_at_ms = event.time_stamp
-  @hand = point_of(event)
+  @hand = event
 }
 
 // One finger or the mouse holds the balloon, and two fingers move the picture.
 pub fn move(event: PointerEvent) {
-  @hand = if @pointers.count() > 1 { none } else { point_of(event) }
+  if not @shows_notebook and @pointers.count() == 0 and @hand is some(last) {
+    @waved += share_of(event.x - last.x, event.y - last.y, event)
+  }
+
+  @hand = if @pointers.count() > 1 { none } else { event }
   if @pointers.move(event) is some(motion) and motion.pointer_count > 1 {
     move_camera(motion, event)
   }

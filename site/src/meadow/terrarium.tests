@@ -97,7 +97,7 @@ test "world 7's graphs are the same at any pace, and its control's whatever the 
 test "a balloon is drawn at once, but only felt when time passes while it has some charge" {
   var terrarium = Terrarium()
   hand = shading.vec2(50, 42)
-  terrarium.move_balloon(hand, :waving, 0.1)
+  terrarium.move_balloon(hand, :carrying, 0.1)
   terrarium.advance(2s)
   expect terrarium.seen().balloon.at == hand
 
@@ -110,8 +110,8 @@ test "a balloon is drawn at once, but only felt when time passes while it has so
     expect terrarium.first_felt == 16s and terrarium.world.weather.balloon_charge > 0
   }
 
-  terrarium.move_balloon(none, :waving, 0.1)
-  terrarium.move_balloon(none, :waving, 0.1)
+  terrarium.move_balloon(none, :carrying, 0.1)
+  terrarium.move_balloon(none, :carrying, 0.1)
   terrarium.advance(1s)
   expect terrarium.first_felt == 16s and terrarium.world.weather.balloon_charge == 0
 }
