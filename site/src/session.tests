@@ -1,5 +1,6 @@
 // What the pointer, the fingers and the keys do to the balloon and the camera.
 import random { Rng }
+import shading { Vec2, vec2 }
 import test_tabs { BrowserTab, css, wait }
 import ./helpers { open_meadow, wave }
 
@@ -112,4 +113,60 @@ test "nothing charges the balloon under a pointer that only moves while the note
   tab.press("n")
   expect_undisturbed(tab)
   expect_a_press_is_felt(tab)
+}
+
+// The page is paused, and the camera has come to rest on a spider.
+fn follow_on_a_phone() -> BrowserTab {
+  tab = open_meadow(width: 375, height: 667)
+  tab.tap("Follow one")
+  wait(5s)
+  tab
+}
+
+// The first and last islands' names are farther apart the closer the picture is.
+fn island_span(tab: BrowserTab) -> (F64, F64) {
+  names = tab.bounding_boxes(css(".island-name"))
+  (names[0].x, names[2].x - names[0].x)
+}
+
+// Each pair is where a finger lands, and how far it goes. They take turns, a part of the way each.
+fn move_fingers(tab: BrowserTab, strokes: [(Vec2, Vec2)], parts: Int = 2) {
+  for part in 0..=parts {
+    for index, (from, by) in strokes {
+      to = (from + by * F32(part) / F32(parts)).to_f64()
+      if part == 0 {
+        tab.finger_down(css("canvas"), to.x, to.y, finger: index + 1)
+      } else if by != Vec2.zero() {
+        tab.finger_move(css("canvas"), to.x, to.y, finger: index + 1)
+      }
+    }
+  }
+
+  for index in 0..strokes.size { tab.finger_up(finger: index + 1) }
+}
+
+test "a pinch zooms and keeps following, even if one finger stays still" {
+  set_time_limit(20m)
+  tab = follow_on_a_phone()
+  card = tab.texts(css(".followed"))
+  for (first, second) in [(F32(-3), F32(3)), (-40, 40), (0, 80)] {
+    (_, before) = island_span(tab)
+    move_fingers(tab, [(vec2(150, 250), vec2(first, 0)), (vec2(220, 250), vec2(second, 0))])
+    wait(300ms)
+    expect island_span(tab).1 > before * 1.05
+    expect card.size == 1 and tab.texts(css(".followed")) == card
+  }
+}
+
+test "two fingers that slide together pan, and let the spider go" {
+  set_time_limit(20m)
+  tab = follow_on_a_phone()
+  (before, _) = island_span(tab)
+  move_fingers(
+    tab,
+    [(vec2(220, 250), vec2(100, 0)), (vec2(150, 250), vec2(100, 0))],
+    parts: each(1, 10),
+  )
+  wait(1s)
+  expect island_span(tab).0 > before + 80.0 and tab.count(css(".followed")) == 0
 }
