@@ -1,6 +1,6 @@
 // What the pointer, the fingers and the keys do to the balloon and the camera.
 import random { Rng }
-import shading { Vec2, vec2 }
+import shading { Vec2, direction, vec2 }
 import test_tabs { BrowserTab, css, wait }
 import ./helpers { open_meadow, wave }
 
@@ -169,4 +169,31 @@ test "two fingers that slide together pan, and let the spider go" {
   )
   wait(1s)
   expect island_span(tab).0 > before + 80.0 and tab.count(css(".followed")) == 0
+}
+
+test "no pinch lets a spider go, however it's angled or shared out, and every slide does" {
+  set_time_limit(20m)
+  var rng = random.new(1)
+  tab = follow_on_a_phone()
+  for round in 0..16 {
+    middle = vec2(F32(rng.between(150, 225)), F32(rng.between(200, 300)))
+    outward = direction(F32(rng.float()) * 6.3)
+    (first, second) = (middle + outward * 60, middle - outward * 60)
+
+    // One finger is still in every third pinch, and the other goes a little astray.
+    spread = outward * (if round % 2 == 0 { 1 } else { -1 })
+    astray = direction(F32(rng.float()) - 0.5)
+    move_fingers(tab, [
+      (first, spread * F32(round % 3 * 15)),
+      (second, spread.rotate(astray) * -F32(rng.between(3, 45))),
+    ])
+    expect tab.count(css(".followed")) == 1
+
+    if round % 4 == 3 {
+      slide = direction(F32(rng.float()) * 6.3) * F32(rng.between(20, 80))
+      move_fingers(tab, [(first, slide), (second, slide.rotate(astray))])
+      expect tab.count(css(".followed")) == 0
+      tab.tap("Follow one")
+    }
+  }
 }
