@@ -14,6 +14,7 @@ islands tend to turn blue.
 - **Only the pointer's own movement across the window is waving.** Zooming, panning and following add no charge under a still pointer.
 - **Tap a spider** to follow it, and see its urge against its fear, and its lift against its weight.
 - **Scroll or pinch** to zoom. To pan, use the arrow keys or two fingers, or hold the balloon at an edge.
+- **A pinch keeps following a spider, and a slide lets it go.** Two fingers slide once each is over 10 pixels from where it was when the second landed, in directions less than a right angle apart. Anything else is a pinch. A finger that's alone on the picture, even just before or after a pinch, presses the balloon.
 - **With only a keyboard,** press B to hold the balloon, move it with the arrow keys, and press F to follow the spider nearest to it.
 - **Hurry time** to watch the generations pass. If your browser asks for less motion, the page starts paused.
 - **Open the notebook,** with its button or N, to see why the islands turn timid and to ask "what if?".
@@ -115,7 +116,7 @@ It has only been run on a software GPU, so its frame rate on a real one is unmea
 | rules/ | Meals, silk, boldness, places and the count of flights, in whole numbers. Other modules can only change them through a `Colony`. |
 | meadow/ | The land, the weather, and how spiders move. Start with world.stet. The page reaches it through terrarium.stet, which steps it and its control a tenth of a second at a time. |
 | draw/ | The shaders. Start with painter.stet. |
-| panels/, session.stet, app.stet | The page, its state and its input. |
+| panels/, session.stet, fingers.stet, app.stet | The page, its state and its input. |
 
 The page uses Stet's look, data table, icons, dialog, tooltips, shortcuts and gestures. It leaves out
 extra/zoomable, which would stretch the canvas's pixels and take the drag that rubs the balloon, and

@@ -2,6 +2,7 @@
 import shading { Vec2, saturate, sign, smoothstep, vec2 }
 import extra/gestures
 import ./camera { Camera }
+import ./fingers { Fingers }
 import ./meadow/balloon { Grip }
 import ./meadow/census { Census }
 import ./meadow/climate { Conditions }
@@ -77,6 +78,7 @@ var hand: PointerEvent? = none
 var waved = Vec2.zero()
 
 var pointers = gestures.Pointers.new()
+var touches = Fingers()
 var pressed_at_ms = 0.0
 
 // The point at which the keyboard holds the balloon down, while it does.
@@ -118,10 +120,13 @@ fn share_of(x: F64, y: F64, event: PointerEvent) -> Vec2 {
 
 fn point_of(event: PointerEvent) -> Vec2 { share_of(event.x, event.y, event) }
 
+fn pixel_of(event: PointerEvent) -> Vec2 { vec2(F32(event.x), F32(event.y)) }
+
 // A press that opens the browser's menu isn't for the meadow, and its release may never be heard.
 pub fn press(event: PointerEvent) {
   if event.button != 0 or event.ctrl { return }
   @pointers.press(event)
+  @touches.press(event.id, pixel_of(event))
   @keyed_hand = none
   @pressed_at_ms = event.time_stamp
   @hand = event
@@ -134,13 +139,16 @@ pub fn move(event: PointerEvent) {
   }
 
   @hand = if @pointers.count() > 1 { none } else { event }
+  @touches.move(event.id, pixel_of(event))
   if @pointers.move(event) is some(motion) and motion.pointer_count > 1 {
+    if @touches.are_sliding() { stop_following() }
     move_camera(motion, event)
   }
 }
 
 // A quick tap picks a spider to follow. A longer press was only rubbing the balloon.
 pub fn lift(event: PointerEvent) {
+  @touches.lift(event.id)
   if @pointers.lift(event) and event.time_stamp - @pressed_at_ms < longest_tap_ms {
     @followed =
       portrait.nearest(@seen, @camera.to_world(point_of(event)), 1 + @camera.size().y * 0.02)
@@ -149,6 +157,7 @@ pub fn lift(event: PointerEvent) {
 
 pub fn leave(event: PointerEvent) {
   @pointers.cancel(event)
+  @touches.lift(event.id)
   @hand = none
 }
 
@@ -174,13 +183,13 @@ pub fn steer(way: Vec2) {
 // ## The camera
 
 fn move_camera(motion: gestures.Motion, event: PointerEvent) {
-  pan(share_of(motion.dx, motion.dy, event))
+  @camera.drag(share_of(motion.dx, motion.dy, event))
   @camera.zoom_by(F32(motion.scale), share_of(motion.x, motion.y, event))
 }
 
 // Looking elsewhere lets go of the spider, or the camera would only swing back to it.
 fn pan(by: Vec2) {
-  if by != Vec2.zero() { stop_following() }
+  stop_following()
   @camera.drag(by)
 }
 

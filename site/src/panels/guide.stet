@@ -20,7 +20,7 @@ pub view Guide() {
     <li>"Hold the balloon over a hillside, and tow its spiders slowly to an island."</li>
     <li>"Run at 10× for a minute, and see whether the islands turn blue."</li>
     <li>"Then try the balloon on a blue island."</li>
-    <li>"Tap a spider to follow it. Scroll or pinch to look closer."</li>
+    <li>"Tap a spider to follow it. Scroll or pinch to look closer, or pan to let it go."</li>
     <li>"With no pointer, press B to hold the balloon."</li>
   </ul>
   <h3>"Experiments"</h3>
