@@ -1,3 +1,4 @@
+import random
 import test_tabs { BoundingBox, BrowserTab, css, open_blank_tab }
 
 with test_tabs
@@ -58,4 +59,24 @@ test "in a small window, no panel covers an island or its name as the page opens
   tab = open_window(width, height, each(false, true))
   expect_clear_opening(tab, width, height)
   expect is_inside(tab.bounding_box(css(".island-name", text: "Long Holm")), width, height)
+}
+
+test "in any window from the smallest up, the page opens with its islands and figures in the clear" {
+  set_time_limit(20m)
+  tab = open_window(1280, 800, each(false, true))
+
+  // These are square, very flat, very tall, or on either side of a change in the styles.
+  var sizes: List<(Int, Int)> = [(480, 480), (1000, 1000), (2560, 320), (320, 1400), (567, 480)]
+  sizes.extend([(568, 560), (568, 561), (640, 561), (641, 561), (641, 320), (1366, 561)])
+  var rng = random.new(1)
+  for _ in 0..15 {
+    sizes.push((rng.between(320, 1100), rng.between(480, 900)))
+    sizes.push((rng.between(568, 1100), rng.between(320, 600)))
+  }
+
+  for (width, height) in sizes {
+    tab.resize(width, height)
+    tab.reload()
+    expect_clear_opening(tab, width, height)
+  }
 }
