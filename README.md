@@ -19,6 +19,10 @@ islands tend to turn blue.
 - **Hurry time** to watch the generations pass. If your browser asks for less motion, the page starts paused.
 - **Open the notebook,** with its button or N, to see why the islands turn timid and to ask "what if?".
 
+The window should be at least 320×480, or at least 568×320. In any such window, with or without a touch
+screen, the page opens with every figure and button showing, and no panel over an island or its name.
+The shore is raised as far as the panels need. An upright window may show only part of the world.
+
 ```sh
 stet run     # serves it at http://127.0.0.1:8080
 stet prove   # proves the rules

@@ -121,9 +121,11 @@ dialog h2 { outline: none; }
   main:has(.notebook) :is(h1, .census, .followed) { display: none; }
 }
 
-/* A phone on its side has no height to stack them in, so the census has to end before Long Holm. */
-@media (min-width: 641px) and (max-height: 560px) {
+/* A phone on its side has no height to stack them in, so the buttons take two rows if need be. */
+@media (min-width: 568px) and (max-height: 560px) {
   main > footer { flex-wrap: nowrap; }
+  .census, .followed { flex-shrink: 0; }
+  .controls { flex-wrap: wrap; justify-content: end; }
   .census { padding-right: 0.35rem; gap: 0.25rem; }
   .census :is(th, td) { padding: 0 0.15rem; }
   .census dl > div { width: 6.2rem; }

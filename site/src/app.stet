@@ -2,6 +2,7 @@
 import browser
 import gpu
 import graphics
+import page
 import ./draw/painter { Painter }
 import ./panels/places { CensusPanel, IslandNames }
 import ./panels/controls { Controls }
@@ -65,6 +66,14 @@ task play {
     painter.draw(canvas, session.camera, session.seen)
     last_frame = now
   }
+}
+
+// The shore is kept above the panels. It doesn't move for a card or the notebook, which come and go.
+task measure_panels {
+  run while session.followed is none and not session.shows_notebook
+
+  await next_draw()
+  await page.watch_rect("main > footer", found => if found is some(box) { session.clear_panels(box.y) })
 }
 
 view Page() {

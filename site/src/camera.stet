@@ -5,19 +5,27 @@ import ./meadow/land
 pub const closest_zoom: F32 = 8
 const ceiling: F32 = 140
 
-// `aspect` is the window's width over its height.
-pub type Camera { center: Vec2 = Vec2.zero(), pub readonly zoom: F32 = 1, aspect: F32 }
+// `aspect` is the window's width over its height, and `panel_share` is how much of that height the
+// panels and the islands' names need under the shore.
+pub type Camera {
+  center: Vec2 = Vec2.zero(),
+  pub readonly zoom: F32 = 1,
+  aspect: F32,
+  panel_share: F32 = 0,
+}
 
-// A window that's too narrow for it all starts between the meadow and the first island.
+// An upright window starts between the meadow and the first island, and any other has all three.
 pub fn Camera.new(aspect: F32 = 1.6) -> Camera {
   var camera = Camera { aspect }
-  camera.look_at(vec2(land.width * 0.4, 0))
+  camera.look_at(vec2(land.width * (if aspect < 1 { 0.4 } else { 0.47 }), 0))
   camera
 }
 
 // The near water never fills more of the window than this, so whatever it reflects is in view too.
-// A phone's panels are stacked, and need more of it to keep off the shore and the islands' names.
-pub fn Camera.water_share(self) -> F32 { mix(0.22, 0.34, smoothstep(0.75, 0.6, @aspect)) }
+// A phone has more of it, for a spider's card, and so does any window whose panels need more.
+pub fn Camera.water_share(self) -> F32 {
+  clamp(@panel_share, mix(0.22, 0.34, smoothstep(0.75, 0.6, @aspect)), 0.5)
+}
 
 // A wide window shows the whole world at first, and a tall one shows a part of it.
 pub fn Camera.size(self) -> Vec2 {
@@ -33,9 +41,13 @@ pub fn Camera.to_window(self, place: Vec2) -> Vec2 {
   (place - @center) / @size() * vec2(1, -1) + 0.5
 }
 
-pub fn Camera.resize(edit self, aspect: F32) {
+pub fn Camera.resize(edit self, aspect: F32) { @reshape(aspect, @panel_share) }
+
+pub fn Camera.make_room(edit self, panel_share: F32) { @reshape(@aspect, panel_share) }
+
+fn Camera.reshape(edit self, aspect: F32, panel_share: F32) {
   bottom = @center.y - @size().y * (0.5 - @water_share())
-  @aspect = aspect
+  (@aspect, @panel_share) = (aspect, panel_share)
   @look_at(vec2(@center.x, bottom + @size().y * (0.5 - @water_share())))
 }
 

@@ -24,3 +24,11 @@ test "no window or gesture shows past the world's edges" (moves: List<(u8, i8, i
     expect camera.to_window(vec2(0, 0)).y > (if shape < 28 { 0.659 } else { 0.779 })
   }
 }
+
+test "the shore rises to clear tall panels, but never past the middle of the window" {
+  var camera = Camera()
+  for (panels, shore) in [(F32(0.4), F32(0.6)), (30, 0.5), (0.1, 0.78)] {
+    camera.make_room(panels)
+    expect is_near(camera.to_window(vec2(0, 0)), vec2(0, shore))
+  }
+}

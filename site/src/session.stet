@@ -16,6 +16,9 @@ const longest_tap_ms = 300.0
 const following_zoom: F32 = 3
 const census_seconds = 0.5
 
+// An island's name takes this much room under its shore.
+const name_pixels = 24.0
+
 // A tap, or a pointer that's only passing, leaves the balloon with less charge than this.
 const rubbed_charge: F32 = 0.6
 
@@ -181,6 +184,11 @@ pub fn steer(way: Vec2) {
 }
 
 // ## The camera
+
+// The panels reach up to this many pixels from the top of the window.
+pub fn clear_panels(top: F64) {
+  @camera.make_room(F32(1.0 - (top - name_pixels) / F64(max(Window.size().1, 1))))
+}
 
 fn move_camera(motion: gestures.Motion, event: PointerEvent) {
   @camera.drag(share_of(motion.dx, motion.dy, event))
