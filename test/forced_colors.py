@@ -99,19 +99,25 @@ def set_the_scene(tab, address):
 
 
 def find_faults(tab):
-    tab.photograph("page")
-    faults = tab.run("faintWords('.graph text, .controls button')")
-    for shape in [".bands span", ".graph .grid", ".graph path", ".graph .mark", ".balloon-mark *"]:
-        tab.run(f"hide('{shape}', true)")
-        tab.photograph("changed")
-        tab.run(f"hide('{shape}', false)")
-        faults += tab.run(f"faintShapes('{shape}')")
+    """Every word has to be legible, every choice has to stand out, and every shape has to show."""
+    tab.photograph("plain")
+    faults = tab.run("faintWords()")
 
-    tab.run("all('.controls [aria-pressed=true]').forEach(one => one.classList.add('was-chosen'))")
-    tab.run("choose(false)")
+    tab.run("dropChoices()")
     tab.photograph("changed")
-    tab.run("choose(true)")
-    return faults + tab.run("faintChoices()")
+    tab.run("restoreChoices()")
+    faults += tab.run("faintChoices()")
+
+    # Shapes are shown one kind at a time, since a graph's two lines may lie on each other.
+    tab.run("showShapes(() => false)")
+    tab.photograph("plain")
+    for kind in tab.run("shapeKinds()"):
+        tab.run(f"showShapes(kind => kind == '{kind}')")
+        tab.photograph("changed")
+        faults += tab.run(f"faintShapes('{kind}')")
+
+    tab.run("showShapes(() => true)")
+    return faults
 
 
 def main():

@@ -32,40 +32,58 @@ function lights(name, box, margin) {
 
 // How many of an element's pixels plainly differ between the two pictures.
 function changedPixels(element) {
-  const [before, after] = ["page", "changed"].map(name => lights(name, element.getBoundingClientRect(), 2));
+  const [before, after] = ["plain", "changed"].map(name => lights(name, element.getBoundingClientRect(), 2));
   return before.filter((light, k) => Math.max(light / after[k], after[k] / light) >= 3).length;
 }
 
-function faintWords(selector) {
-  const words = all(selector).flatMap(one => [...one.childNodes]).filter(node => node.nodeType == Node.TEXT_NODE && node.data.trim());
+const isShown = one => one.checkVisibility() && !one.closest(":disabled, .sr-only, title");
+const panelParts = () => all(".panel *").filter(isShown);
+
+function faintWords() {
+  const words = panelParts().flatMap(one => [...one.childNodes]).filter(node => node.nodeType == Node.TEXT_NODE && node.data.trim());
   return words.flatMap(node => {
     const range = new Range();
     range.selectNode(node);
-    const seen = lights("page", range.getBoundingClientRect(), 0).sort((a, b) => a - b);
+    const seen = lights("plain", range.getBoundingClientRect(), 0).sort((a, b) => a - b);
     return seen.at(-1) / seen[0] < 4.5 ? [`can't read "${node.data}"`] : [];
   });
 }
 
-function hide(selector, isHidden) {
-  for (const one of all(selector)) one.style.visibility = isHidden ? "hidden" : "";
+// A shape is any element that has a size and nothing in it. An icon counts as one shape.
+function shapes() {
+  const hasSize = one => one instanceof SVGElement || (one.offsetWidth > 0 && one.getBoundingClientRect().height > 0);
+  return panelParts().filter(one => (one.matches("button svg") || one.matches(":not(button *):is(:empty, :has(> title:only-child))")) && hasSize(one));
 }
 
-// A shape has to show along a fifth of its length, since it may be dotted. An empty band has none.
-function faintShapes(selector) {
-  if (!all(selector).length) return [`there's no ${selector}`];
-  const isFaint = one => {
+const kindOf = one => [one.localName, ...one.classList].join(".");
+const shapeKinds = () => [...new Set(shapes().map(kindOf))];
+
+function showShapes(isWanted) {
+  for (const one of shapes()) one.style.visibility = isWanted(kindOf(one)) ? "" : "hidden";
+}
+
+// A shape only has to show along a fifth of its length, since it may be dotted.
+function faintShapes(kind) {
+  return shapes().filter(one => kindOf(one) == kind).flatMap(one => {
     const { width, height } = one.getBoundingClientRect();
-    return one.style.height != "0rem" && changedPixels(one) < Math.max(width, height) / 5;
-  };
-  return all(selector).some(isFaint) ? [`can't see ${selector}`] : [];
+    return changedPixels(one) < Math.max(width, height) / 5 ? [`can't see ${kind} in ${kindOf(one.parentNode)}`] : [];
+  });
 }
 
-async function choose(isChosen) {
-  for (const one of all(".was-chosen")) one.ariaPressed = isChosen;
+let choices = [];
+
+async function dropChoices() {
+  choices = ["aria-pressed", "aria-expanded"].flatMap(state => all(`[${state}=true]`).map(button => ({ button, state })));
+  for (const { button, state } of choices) button.setAttribute(state, false);
+  await settle();
+}
+
+async function restoreChoices() {
+  for (const { button, state } of choices) button.setAttribute(state, true);
   await settle();
 }
 
 // A choice has to change much more of its button than the letters.
 function faintChoices() {
-  return all(".was-chosen").filter(one => changedPixels(one) < (one.offsetWidth * one.offsetHeight) / 3).map(one => `can't tell that "${one.textContent}" is chosen`);
+  return choices.flatMap(({ button }) => (changedPixels(button) < (button.offsetWidth * button.offsetHeight) / 3 ? [`can't tell that "${button.textContent}" is chosen`] : []));
 }
