@@ -23,6 +23,9 @@ The window should be at least 320×480, or at least 568×320. In any such window
 screen, the page opens with every figure and button showing, and no panel over an island or its name.
 The shore is raised as far as the panels need. An upright window may show only part of the world.
 
+With high-contrast colors forced on, the panels use the system's colors, in a light theme or a dark
+one. A graph's lines and marks are then told apart by their shapes.
+
 ```sh
 stet run     # serves it at http://127.0.0.1:8080
 stet prove   # proves the rules

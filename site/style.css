@@ -135,3 +135,16 @@ dialog h2 { outline: none; }
 @media (max-width: 1240px) {
   footer:has(.followed) .census { display: none; }
 }
+
+/* Forced colors take away backgrounds and leave SVG as it is, so these need the system's colors. */
+@media (forced-colors: active) {
+  .panel { background: Canvas; }
+  .controls :is([aria-pressed="true"], [aria-expanded="true"]) { forced-color-adjust: none; color: HighlightText; background: Highlight; outline-color: CanvasText; }
+  .bands span { forced-color-adjust: none; color: CanvasText; }
+  .balance meter { outline: 1px solid; }
+  .graph text { fill: CanvasText; }
+  .graph path { stroke: CanvasText; }
+  .graph .grid { stroke: GrayText; }
+  .graph .mark { stroke: LinkText; stroke-width: 2; }
+  .balloon-mark, .felt { color: LinkText; }
+}
