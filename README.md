@@ -10,7 +10,7 @@ is riskier: in ten minutes of world 1, fish took 200 of 468 island fliers (43%),
 meadow's 3,071 (17%). Bold spiders are orange and timid ones are blue, and after a few minutes the
 islands tend to turn blue.
 
-- **Your pointer is a balloon.** Wave it or hold it down to charge it, lift a hillside's spiders, and tow them where you like.
+- **Your pointer is a balloon.** Hold it down to charge it, or wave it while the notebook is closed. Lift a hillside's spiders, and tow them where you like.
 - **Only the pointer's own movement across the window is waving.** Zooming, panning and following add no charge under a still pointer.
 - **Tap a spider** to follow it, and see its urge against its fear, and its lift against its weight.
 - **Scroll or pinch** to zoom. To pan, use the arrow keys or two fingers, or hold the balloon at an edge.
@@ -30,6 +30,7 @@ one. A graph's lines and marks are then told apart by their shapes.
 stet run     # serves it at http://127.0.0.1:8080
 stet prove   # proves the rules
 stet test    # runs the tests, which takes a few minutes since some draw on a software GPU
+stet test --scripts   # also checks high-contrast colors, which needs Python
 ```
 
 ## The notebook
@@ -54,18 +55,14 @@ The hint under the title suggests the first thing that the viewer hasn't tried: 
 hurrying time, and then the notebook. Spiders are drawn smaller in an island's grass, and threads are
 drawn shorter and fainter where many huddle at the balloon. Neither changes what happens.
 
-## A question for the owner
-
-Should "Launched" include the flights that were adrift when "Count afresh" was pressed? They left
-before the time in the heading, and the ticket's cases have none. It does for now, because every launch
-has to be under one outcome, and those still adrift have to add up to the census's figure. Leaving
-those flights out would break one rule or the other until the last of them had come down.
-
 ## Settled by the owner
 
 - Meals make silk, and weather wears it away.
 - The world's two edges may differ in height. A flier that's blown into the higher one lands where it meets the hillside.
 - The clouds' shapes, the ripples and the sparks may change in one frame when the weather's clock starts over, which is every 100 days.
+- "Launched" includes the flights that were adrift when "Count afresh" was pressed.
+- The open notebook may hide a followed spider.
+- At 10× the camera may trail a followed spider.
 
 ## The rules, which are proved
 
@@ -111,6 +108,11 @@ Threads count as in the air once they're let out, and silk on the lake counts as
 - That a world's history is the same at any speed and frame rate, and that motion is smooth between steps. It's not known to be the same from one browser or machine to another.
 - The averages, the graphs with their gaps and marks, starting again, the hints, and the notebook's keys and its fit on a phone.
 - The "Count afresh" button and its headings, that closing the notebook keeps the count, and that a world goes on as it would have without the press.
+- What charges the balloon: that crossing the picture with the notebook open doesn't, and nor does moving the camera under a still pointer. These are some fixed runs and some random ones.
+- The notebook's words about the balloon, and their marks.
+- That a pinch keeps following a spider, and a slide lets it go, with emulated fingers.
+- That the page opens with its islands in the clear, in about fifty sizes of window.
+- That the panels' words, shapes and chosen buttons show in forced colors. test/forced_colors.py measures them in Chromium's light and dark themes.
 - The weather, the midges, the balloon, the keys, the camera, the census's table, and the words and figures on the page.
 - The picture. Page tests look for the sky, sun, high clouds, reflections, waves, glitter, grass, stems, three kinds of flower head, spiders, silk in the air and on the grass, its sheen, thundercloud, sparks, midges, fish, their rings and the balloon, and at night for the dark, the moon and the stars. They also look for grass on the islands, a still lake in a calm, and no blot at the balloon. That flowers close and that silk silvers the grass are tested of the shaders' formulas, on the CPU.
 

@@ -68,12 +68,15 @@ task play {
   }
 }
 
-// The shore is kept above the panels. It doesn't move for a card or the notebook, which come and go.
+// The shore is kept above the panels. It doesn't move for a card or the notebook, which come and
+// go.
 task measure_panels {
   run while session.followed is none and not session.shows_notebook
 
   await next_draw()
-  await page.watch_rect("main > footer", found => if found is some(box) { session.clear_panels(box.y) })
+  await page.watch_rect("main > footer", found => if found is some(box) {
+    session.clear_panels(box.y)
+  })
 }
 
 view Page() {

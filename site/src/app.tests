@@ -629,6 +629,7 @@ test "the field guide opens and closes" {
   expect tab.is_focused(css("dialog h2"))
   expect tab.texts(css("dialog h3")) == ["Things to try", "Experiments"]
   expect tab.has_text(css("dialog"), "press “Count afresh”")
+  expect tab.has_text(css("dialog"), "while the notebook is open, only pressing it")
   tab.click("Back to the meadow")
   expect not tab.is_visible("Orange spiders are bold")
 }
