@@ -80,7 +80,7 @@ These hold under all conditions.
 - **Pressing "Count afresh" leaves the world, its control, their readings and the marks exactly as they were.** That the world then goes on as it would have is only tested.
 - **A founder is born where it starts,** and a spiderling where its mother stands. A birthplace never changes. A place's ten bands and its count of those born elsewhere are the true ones, and leave out any spider that's adrift.
 - **Nothing that the viewer does alters the control's history, except starting again.** The control and its readings are exactly those of the world with that number, left alone under ordinary conditions.
-- **A world is exactly its control, and has the same readings,** if its conditions have always been ordinary and the balloon isn't recorded as felt. That record is made at the first step that begins with any charge on the balloon, has that step's time, and then never changes. That the notebook shows it is only tested, as is that a world under other conditions has its control's founders.
+- **A world is exactly its control, and has the same readings,** if its conditions have always been ordinary and the balloon isn't recorded as felt. That record is made at the first step that begins with any charge on the balloon, has that step's time, and then never changes. That the notebook shows it is only tested, as is that any other world has its control's founders and keeps pace with it.
 - **With the fish off,** no fish comes for a sailing spider, and it isn't lost until it has sailed for 30 seconds. That it then drowns is only tested.
 - **The census's counts of silk and of spiders adrift are true.** The silk in bodies, in the air and fallen adds up to all that's left. The picture is handed one thread for each length in the air or on the ground. Each place's number of spiders and its averages are only tested.
 - **A followed spider's urge, fear, lift and weight are those of the launch rule,** and each bar is marked to light exactly when its half of the rule is met. That its card is kept up to date is only tested.
