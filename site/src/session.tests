@@ -197,3 +197,66 @@ test "no pinch lets a spider go, however it's angled or shared out, and every sl
     }
   }
 }
+
+test "a press of the pointer takes the balloon from the keys, and a move doesn't" {
+  set_time_limit(20m)
+  tab = open_meadow(width: 1280, height: 720)
+  line = "The arrows move the balloon. F follows the nearest spider, and B lets go."
+  tab.press("b")
+  wave(tab, 640.0, 150.0, 500ms)
+  expect tab.is_visible(line)
+
+  tab.pointer_down()
+  wait(500ms)
+  expect not tab.is_visible(line)
+  tab.pointer_up()
+  expect not tab.is_visible(line)
+}
+
+test "zooming by key or by wheel keeps following a spider, and an arrow key lets it go" {
+  set_time_limit(20m)
+  tab = open_meadow(width: 1280, height: 720)
+  tab.click("Follow one")
+  wait(3s)
+  card = tab.texts(css(".followed"))
+  for key in ["i", "o"] { tab.press(key) }
+  tab.scroll_by(css("canvas"), 0.0, -200.0)
+  wait(300ms)
+  expect card.size == 1 and tab.texts(css(".followed")) == card and tab.count(css(".marker")) == 1
+
+  tab.press("left")
+  expect tab.count(css(".followed, .marker")) == 0
+}
+
+test "neither the up arrow in the notebook nor starting again moves the camera" {
+  set_time_limit(20m)
+  (tab, names) = (open_meadow(width: 1280, height: 720), css(".island-name"))
+  for key in ["i", "right", "right", "n"] { tab.press(key) }
+  opened = tab.bounding_boxes(names)
+  for _ in 0..2 { tab.press("up") }
+  tab.click("Start again")
+  wait(300ms)
+  expect opened.size == 3 and tab.bounding_boxes(names) == opened
+
+  for key in ["n", "up"] { tab.press(key) }
+  wait(300ms)
+  for index, name in tab.bounding_boxes(names) {
+    expect name.x == opened[index].x and (name.y - opened[index].y - 72.0).abs() < 0.1
+  }
+}
+
+test "the shore rises above the census when the window shrinks, and stays put for the notebook" {
+  set_time_limit(20m)
+  (tab, names) = (open_meadow(width: 1280, height: 720), css(".island-name"))
+  (width, height) = each((800, 600), (375, 553))
+  tab.resize(width, height)
+  wait(300ms)
+  (risen, census) = (tab.bounding_boxes(names), tab.bounding_box(css(".census")))
+  expect risen.size == 3 and risen.all(name => name.y + name.height < census.y)
+
+  for _ in 0..2 {
+    tab.press("n")
+    wait(300ms)
+    expect tab.bounding_boxes(names) == risen
+  }
+}

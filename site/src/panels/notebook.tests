@@ -280,3 +280,49 @@ test "a waved balloon is felt, unless its charge has gone before any of the worl
   expect tab.texts(css(".felt")) == ["Balloon first felt at 1:09"]
   expect tab.count(css(".balloon-mark")) == 4
 }
+
+test "a balloon that the keys still hold is felt again as soon as the world starts again" {
+  set_time_limit(20m)
+  tab = open_meadow(width: 1280, height: 720)
+  tab.press("n")
+  tab.click("10×")
+  wait(3s)
+  tab.press("b")
+  wait(1s)
+  expect tab.texts(css(".felt")) == ["Balloon first felt at 0:44"]
+
+  tab.click("Start again")
+  wait(1s)
+  expect tab.texts(css(".felt")) == ["Balloon first felt at 0:14"]
+}
+
+fn expect_averages(tab: BrowserTab, averages: [Int], controls: [Int]) {
+  expect tab.texts(css(".averages > :first-child")) == averages.map(one => "Average {one}")
+  expect tab.texts(css(".averages .control")) == controls.map(one => "Control {one}")
+}
+
+test "world 9999 in a strong wind with no fish has the figures that it has always had" {
+  set_time_limit(20m)
+  tab = open_meadow(width: 1280, height: 720)
+  tab.press("n")
+  tab.click("Strong")
+  tab.click(role(:switch, "Fish"))
+  tab.type("World number", "9999")
+  tab.click("Start again")
+  hurry(tab, 2m)
+  expect_averages(tab, [54, 48, 53, 42], [54, 46, 45, 49])
+  expect tab.texts(css(".census dd")) == ["148", "2,059", "514", "1,575"]
+}
+
+test "world 1 with the balloon held over the meadow has the figures that it has always had" {
+  set_time_limit(20m)
+  tab = open_meadow(width: 1280, height: 720)
+  tab.press("b")
+  for _ in 0..12 { tab.press("left") }
+  wait(5s)
+  hurry(tab, 1m)
+  tab.press("n")
+  expect_averages(tab, [48, 47, 49, 45], [56, 47, 46, 48])
+  expect tab.texts(css(".census dd")) == ["220", "1,941", "539", "1,601"]
+  expect flights(tab)[0] == "777 557 4 9 207"
+}
