@@ -14,6 +14,8 @@ import ./meadow/life
 import ./meadow/world { World }
 import ./rules/colony { Colony }
 import ./session
+import ./session/hints
+import ./session/pace
 
 // Nothing on the page goes around these functions, so their claims cover every launch.
 claim never uses Colony.launch except [flight.tiptoe]
@@ -96,9 +98,9 @@ view Page() {
       <h1>"Spiderlings on the Air"</h1>
       if @has_gpu == false {
         <p>"This page needs WebGPU."</p>
-      } else if session.is_paused {
+      } else if pace.is_paused {
         <p>"The meadow is paused."</p>
-      } else if not session.keys_hold_balloon and session.hint is some(hint) {
+      } else if not session.keys_hold_balloon and hints.next is some(hint) {
         <p>{hint}</p>
       }
       if @has_gpu == true and session.keys_hold_balloon {

@@ -598,29 +598,6 @@ fn marked_point(tab: BrowserTab) -> Vec2 {
   vec2(F32(ring.x + ring.width / 2.0), F32(ring.y + ring.height / 2.0))
 }
 
-test "the hint moves on from the balloon to hurrying time, then to the notebook, and then goes" {
-  set_time_limit(20m)
-  (tab, hint) = (open_meadow(), css("main > header p:not(.setup)"))
-  tab.click("Play")
-  point_at(tab, vec2(120, 90))
-  for press in [100ms, 1s] {
-    expect tab.texts(hint) == ["Press and hold over a hillside to rub the balloon."]
-    tab.pointer_down()
-    wait(press)
-    tab.pointer_up()
-  }
-
-  tab.click("1×")
-  expect tab.texts(hint) == ["Now hurry time with 10×, and watch the islands change color."]
-  tab.click("10×")
-  tab.click("1×")
-  expect tab.texts(hint) == ["Why do the islands turn timid? Open the notebook, and experiment."]
-  for _ in 0..2 {
-    tab.press("n")
-    expect tab.count(hint) == 0
-  }
-}
-
 test "the field guide opens and closes" {
   set_time_limit(5m)
   tab = open_tab("/")

@@ -11,6 +11,8 @@ import ./meadow/land
 import ./meadow/portrait { Portrait }
 import ./meadow/terrarium { Mark, Terrarium }
 import ./meadow/world { WorldNumber }
+import ./session/hints
+import ./session/pace
 
 const longest_tap_ms = 300.0
 const following_zoom: F32 = 3
@@ -18,9 +20,6 @@ const census_seconds = 0.5
 
 // An island's name takes this much room under its shore.
 const name_pixels = 24.0
-
-// A tap, or a pointer that's only passing, leaves the balloon with less charge than this.
-const rubbed_charge: F32 = 0.6
 
 pub var terrarium = Terrarium()
 pub live seen = @terrarium.seen()
@@ -31,9 +30,6 @@ pub var followed: Portrait? = none
 var is_closing_in = false
 
 pub var shows_notebook = false
-
-pub var speed = 1
-pub var is_paused = Window.matches_media("(prefers-reduced-motion: reduce)")
 
 // The figures that the panels show, which were all taken at one moment.
 pub data Records {
@@ -61,19 +57,6 @@ fn Records.new(of: Terrarium) -> Records {
 pub var latest = Records(@terrarium)
 var census_age: F32 = 0
 
-// The hint suggests the first of these that the viewer hasn't yet tried.
-var has_rubbed = false
-var has_hurried = false
-var has_opened_notebook = false
-pub live hint = hint_after(@has_rubbed, @has_hurried, @has_opened_notebook)
-
-table hint_after(rubbed: Bool, hurried: Bool, opened: Bool) -> Literal? {
-  false | _     | _     => "Press and hold over a hillside to rub the balloon."
-  true  | false | _     => "Now hurry time with 10×, and watch the islands change color."
-  true  | true  | false => "Why do the islands turn timid? Open the notebook, and experiment."
-  true  | true  | true  => none
-}
-
 // The pointer's latest event, which is none while it's off the picture.
 var hand: PointerEvent? = none
 
@@ -97,8 +80,8 @@ pub fn tick(time: Duration, aspect: F32) {
   if is_pressed and held_at is some(point) { scroll_toward(point, seconds) }
   @terrarium.move_balloon(held_at.map(point => @camera.to_world(point)), grip(is_pressed), seconds)
   @waved = Vec2.zero()
-  if @terrarium.balloon.charge >= rubbed_charge { @has_rubbed = true }
-  if not @is_paused { @terrarium.advance(time * @speed) }
+  hints.note_charge(@terrarium.balloon.charge)
+  if not pace.is_paused { @terrarium.advance(time * pace.speed) }
   keep_following(is_pressed, seconds)
 
   // Figures that changed at every frame would be unreadable, but news of the balloon can't wait.
@@ -239,19 +222,11 @@ fn keep_following(is_pressed: Bool, seconds: F32) {
   @camera.glide_toward(subject.body.at + vec2(0, 3), seconds * 3)
 }
 
-// ## Time
-
-pub fn toggle_pause() { @is_paused = not @is_paused }
-
-pub fn set_speed(times: Int) {
-  (@speed, @is_paused) = (times, false)
-  if times > 1 { @has_hurried = true }
-}
-
 // ## The notebook
 
 pub fn toggle_notebook() {
-  (@shows_notebook, @has_opened_notebook) = (not @shows_notebook, true)
+  @shows_notebook = not @shows_notebook
+  hints.note_notebook()
 }
 
 pub fn set_conditions(wanted: Conditions) {

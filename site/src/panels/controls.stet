@@ -6,6 +6,7 @@ import widgets/shortcuts { Command }
 import widgets/tooltips
 import ../camera { closest_zoom }
 import ../session
+import ../session/pace
 import ./guide { Guide }
 
 const speeds = [1, 3, 10]
@@ -47,8 +48,8 @@ pub fn press_key(event: KeyEvent) {
 
 fn perform(chosen: Action) {
   match chosen {
-    :pause => session.toggle_pause()
-    :speed(times) => session.set_speed(times)
+    :pause => pace.toggle_pause()
+    :speed(times) => pace.set_speed(times)
     :balloon => session.toggle_balloon()
     :follow => session.follow_one()
     :notebook => toggle_notebook()
@@ -71,13 +72,13 @@ pub view Controls() {
   var shows_guide = false
 
   <div class="panel controls" role="group" aria-label="Controls">
-    <IconButton label={if session.is_paused { "Play" } else { "Pause" }} on.click={perform(:pause)}>
-      if session.is_paused { <Icon name={icons.play}/> } else { <Icon name={icons.pause}/> }
+    <IconButton label={if pace.is_paused { "Play" } else { "Pause" }} on.click={perform(:pause)}>
+      if pace.is_paused { <Icon name={icons.play}/> } else { <Icon name={icons.pause}/> }
     </IconButton>
     for times in speeds {
       <button
         class="ghost small"
-        aria-pressed={session.speed == times}
+        aria-pressed={pace.speed == times}
         on.click={perform(:speed(times))}
       >
         "{times}×"
