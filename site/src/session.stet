@@ -2,7 +2,6 @@
 import shading { Vec2, saturate, sign, smoothstep, vec2 }
 import extra/gestures
 import ./camera { Camera }
-import ./fingers { Fingers }
 import ./meadow/balloon { Grip }
 import ./meadow/census { Census }
 import ./meadow/climate { Conditions }
@@ -11,10 +10,10 @@ import ./meadow/land
 import ./meadow/portrait { Portrait }
 import ./meadow/terrarium { Mark, Terrarium }
 import ./meadow/world { WorldNumber }
+import ./session/fingers { Fingers }
 import ./session/hints
 import ./session/pace
 
-const longest_tap_ms = 300.0
 const following_zoom: F32 = 3
 const census_seconds = 0.5
 
@@ -63,9 +62,7 @@ var hand: PointerEvent? = none
 // How far the pointer has been waved since the last frame, as a share of the window.
 var waved = Vec2.zero()
 
-var pointers = gestures.Pointers.new()
-var touches = Fingers()
-var pressed_at_ms = 0.0
+var down = Fingers()
 
 // The point at which the keyboard holds the balloon down, while it does.
 var keyed_hand: Vec2? = none
@@ -75,7 +72,7 @@ pub live keys_hold_balloon = @keyed_hand is not none
 pub fn tick(time: Duration, aspect: F32) {
   seconds = F32(time.float_seconds())
   @camera.resize(aspect)
-  is_pressed = @keys_hold_balloon or @pointers.count() == 1
+  is_pressed = @keys_hold_balloon or @down.count() == 1
   held_at = if @keys_hold_balloon { @keyed_hand } else { @hand.map(point_of) }
   if is_pressed and held_at is some(point) { scroll_toward(point, seconds) }
   @terrarium.move_balloon(held_at.map(point => @camera.to_world(point)), grip(is_pressed), seconds)
@@ -106,44 +103,37 @@ fn share_of(x: F64, y: F64, event: PointerEvent) -> Vec2 {
 
 fn point_of(event: PointerEvent) -> Vec2 { share_of(event.x, event.y, event) }
 
-fn pixel_of(event: PointerEvent) -> Vec2 { vec2(F32(event.x), F32(event.y)) }
-
 // A press that opens the browser's menu isn't for the meadow, and its release may never be heard.
 pub fn press(event: PointerEvent) {
   if event.button != 0 or event.ctrl { return }
-  @pointers.press(event)
-  @touches.press(event.id, pixel_of(event))
+  @down.press(event)
   @keyed_hand = none
-  @pressed_at_ms = event.time_stamp
   @hand = event
 }
 
 // One finger or the mouse holds the balloon, and two fingers move the picture.
 pub fn move(event: PointerEvent) {
-  if not @shows_notebook and @pointers.count() == 0 and @hand is some(last) {
+  if not @shows_notebook and @down.count() == 0 and @hand is some(last) {
     @waved += share_of(event.x - last.x, event.y - last.y, event)
   }
 
-  @hand = if @pointers.count() > 1 { none } else { event }
-  @touches.move(event.id, pixel_of(event))
-  if @pointers.move(event) is some(motion) and motion.pointer_count > 1 {
-    if @touches.are_sliding() { stop_following() }
+  @hand = if @down.count() > 1 { none } else { event }
+  if @down.move(event) is some(motion) {
+    if @down.are_sliding() { stop_following() }
     move_camera(motion, event)
   }
 }
 
 // A quick tap picks a spider to follow. A longer press was only rubbing the balloon.
 pub fn lift(event: PointerEvent) {
-  @touches.lift(event.id)
-  if @pointers.lift(event) and event.time_stamp - @pressed_at_ms < longest_tap_ms {
+  if @down.lift(event) {
     @followed =
       portrait.nearest(@seen, @camera.to_world(point_of(event)), 1 + @camera.size().y * 0.02)
   }
 }
 
 pub fn leave(event: PointerEvent) {
-  @pointers.cancel(event)
-  @touches.lift(event.id)
+  @down.cancel(event)
   @hand = none
 }
 
