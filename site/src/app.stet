@@ -16,6 +16,7 @@ import ./rules/colony { Colony }
 import ./session
 import ./session/hints
 import ./session/pace
+import ./session/study
 
 // Nothing on the page goes around these functions, so their claims cover every launch.
 claim never uses Colony.launch except [flight.tiptoe]
@@ -65,7 +66,7 @@ task play {
       (min(now - last_frame, longest_frame_ms) * 1000.0).round().to_int_clamped() * 1us,
       F32(max(canvas.width, 1)) / F32(max(canvas.height, 1)),
     )
-    painter.draw(canvas, session.camera, session.seen)
+    painter.draw(canvas, session.camera, study.seen)
     last_frame = now
   }
 }
@@ -73,7 +74,7 @@ task play {
 // The shore is kept above the panels. It doesn't move for a card or the notebook, which come and
 // go.
 task measure_panels {
-  run while session.followed is none and not session.shows_notebook
+  run while session.followed is none and not study.shows_notebook
 
   await next_draw()
   await page.watch_rect("main > footer", found => if found is some(box) {
@@ -110,7 +111,7 @@ view Page() {
     </header>
     <IslandNames/>
     if session.followed is some(subject) and subject.is_alive() { <Marker subject={subject}/> }
-    if session.shows_notebook { <Notebook/> }
+    if study.shows_notebook { <Notebook/> }
     <footer>
       <CensusPanel/>
       if session.followed is some(subject) { <SpiderCard subject={subject}/> }

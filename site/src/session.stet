@@ -3,58 +3,21 @@ import shading { Vec2, saturate, sign, smoothstep, vec2 }
 import extra/gestures
 import ./camera { Camera }
 import ./meadow/balloon { Grip }
-import ./meadow/census { Census }
-import ./meadow/climate { Conditions }
-import ./meadow/history { History }
 import ./meadow/land
 import ./meadow/portrait { Portrait }
-import ./meadow/terrarium { Mark, Terrarium }
 import ./meadow/world { WorldNumber }
 import ./session/fingers { Fingers }
-import ./session/hints
 import ./session/pace
+import ./session/study
 
 const following_zoom: F32 = 3
-const census_seconds = 0.5
 
 // An island's name takes this much room under its shore.
 const name_pixels = 24.0
 
-pub var terrarium = Terrarium()
-pub live seen = @terrarium.seen()
-pub live number = @terrarium.control.number
-pub live conditions = @terrarium.conditions()
 pub var camera = Camera(F32(max(Window.size().0, 1)) / F32(max(Window.size().1, 1)))
 pub var followed: Portrait? = none
 var is_closing_in = false
-
-pub var shows_notebook = false
-
-// The figures that the panels show, which were all taken at one moment.
-pub data Records {
-  census: Census,
-  counted_since: Duration?,
-  history: History,
-  marks: List<Mark>,
-  first_felt: Duration?,
-  control_census: Census,
-  control_history: History,
-}
-
-fn Records.new(of: Terrarium) -> Records {
-  Records {
-    census: of.census(),
-    counted_since: of.recount?.time,
-    history: of.history,
-    marks: of.marks,
-    first_felt: of.first_felt,
-    control_census: Census(of.control.world.colony),
-    control_history: of.control.history,
-  }
-}
-
-pub var latest = Records(@terrarium)
-var census_age: F32 = 0
 
 // The pointer's latest event, which is none while it's off the picture.
 var hand: PointerEvent? = none
@@ -75,24 +38,23 @@ pub fn tick(time: Duration, aspect: F32) {
   is_pressed = @keys_hold_balloon or @down.count() == 1
   held_at = if @keys_hold_balloon { @keyed_hand } else { @hand.map(point_of) }
   if is_pressed and held_at is some(point) { scroll_toward(point, seconds) }
-  @terrarium.move_balloon(held_at.map(point => @camera.to_world(point)), grip(is_pressed), seconds)
+  study.move_balloon(held_at.map(point => @camera.to_world(point)), grip(is_pressed), seconds)
   @waved = Vec2.zero()
-  hints.note_charge(@terrarium.balloon.charge)
-  if not pace.is_paused { @terrarium.advance(time * pace.speed) }
+  if not pace.is_paused { study.advance(time * pace.speed) }
   keep_following(is_pressed, seconds)
+  study.keep_records(seconds)
+}
 
-  // Figures that changed at every frame would be unreadable, but news of the balloon can't wait.
-  @census_age += seconds
-  if @census_age >= census_seconds or @latest.first_felt != @terrarium.first_felt { take_records() }
+pub fn start_again(number: WorldNumber) {
+  study.replace_world(number)
+  stop_following()
 }
 
 // With the notebook open, a pointer that crosses the picture is only on its way to a button.
 fn grip(is_pressed: Bool) -> Grip {
   if is_pressed { return :pressing }
-  if @shows_notebook { :carrying } else { :waving(@waved * @camera.size() * vec2(1, -1)) }
+  if study.shows_notebook { :carrying } else { :waving(@waved * @camera.size() * vec2(1, -1)) }
 }
-
-fn take_records() { (@latest, @census_age) = (Records(@terrarium), 0) }
 
 // ## The pointer
 
@@ -113,7 +75,7 @@ pub fn press(event: PointerEvent) {
 
 // One finger or the mouse holds the balloon, and two fingers move the picture.
 pub fn move(event: PointerEvent) {
-  if not @shows_notebook and @down.count() == 0 and @hand is some(last) {
+  if not study.shows_notebook and @down.count() == 0 and @hand is some(last) {
     @waved += share_of(event.x - last.x, event.y - last.y, event)
   }
 
@@ -128,7 +90,7 @@ pub fn move(event: PointerEvent) {
 pub fn lift(event: PointerEvent) {
   if @down.lift(event) {
     @followed =
-      portrait.nearest(@seen, @camera.to_world(point_of(event)), 1 + @camera.size().y * 0.02)
+      portrait.nearest(study.seen, @camera.to_world(point_of(event)), 1 + @camera.size().y * 0.02)
   }
 }
 
@@ -190,10 +152,10 @@ fn scroll_toward(point: Vec2, seconds: F32) {
 // A balloon that the keys hold stands for a tap, and is let go. Without one, the page chooses.
 pub fn follow_one() {
   if @keyed_hand is some(point) {
-    @followed = portrait.nearest(@seen, @camera.to_world(point), land.width)
+    @followed = portrait.nearest(study.seen, @camera.to_world(point), land.width)
     @keyed_hand = none
   } else {
-    (@followed, @is_closing_in) = (portrait.promising(@seen), true)
+    (@followed, @is_closing_in) = (portrait.promising(study.seen), true)
   }
 }
 
@@ -201,7 +163,7 @@ pub fn stop_following() { (@followed, @is_closing_in) = (none, false) }
 
 // The camera holds still during a press, so that the balloon stays where it's put.
 fn keep_following(is_pressed: Bool, seconds: F32) {
-  subject = (@followed else return).refreshed(@seen)
+  subject = (@followed else return).refreshed(study.seen)
   @followed = subject
   @is_closing_in = @is_closing_in and @camera.zoom < following_zoom
   if is_pressed or not subject.is_alive() { return }
@@ -210,27 +172,4 @@ fn keep_following(is_pressed: Bool, seconds: F32) {
   }
 
   @camera.glide_toward(subject.body.at + vec2(0, 3), seconds * 3)
-}
-
-// ## The notebook
-
-pub fn toggle_notebook() {
-  @shows_notebook = not @shows_notebook
-  hints.note_notebook()
-}
-
-pub fn set_conditions(wanted: Conditions) {
-  @terrarium.set_conditions(wanted)
-  take_records()
-}
-
-pub fn count_afresh() {
-  @terrarium.count_afresh()
-  take_records()
-}
-
-pub fn start_again(chosen: WorldNumber) {
-  @terrarium = Terrarium(chosen, @conditions)
-  stop_following()
-  take_records()
 }

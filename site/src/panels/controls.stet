@@ -7,6 +7,7 @@ import widgets/tooltips
 import ../camera { closest_zoom }
 import ../session
 import ../session/pace
+import ../session/study
 import ./guide { Guide }
 
 const speeds = [1, 3, 10]
@@ -64,8 +65,8 @@ fn perform(chosen: Action) {
 
 // The notebook takes the focus as it opens, and hands it to its button as it closes.
 pub fn toggle_notebook() {
-  session.toggle_notebook()
-  if not session.shows_notebook { Window.focus("notebook-button") }
+  study.toggle_notebook()
+  if not study.shows_notebook { Window.focus("notebook-button") }
 }
 
 pub view Controls() {
@@ -99,7 +100,7 @@ pub view Controls() {
       id="notebook-button"
       class="ghost small"
       aria-label="Notebook"
-      aria-expanded={session.shows_notebook}
+      aria-expanded={study.shows_notebook}
       on.click={perform(:notebook)}
     >
       <Icon name={icons.notebook_pen}/><span class="wide-only">"Notebook"</span>

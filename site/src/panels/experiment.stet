@@ -2,6 +2,7 @@
 import ../meadow/climate { Conditions, Wind }
 import ../meadow/world { WorldNumber, last_number }
 import ../session
+import ../session/study
 
 pub view ConditionControls() {
   <div class="row" role="group" aria-label="Conditions">
@@ -11,8 +12,8 @@ pub view ConditionControls() {
         for wind in Wind.all {
           <button
             class="small"
-            aria-pressed={session.conditions.wind == wind}
-            on.click={session.set_conditions(Conditions { ..session.conditions, wind })}
+            aria-pressed={study.conditions.wind == wind}
+            on.click={study.set_conditions(Conditions { ..study.conditions, wind })}
           >
             {wind.title}
           </button>
@@ -22,13 +23,13 @@ pub view ConditionControls() {
     <div class="row">
       <Switch
         label="Seasons"
-        is_on={session.conditions.has_seasons}
-        on.flip={session.set_conditions(Conditions { ..session.conditions, has_seasons: value })}
+        is_on={study.conditions.has_seasons}
+        on.flip={study.set_conditions(Conditions { ..study.conditions, has_seasons: value })}
       />
       <Switch
         label="Fish"
-        is_on={session.conditions.has_fish}
-        on.flip={session.set_conditions(Conditions { ..session.conditions, has_fish: value })}
+        is_on={study.conditions.has_fish}
+        on.flip={study.set_conditions(Conditions { ..study.conditions, has_fish: value })}
       />
     </div>
   </div>
@@ -42,13 +43,13 @@ view Switch(label: Str, is_on: Bool, on.flip: Bool) {
 
 pub view CountAfresh() {
   <div class="recount">
-    <button class="small" on.click={session.count_afresh()}>"Count afresh"</button>
+    <button class="small" on.click={study.count_afresh()}>"Count afresh"</button>
     "Flights still adrift carry over."
   </div>
 }
 
 pub view StartAgain() {
-  var entry = "{session.number}"
+  var entry = "{study.number}"
   var is_refused = false
 
   fn start(number: WorldNumber) {
@@ -80,7 +81,7 @@ fn parse_number(entry: Str) -> WorldNumber? { WorldNumber.of(try entry.trim().pa
 // This is under the title, so that an experiment isn't forgotten once the notebook is closed.
 pub view Setup() {
   <p class="setup">
-    <span>"World {session.number}"</span>
-    for name in session.conditions.oddities() { <strong>{name}</strong> }
+    <span>"World {study.number}"</span>
+    for name in study.conditions.oddities() { <strong>{name}</strong> }
   </p>
 }

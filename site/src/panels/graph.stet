@@ -2,7 +2,7 @@
 import ../meadow/climate { Conditions }
 import ../meadow/history { reading_time }
 import ../rules/place { Place }
-import ../session
+import ../session/study
 import ./places { temper }
 
 // The plot is this wide, and as high as boldness goes.
@@ -12,9 +12,9 @@ const width = 280.0
 const most_points = 280
 
 pub view Graph(place: Place) {
-  live span = span_of(session.latest.history.elapsed())
-  live boldness = session.latest.census.populations[Int(place)].boldness
-  live control = session.latest.control_census.populations[Int(place)].boldness
+  live span = span_of(study.latest.history.elapsed())
+  live boldness = study.latest.census.populations[Int(place)].boldness
+  live control = study.latest.control_census.populations[Int(place)].boldness
 
   <p class="averages">
     <span class={if @boldness is some(average) { temper(average) } else { "muted" }}>
@@ -36,15 +36,15 @@ pub view Graph(place: Place) {
     }
     <text x="-50" y="-28" transform="rotate(-90)" text-anchor="middle">"Boldness"</text>
     <text x={width / 2.0} y="127" text-anchor="middle">"Minutes since the founders"</text>
-    for index, mark in session.latest.marks key index {
+    for index, mark in study.latest.marks key index {
       x = x_of(mark.time, @span)
       <line class="mark" x1={x} x2={x} y2="100"><title>{caption(mark.conditions)}</title></line>
     }
-    if session.latest.first_felt is some(time) { <BalloonMark x={x_of(time, @span)}/> }
-    <path class="control" d={outline(session.latest.control_history.readings(place), @span)}/>
+    if study.latest.first_felt is some(time) { <BalloonMark x={x_of(time, @span)}/> }
+    <path class="control" d={outline(study.latest.control_history.readings(place), @span)}/>
     <path
       class="world {temper(@boldness else 50)}"
-      d={outline(session.latest.history.readings(place), @span)}
+      d={outline(study.latest.history.readings(place), @span)}
     />
   </svg>
 }

@@ -3,6 +3,7 @@ import icons { Icon }
 import ../meadow/census { band_count }
 import ../rules/place { Place }
 import ../session
+import ../session/study
 import ./controls { IconButton }
 import ./experiment { ConditionControls, CountAfresh, StartAgain }
 import ./graph { Graph }
@@ -19,7 +20,7 @@ pub view Notebook() {
     <header>
       <h2>"Notebook"</h2>
       <div role="status">
-        if session.latest.first_felt is some(time) {
+        if study.latest.first_felt is some(time) {
           <p class="felt">"Balloon first felt at {clock_time(time)}"</p>
         }
       </div>
@@ -49,8 +50,8 @@ fn press_key(event: KeyEvent) {
 }
 
 view PlacePage(place: Place) {
-  live survey = session.latest.census.surveys[Int(place)]
-  live spiders = session.latest.census.populations[Int(place)].spiders
+  live survey = study.latest.census.surveys[Int(place)]
+  live spiders = study.latest.census.populations[Int(place)].spiders
 
   <article class={place.name} aria-label={place.title}>
     <h3>{place.title}</h3>
@@ -59,7 +60,7 @@ view PlacePage(place: Place) {
       "{@spiders.with_noun("spider", "spiders")} by boldness, {@survey.born_elsewhere} born elsewhere"
     </h4>
     <Bands counts={@survey.bands}/>
-    <h4>{flights_heading(session.latest.counted_since)}</h4>
+    <h4>{flights_heading(study.latest.counted_since)}</h4>
     <dl>
       <Tally label="Launched" count={@survey.flights.launched}/>
       <Tally label="Landed here" count={@survey.flights.same_place}/>

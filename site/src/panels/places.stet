@@ -6,6 +6,7 @@ import ../meadow/history { reading_time }
 import ../meadow/land
 import ../rules/place { Place }
 import ../session
+import ../session/study
 
 const columns = [
   column("place", "Place", sortable: false),
@@ -15,7 +16,7 @@ const columns = [
 ]
 
 pub view CensusPanel() {
-  live rows = data_table.table(session.latest.census.populations, one => one.place.name, columns)
+  live rows = data_table.table(study.latest.census.populations, one => one.place.name, columns)
 
   <section class="panel census">
     <data_table.Table table={@rows} label="Spiders by place" cards={false}>
@@ -29,10 +30,10 @@ pub view CensusPanel() {
       }
     </data_table.Table>
     <dl>
-      <Tally label="Spiders adrift" count={session.latest.census.aloft}/>
-      <Tally label="Silk in bodies" count={session.latest.census.silk_in_bodies}/>
-      <Tally label="Silk in the air" count={session.latest.census.silk_in_air}/>
-      <Tally label="Silk fallen" count={session.latest.census.silk_fallen}/>
+      <Tally label="Spiders adrift" count={study.latest.census.aloft}/>
+      <Tally label="Silk in bodies" count={study.latest.census.silk_in_bodies}/>
+      <Tally label="Silk in the air" count={study.latest.census.silk_in_air}/>
+      <Tally label="Silk fallen" count={study.latest.census.silk_fallen}/>
     </dl>
   </section>
 }
@@ -65,7 +66,7 @@ fn recent(readings: [Int?]) -> List<Int> {
 
 // A small graph of a place's boldness, from 10 at its bottom to 70 at its top.
 view Trend(place: Place) {
-  live values = recent(session.latest.history.readings(place))
+  live values = recent(study.latest.history.readings(place))
   live points = List.filled_by(@values.size, k => "{k},{70 - @values[k]}").join(" ")
 
   <svg
