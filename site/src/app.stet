@@ -17,6 +17,7 @@ import ./session
 import ./session/hints
 import ./session/pace
 import ./session/study
+import ./session/viewpoint
 
 // Nothing on the page goes around these functions, so their claims cover every launch.
 claim never uses Colony.launch except [flight.tiptoe]
@@ -66,7 +67,7 @@ task play {
       (min(now - last_frame, longest_frame_ms) * 1000.0).round().to_int_clamped() * 1us,
       F32(max(canvas.width, 1)) / F32(max(canvas.height, 1)),
     )
-    painter.draw(canvas, session.camera, study.seen)
+    painter.draw(canvas, viewpoint.camera, study.seen)
     last_frame = now
   }
 }
@@ -74,11 +75,11 @@ task play {
 // The shore is kept above the panels. It doesn't move for a card or the notebook, which come and
 // go.
 task measure_panels {
-  run while session.followed is none and not study.shows_notebook
+  run while viewpoint.followed is none and not study.shows_notebook
 
   await next_draw()
   await page.watch_rect("main > footer", found => if found is some(box) {
-    session.clear_panels(box.y)
+    viewpoint.make_room(box.y)
   })
 }
 
@@ -110,11 +111,11 @@ view Page() {
       <Setup/>
     </header>
     <IslandNames/>
-    if session.followed is some(subject) and subject.is_alive() { <Marker subject={subject}/> }
+    if viewpoint.followed is some(subject) and subject.is_alive() { <Marker subject={subject}/> }
     if study.shows_notebook { <Notebook/> }
     <footer>
       <CensusPanel/>
-      if session.followed is some(subject) { <SpiderCard subject={subject}/> }
+      if viewpoint.followed is some(subject) { <SpiderCard subject={subject}/> }
       <Controls/>
     </footer>
   </main>

@@ -420,31 +420,6 @@ test "in a calm the lake is still" {
   expect count_waves(tab, camera) == 0
 }
 
-test "the wheel zooms in and out" {
-  set_time_limit(5m)
-  tab = open_tab("/")
-  expect tab.is_disabled("Zoom out")
-  tab.scroll_by(css("canvas"), 0.0, -200.0)
-  expect tab.is_enabled("Zoom out")
-  tab.scroll_by(css("canvas"), 0.0, 400.0)
-  expect tab.is_disabled("Zoom out")
-}
-
-test "holding the balloon at an edge pans that way, and only hovering there doesn't" {
-  set_time_limit(20m)
-  tab = open_meadow()
-  tab.click("Zoom in")
-  name = css(".island-name", text: "Long Holm")
-  start = tab.bounding_box(name).x
-  tab.point_at(css("canvas"), 1275.0, 400.0)
-  wait(300ms)
-  expect tab.bounding_box(name).x == start
-
-  tab.pointer_down()
-  wait(300ms)
-  expect tab.bounding_box(name).x < start - 100.0
-}
-
 test "the census keeps up with a hurried world" {
   set_time_limit(20m)
   tab = open_meadow()

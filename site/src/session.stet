@@ -1,23 +1,12 @@
 // What the page knows: the world, and how the viewer is looking at it.
-import shading { Vec2, saturate, sign, smoothstep, vec2 }
+import shading { Vec2, saturate, vec2 }
 import extra/gestures
-import ./camera { Camera }
 import ./meadow/balloon { Grip }
-import ./meadow/land
-import ./meadow/portrait { Portrait }
 import ./meadow/world { WorldNumber }
 import ./session/fingers { Fingers }
 import ./session/pace
 import ./session/study
-
-const following_zoom: F32 = 3
-
-// An island's name takes this much room under its shore.
-const name_pixels = 24.0
-
-pub var camera = Camera(F32(max(Window.size().0, 1)) / F32(max(Window.size().1, 1)))
-pub var followed: Portrait? = none
-var is_closing_in = false
+import ./session/viewpoint
 
 // The pointer's latest event, which is none while it's off the picture.
 var hand: PointerEvent? = none
@@ -34,26 +23,26 @@ pub live keys_hold_balloon = @keyed_hand is not none
 // `time` has passed since the last frame, and `aspect` is the window's width over its height.
 pub fn tick(time: Duration, aspect: F32) {
   seconds = F32(time.float_seconds())
-  @camera.resize(aspect)
+  viewpoint.resize(aspect)
   is_pressed = @keys_hold_balloon or @down.count() == 1
   held_at = if @keys_hold_balloon { @keyed_hand } else { @hand.map(point_of) }
-  if is_pressed and held_at is some(point) { scroll_toward(point, seconds) }
-  study.move_balloon(held_at.map(point => @camera.to_world(point)), grip(is_pressed), seconds)
+  if is_pressed and held_at is some(point) { viewpoint.scroll_toward(point, seconds) }
+  study.move_balloon(held_at.map(point => viewpoint.camera.to_world(point)), grip(is_pressed), seconds)
   @waved = Vec2.zero()
   if not pace.is_paused { study.advance(time * pace.speed) }
-  keep_following(is_pressed, seconds)
+  viewpoint.keep_following(is_pressed, seconds)
   study.keep_records(seconds)
 }
 
 pub fn start_again(number: WorldNumber) {
   study.replace_world(number)
-  stop_following()
+  viewpoint.stop_following()
 }
 
 // With the notebook open, a pointer that crosses the picture is only on its way to a button.
 fn grip(is_pressed: Bool) -> Grip {
   if is_pressed { return :pressing }
-  if study.shows_notebook { :carrying } else { :waving(@waved * @camera.size() * vec2(1, -1)) }
+  if study.shows_notebook { :carrying } else { :waving(@waved * viewpoint.camera.size() * vec2(1, -1)) }
 }
 
 // ## The pointer
@@ -81,17 +70,14 @@ pub fn move(event: PointerEvent) {
 
   @hand = if @down.count() > 1 { none } else { event }
   if @down.move(event) is some(motion) {
-    if @down.are_sliding() { stop_following() }
+    if @down.are_sliding() { viewpoint.stop_following() }
     move_camera(motion, event)
   }
 }
 
 // A quick tap picks a spider to follow. A longer press was only rubbing the balloon.
 pub fn lift(event: PointerEvent) {
-  if @down.lift(event) {
-    @followed =
-      portrait.nearest(study.seen, @camera.to_world(point_of(event)), 1 + @camera.size().y * 0.02)
-  }
+  if @down.lift(event) { viewpoint.follow_tapped(point_of(event)) }
 }
 
 pub fn leave(event: PointerEvent) {
@@ -101,6 +87,14 @@ pub fn leave(event: PointerEvent) {
 
 pub fn turn_wheel(event: PointerEvent) {
   move_camera(gestures.wheel(event, always_zooms: true), event)
+}
+
+fn move_camera(motion: gestures.Motion, event: PointerEvent) {
+  viewpoint.drag_and_zoom(
+    share_of(motion.dx, motion.dy, event),
+    F32(motion.scale),
+    share_of(motion.x, motion.y, event),
+  )
 }
 
 // ## The keyboard
@@ -114,62 +108,16 @@ pub fn steer(way: Vec2) {
   if @keyed_hand is some(point) {
     @keyed_hand = (point + way * 0.025).map(saturate)
   } else {
-    pan(way * -0.1)
+    viewpoint.pan(way * -0.1)
   }
 }
-
-// ## The camera
-
-// The panels reach up to this many pixels from the top of the window.
-pub fn clear_panels(top: F64) {
-  @camera.make_room(F32(1.0 - (top - name_pixels) / F64(max(Window.size().1, 1))))
-}
-
-fn move_camera(motion: gestures.Motion, event: PointerEvent) {
-  @camera.drag(share_of(motion.dx, motion.dy, event))
-  @camera.zoom_by(F32(motion.scale), share_of(motion.x, motion.y, event))
-}
-
-// Looking elsewhere lets go of the spider, or the camera would only swing back to it.
-fn pan(by: Vec2) {
-  stop_following()
-  @camera.drag(by)
-}
-
-// The buttons zoom in on a point just above the shore, since the middle of the window is only sky.
-pub fn zoom_by(factor: F32) {
-  @camera.zoom_by(factor, vec2(0.5, 1 - @camera.water_share()))
-}
-
-// Holding the balloon near an edge of the window scrolls the picture that way.
-fn scroll_toward(point: Vec2, seconds: F32) {
-  push = (point - 0.5).map(offset => sign(offset) * smoothstep(0.38, 0.5, offset.abs()))
-  @camera.drag(push * (seconds * -0.5))
-}
-
-// ## Following a spider
 
 // A balloon that the keys hold stands for a tap, and is let go. Without one, the page chooses.
 pub fn follow_one() {
   if @keyed_hand is some(point) {
-    @followed = portrait.nearest(study.seen, @camera.to_world(point), land.width)
+    viewpoint.follow_nearest(point)
     @keyed_hand = none
   } else {
-    (@followed, @is_closing_in) = (portrait.promising(study.seen), true)
+    viewpoint.follow_promising()
   }
-}
-
-pub fn stop_following() { (@followed, @is_closing_in) = (none, false) }
-
-// The camera holds still during a press, so that the balloon stays where it's put.
-fn keep_following(is_pressed: Bool, seconds: F32) {
-  subject = (@followed else return).refreshed(study.seen)
-  @followed = subject
-  @is_closing_in = @is_closing_in and @camera.zoom < following_zoom
-  if is_pressed or not subject.is_alive() { return }
-  if @is_closing_in {
-    @camera.zoom_by(1 + seconds * 1.5, @camera.to_window(subject.body.at))
-  }
-
-  @camera.glide_toward(subject.body.at + vec2(0, 3), seconds * 3)
 }

@@ -8,6 +8,7 @@ import ../camera { closest_zoom }
 import ../session
 import ../session/pace
 import ../session/study
+import ../session/viewpoint
 import ./guide { Guide }
 
 const speeds = [1, 3, 10]
@@ -54,8 +55,8 @@ fn perform(chosen: Action) {
     :balloon => session.toggle_balloon()
     :follow => session.follow_one()
     :notebook => toggle_notebook()
-    :zoom_in => session.zoom_by(2)
-    :zoom_out => session.zoom_by(0.5)
+    :zoom_in => viewpoint.zoom_by(2)
+    :zoom_out => viewpoint.zoom_by(0.5)
     :west => session.steer(vec2(-1, 0))
     :east => session.steer(vec2(1, 0))
     :up => session.steer(vec2(0, -1))
@@ -87,12 +88,12 @@ pub view Controls() {
     }
     <IconButton
       label="Zoom in"
-      disabled={session.camera.zoom == closest_zoom}
+      disabled={viewpoint.camera.zoom == closest_zoom}
       on.click={perform(:zoom_in)}
     >
       <Icon name={icons.zoom_in}/>
     </IconButton>
-    <IconButton label="Zoom out" disabled={session.camera.zoom == 1} on.click={perform(:zoom_out)}>
+    <IconButton label="Zoom out" disabled={viewpoint.camera.zoom == 1} on.click={perform(:zoom_out)}>
       <Icon name={icons.zoom_out}/>
     </IconButton>
     <button class="ghost small" on.click={perform(:follow)}>"Follow one"</button>

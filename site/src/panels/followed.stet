@@ -1,13 +1,13 @@
 // The card for the spider that's being followed, and the ring that marks it.
 import icons { Icon }
 import ../meadow/portrait { Portrait }
-import ../session
+import ../session/viewpoint
 import ./controls { IconButton }
 import ./places { temper }
 
 pub view Marker(subject: Portrait) {
-  point = session.camera.to_window(subject.body.at).to_f64() * 100.0
-  width = F64(420 / session.camera.size().x)
+  point = viewpoint.camera.to_window(subject.body.at).to_f64() * 100.0
+  width = F64(420 / viewpoint.camera.size().x)
 
   <span class="marker" style.left="{point.x}%" style.top="{point.y}%" style.width="{width}%"></span>
 }
@@ -23,7 +23,7 @@ pub view SpiderCard(subject: Portrait) {
   <section class="panel followed" aria-label="The spider that you're following">
     <div>
       <strong>{subject.story()}</strong>
-      <IconButton label="Stop following" on.click={session.stop_following()}>
+      <IconButton label="Stop following" on.click={viewpoint.stop_following()}>
         <Icon name={icons.x}/>
       </IconButton>
     </div>

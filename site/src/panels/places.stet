@@ -5,8 +5,8 @@ import ../meadow/census { Population }
 import ../meadow/history { reading_time }
 import ../meadow/land
 import ../rules/place { Place }
-import ../session
 import ../session/study
+import ../session/viewpoint
 
 const columns = [
   column("place", "Place", sortable: false),
@@ -81,7 +81,7 @@ view Trend(place: Place) {
 
 pub view IslandNames() {
   for hill in land.islands key hill.place.name {
-    point = session.camera.to_window(vec2((hill.west + hill.east) / 2, 0)).to_f64() * 100.0
+    point = viewpoint.camera.to_window(vec2((hill.west + hill.east) / 2, 0)).to_f64() * 100.0
     <span class="island-name" style.left="{point.x}%" style.top="{point.y}%">
       {hill.place.title}
     </span>
