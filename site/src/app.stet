@@ -14,6 +14,7 @@ import ./meadow/life
 import ./meadow/world { World }
 import ./rules/colony { Colony }
 import ./session
+import ./session/hand
 import ./session/hints
 import ./session/pace
 import ./session/study
@@ -89,12 +90,12 @@ view Page() {
       role="img"
       aria-label="Spiders drift on silk between a meadow and three islands in a lake."
       on.mount={@screen = element}
-      on.pointerdown={session.press(event)}
-      on.pointermove={session.move(event)}
-      on.pointerup={session.lift(event)}
-      on.pointercancel={session.leave(event)}
-      on.pointerleave={session.leave(event)}
-      on.wheel.prevent={session.turn_wheel(event)}
+      on.pointerdown={hand.press(event)}
+      on.pointermove={hand.move(event)}
+      on.pointerup={hand.lift(event)}
+      on.pointercancel={hand.leave(event)}
+      on.pointerleave={hand.leave(event)}
+      on.wheel.prevent={hand.turn_wheel(event)}
     ></canvas>
     <header>
       <h1>"Spiderlings on the Air"</h1>
@@ -102,10 +103,10 @@ view Page() {
         <p>"This page needs WebGPU."</p>
       } else if pace.is_paused {
         <p>"The meadow is paused."</p>
-      } else if not session.keys_hold_balloon and hints.next is some(hint) {
+      } else if not hand.keys_hold_balloon and hints.next is some(hint) {
         <p>{hint}</p>
       }
-      if @has_gpu == true and session.keys_hold_balloon {
+      if @has_gpu == true and hand.keys_hold_balloon {
         <p>"The arrows move the balloon. F follows the nearest spider, and B lets go."</p>
       }
       <Setup/>

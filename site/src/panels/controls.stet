@@ -5,7 +5,7 @@ import widgets/dialog
 import widgets/shortcuts { Command }
 import widgets/tooltips
 import ../camera { closest_zoom }
-import ../session
+import ../session/hand
 import ../session/pace
 import ../session/study
 import ../session/viewpoint
@@ -52,15 +52,15 @@ fn perform(chosen: Action) {
   match chosen {
     :pause => pace.toggle_pause()
     :speed(times) => pace.set_speed(times)
-    :balloon => session.toggle_balloon()
-    :follow => session.follow_one()
+    :balloon => hand.toggle_balloon()
+    :follow => hand.follow_one()
     :notebook => toggle_notebook()
     :zoom_in => viewpoint.zoom_by(2)
     :zoom_out => viewpoint.zoom_by(0.5)
-    :west => session.steer(vec2(-1, 0))
-    :east => session.steer(vec2(1, 0))
-    :up => session.steer(vec2(0, -1))
-    :down => session.steer(vec2(0, 1))
+    :west => hand.steer(vec2(-1, 0))
+    :east => hand.steer(vec2(1, 0))
+    :up => hand.steer(vec2(0, -1))
+    :down => hand.steer(vec2(0, 1))
   }
 }
 

@@ -2,7 +2,7 @@
 import icons { Icon }
 import ../meadow/census { band_count }
 import ../rules/place { Place }
-import ../session
+import ../session/hand
 import ../session/study
 import ./controls { IconButton }
 import ./experiment { ConditionControls, CountAfresh, StartAgain }
@@ -44,7 +44,7 @@ pub view Notebook() {
 fn press_key(event: KeyEvent) {
   match event.key {
     "Escape" => controls.toggle_notebook()
-    "ArrowUp" | "ArrowDown" if not session.keys_hold_balloon => event.stop_propagation()
+    "ArrowUp" | "ArrowDown" if not hand.keys_hold_balloon => event.stop_propagation()
     else => {}
   }
 }

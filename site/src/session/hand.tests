@@ -1,7 +1,7 @@
 // What the pointer and the keys do with the balloon.
 import random { Rng }
 import test_tabs { BrowserTab, css, wait }
-import ./helpers { open_meadow, wave }
+import ../helpers { open_meadow, wave }
 
 with test_tabs
 
@@ -110,6 +110,19 @@ test "nothing charges the balloon under a pointer that only moves while the note
   }
 
   tab.press("n")
+  expect_undisturbed(tab)
+  expect_a_press_is_felt(tab)
+}
+
+test "opening the notebook stops a wave before it has charged the balloon" {
+  set_time_limit(20m)
+  tab = open_meadow(width: 1280, height: 720)
+  tab.press("p")
+  tab.point_at(css("canvas"), 100.0, 30.0)
+  wait(300ms)
+  tab.point_at(css("canvas"), 1100.0, 30.0)
+  tab.press("n")
+  wait(300ms)
   expect_undisturbed(tab)
   expect_a_press_is_felt(tab)
 }
