@@ -1,15 +1,13 @@
-// These open the page in a browser with a GPU, and look at the picture. That browser asks for less
-// motion, so the page starts paused on Terrarium().world, and a test can work out where things are.
+// These open the page in a browser, and look at the picture that its GPU draws.
 import shading { Vec2, vec2 }
-import test_tabs { BrowserTab, TestColor, css, open_blank_tab, open_tab, wait }
+import test_tabs { BrowserTab, TestColor, css, open_tab, wait }
 import ./camera { Camera }
 import ./draw/scene { Scene }
 import ./draw/silk
 import ./draw/sky
 import ./draw/specks
-import ./helpers { open_meadow }
+import ./helpers { distances, loneliest, open_meadow, play_until, point_at, window }
 import ./meadow/body { Body }
-import ./meadow/census { Census }
 import ./meadow/land
 import ./meadow/leap { Leap }
 import ./meadow/pasture
@@ -17,11 +15,8 @@ import ./meadow/stems { Stem }
 import ./meadow/terrarium { Terrarium }
 import ./meadow/weather { Weather }
 import ./meadow/world { World }
-import ./rules/takeoff
 
 with test_tabs
-
-const window = vec2(1280, 800)
 
 // The tests' GPU is slow, so it only draws the frames that they look at.
 fn draw_frame(tab: BrowserTab) {
@@ -35,31 +30,11 @@ fn color(tab: BrowserTab, place: Vec2, camera: Camera = Camera()) -> TestColor {
   tab.color_at(css("canvas"), point.x, point.y)
 }
 
-fn point_at(tab: BrowserTab, place: Vec2) {
-  point = (Camera().to_window(place) * window).to_f64()
-  tab.point_at(css("canvas"), point.x, point.y)
-}
-
 fn brightness(seen: TestColor) -> Int { seen.r + seen.g + seen.b }
 
 // The middle value of a measure over a few points near a place, which a stray spider can't sway.
 fn typical(tab: BrowserTab, place: Vec2, measure: fn(TestColor) -> Int) -> Int {
   List.filled_by(7, k => measure(color(tab, place + shading.direction(F32(k)) * 2))).sorted()[3]
-}
-
-// The grown spider of this kind that's farthest from any other, and isn't at the window's edge.
-fn loneliest(world: World, is_wanted: fn(Int) -> Bool) -> Body {
-  var found = List<Body>()
-  for index, one in world.bodies {
-    if one.age > 6 and 10 < one.at.x < 225 and is_wanted(index) { found.push(one) }
-  }
-
-  found.max_by(one => distances(one.at, world)[1]) else panic("there's no such spider")
-}
-
-// How far each spider is from a place, nearest first.
-fn distances(place: Vec2, world: World) -> List<Int> {
-  world.bodies.map(other => ((other.at - place).length() * 100).to_int_clamped()).sorted()
 }
 
 fn abdomen(one: Body) -> Vec2 { one.at - one.heading * 0.4 }
@@ -284,17 +259,6 @@ test "the islands' grass shows between their spiders" {
   }
 }
 
-// Plays the page and the test's own world alike, a frame at a time, until `is_done`.
-fn play_until(tab: BrowserTab, edit world: World, is_done: fn(World) -> Bool) {
-  tab.click("Play")
-  while not is_done(world) {
-    world.advance(0.1)
-    wait(100ms)
-  }
-
-  tab.click("Pause")
-}
-
 fn high_fish(world: World) -> Vec2? {
   world.leaps
     .map(fish => fish.place_at(fish.age))
@@ -418,216 +382,4 @@ test "in a calm the lake is still" {
   camera.zoom_by(4, vec2(0.5, 0.78))
   draw_frame(tab)
   expect count_waves(tab, camera) == 0
-}
-
-test "the census keeps up with a hurried world" {
-  set_time_limit(20m)
-  tab = open_meadow()
-  var world = Terrarium().world
-  expect tab.texts(css("main > header > *"))
-    == ["Spiderlings on the Air", "The meadow is paused.", "World 1"]
-  tab.click("10×")
-  expect tab.is_visible("Press and hold over a hillside to rub the balloon.")
-  wait(3s)
-  tab.press("p")
-  wait(1s)
-  for _ in 0..30 { world.advance(1) }
-
-  counted = Census(world.colony)
-  tallies = [counted.aloft, counted.silk_in_bodies, counted.silk_in_air, counted.silk_fallen]
-  expect tab.texts(css(".census dt"))
-    == ["Spiders adrift", "Silk in bodies", "Silk in the air", "Silk fallen"]
-  expect tab.texts(css(".census dd")) == tallies.map(count => count.with_commas())
-  expect tab.texts(css(".census tbody :is(td, th)")) == counted.populations.flat_map(one => {
-    boldness = one.boldness else panic("a place is empty")
-    temper = if boldness > 52 { "bold" } else if boldness > 43 { "wary" } else { "timid" }
-    ["{one.place.title}", "{one.spiders}", "{one.generation else 0}", "{boldness} {temper}"]
-  })
-
-  trend = tab.attribute(css(".census tbody tr:first-child polyline"), "points") else ""
-  expect trend.words().list().size == 9
-  name = tab.bounding_box(css(".island-name", text: "Pebble"))
-  expect name.x < 986.0 < name.x + name.width and 624.0 <= name.y < 640.0
-}
-
-test "a tap on a spider shows what it's weighing up, and a long press doesn't" {
-  set_time_limit(20m)
-  (tab, world) = (open_meadow(), Terrarium().world)
-  flier = loneliest(
-    world,
-    index => world.bodies[index].at.y > 65 and world.colony.spiders[index].meals > 1,
-  )
-  one = world.colony.spiders[world.bodies.find(flier) else panic("it's in the world")]
-  point_at(tab, flier.at)
-  for press in [1s, 100ms] {
-    expect tab.count(css(".followed")) == 0
-    tab.pointer_down()
-    wait(press)
-    tab.pointer_up()
-  }
-
-  expect tab.texts(css(".followed :is(strong, p)")) == [
-    "Adrift on the air",
-    "Boldness {one.boldness}, generation {one.generation}, born on the Meadow",
-    "{one.meals} meals, 0 neighbors, {one.threads} of {one.silk + one.threads} lengths out",
-  ]
-  air = world.weather.air_at(flier.at)
-  lift = takeoff.lift(one.threads, air)
-  expect tab.attribute(css("label:last-child meter"), "value") == "{lift}"
-  expect tab.attribute(css("label:last-child meter"), "max") == "{lift + takeoff.weight(one.meals)}"
-  urge = takeoff.urge(one.boldness, one.meals, 0)
-  expect tab.attribute(css("label:first-of-type meter"), "value") == "{urge}"
-  expect tab.attribute(css("label:first-of-type meter"), "max")
-    == "{urge + takeoff.fear(one.boldness, air)}"
-  expect (marked_point(tab) - Camera().to_window(flier.at) * window).length() < 1
-
-  tab.click("Follow one")
-  wait(3s)
-  expect tab.is_visible("Climbing a stem") and tab.is_enabled("Zoom out")
-  tab.click("Stop following")
-  expect tab.count(css(".followed, .marker")) == 0
-}
-
-test "the card of a spider from an island names that island" {
-  set_time_limit(20m)
-  (tab, world) = (open_meadow(), Terrarium().world)
-  point_at(tab, loneliest(world, index => world.colony.spiders[index].birthplace == :tussock).at)
-  tab.pointer_down()
-  tab.pointer_up()
-  expect tab.has_text(css(".followed"), "born on Tussock")
-}
-
-test "no click that asks for the browser's menu picks a spider" {
-  set_time_limit(20m)
-  tab = open_meadow()
-  point_at(tab, loneliest(Terrarium().world, _ => true).at)
-  if each(true, false) {
-    // This is how a Mac with one button asks.
-    tab.key_down("ctrl")
-    tab.pointer_down()
-    tab.pointer_up()
-    tab.key_up("ctrl")
-  } else {
-    tab.right_click(css("canvas"))
-  }
-
-  expect tab.count(css(".followed")) == 0
-
-  tab.pointer_down()
-  tab.pointer_up()
-  expect tab.count(css(".followed")) == 1
-}
-
-// A flier, well inside the window, whose lift is exactly its weight.
-fn balanced_flier(world: World) -> Body? {
-  for index, one in world.bodies {
-    spider = world.colony.spiders[index]
-    lift = takeoff.lift(spider.threads, world.weather.air_at(one.at))
-    is_in_view = 30 < one.at.x < 210 and 30 < one.at.y < 95
-    if is_in_view and lift == takeoff.weight(spider.meals) { return one }
-  }
-
-  none
-}
-
-test "the card's bar lights up when lift only just equals weight, since that's enough" {
-  set_time_limit(20m)
-  tab = open_meadow()
-  var world = Terrarium().world
-  play_until(tab, edit world, now => balanced_flier(now) is not none)
-  point_at(tab, (balanced_flier(world) else panic("it played until there was one")).at)
-  tab.pointer_down()
-  tab.pointer_up()
-  wait(100ms)
-
-  lift = (tab.attribute(css("label:last-child meter"), "value") else "").to_int() else 0
-  expect tab.attribute(css("label:last-child meter"), "max") == "{lift * 2}"
-  expect tab.count(css("label:last-child .tipped")) == 1
-}
-
-test "the keys reach the spiders that a pointer does, on each hillside and in the air" {
-  set_time_limit(20m)
-  (tab, world) = (open_meadow(), Terrarium().world)
-  for (across, down) in [(-16, 4), (0, 10), (6, 10), (11, 10), (18, 7), (-10, -6)] {
-    tab.press("b")
-    for _ in 0..across.abs() {
-      tab.press(if across < 0 { "left" } else { "right" })
-    }
-
-    for _ in 0..down.abs() {
-      tab.press(if down < 0 { "up" } else { "down" })
-    }
-
-    tab.press("f")
-
-    // Each press moves the balloon by a fortieth of the window.
-    place = Camera().to_world(vec2(F32(across), F32(down)) / 40 + 0.5)
-    wanted = world.bodies.min_by(one => ((one.at - place).length() * 1000).to_int_clamped())
-      else panic("there are spiders")
-    expect (marked_point(tab) - Camera().to_window(wanted.at) * window).length() < 1
-  }
-}
-
-fn marked_point(tab: BrowserTab) -> Vec2 {
-  ring = tab.bounding_box(css(".marker"))
-  vec2(F32(ring.x + ring.width / 2.0), F32(ring.y + ring.height / 2.0))
-}
-
-test "the field guide opens and closes" {
-  set_time_limit(5m)
-  tab = open_tab("/")
-  tab.click("Field guide")
-  expect tab.is_visible("Orange spiders are bold")
-  expect tab.is_focused(css("dialog h2"))
-  expect tab.texts(css("dialog h3")) == ["Things to try", "Experiments"]
-  expect tab.has_text(css("dialog"), "press “Count afresh”")
-  expect tab.has_text(css("dialog"), "while the notebook is open, only pressing it")
-  tab.click("Back to the meadow")
-  expect not tab.is_visible("Orange spiders are bold")
-}
-
-test "the panels fit a phone, where two fingers zoom" {
-  set_time_limit(5m)
-  tab = open_blank_tab()
-  tab.add_touch_screen()
-  tab.resize(375, 740)
-  tab.visit("/")
-  expect tab.bounding_boxes(css(".panel"))
-    .all(box => box.x >= 0.0 and box.x + box.width <= 375.0 and box.y > 540.0)
-
-  expect tab.is_disabled("Zoom out")
-  tab.finger_down(css("canvas"), 150.0, 400.0, finger: 1)
-  tab.finger_down(css("canvas"), 200.0, 400.0, finger: 2)
-  tab.finger_move(css("canvas"), 300.0, 400.0, finger: 2)
-  expect tab.is_enabled("Zoom out")
-}
-
-test "on a phone, neither the census nor a spider's card hides the islands' names" {
-  set_time_limit(5m)
-  (width, height) = each((375, 667), (320, 568), (390, 844))
-  tab = open_blank_tab()
-  tab.add_touch_screen()
-  tab.resize(width, height)
-  tab.visit("/")
-  name = tab.bounding_box(css(".island-name", text: "Long Holm"))
-  expect 0.0 < name.x and name.x + name.width < F64(width)
-  expect name.y + name.height < tab.bounding_box(css(".census")).y
-
-  tab.tap("Follow one")
-  expect name.y + name.height < tab.bounding_box(css(".followed")).y
-}
-
-test "on a phone on its side, the page opens with the names of all three islands in full view" {
-  set_time_limit(5m)
-  tab = open_blank_tab()
-  tab.add_touch_screen()
-  tab.resize(667, 375)
-  tab.visit("/")
-  (census, buttons) = (tab.bounding_box(css(".census")), tab.bounding_box(css(".controls")))
-  names = tab.bounding_boxes(css(".island-name"))
-  expect names.size == 3 and not tab.overflows_horizontally(css(".census"))
-  for name in names {
-    expect census.x + census.width + 5.0 < name.x and name.x + name.width < 667.0
-    expect 0.0 < name.y and name.y + name.height < buttons.y
-  }
 }

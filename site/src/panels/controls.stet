@@ -93,7 +93,11 @@ pub view Controls() {
     >
       <Icon name={icons.zoom_in}/>
     </IconButton>
-    <IconButton label="Zoom out" disabled={viewpoint.camera.zoom == 1} on.click={perform(:zoom_out)}>
+    <IconButton
+      label="Zoom out"
+      disabled={viewpoint.camera.zoom == 1}
+      on.click={perform(:zoom_out)}
+    >
       <Icon name={icons.zoom_out}/>
     </IconButton>
     <button class="ghost small" on.click={perform(:follow)}>"Follow one"</button>

@@ -1,5 +1,5 @@
-import test_tabs { BrowserTab, css, open_blank_tab, open_tab, role, wait }
-import ../helpers { hurry, open_meadow, wave }
+import test_tabs { BrowserTab, css, open_tab, role, wait }
+import ../helpers { hurry, open_meadow, open_window, wave }
 import ../meadow/census { Census }
 import ../meadow/terrarium { Terrarium }
 
@@ -63,10 +63,7 @@ test "the world runs on under the notebook, whose figures keep up with it and wi
 test "on a phone the notebook fits above the controls, and scrolls to its last page" {
   set_time_limit(5m)
   (width, height) = each((375, 667), (320, 568), (667, 375))
-  tab = open_blank_tab()
-  tab.add_touch_screen()
-  tab.resize(width, height)
-  tab.visit("/")
+  tab = open_window(width, height, has_touch_screen: true)
   tab.tap(css("#notebook-button"))
   (notebook, buttons) = (tab.bounding_box(css(".notebook")), tab.bounding_box(css(".controls")))
   expect [notebook, buttons].all(box => box.x >= 0.0 and box.x + box.width <= F64(width))

@@ -1,14 +1,39 @@
 import random
-import test_tabs { BoundingBox, BrowserTab, css, open_blank_tab }
+import test_tabs { BoundingBox, BrowserTab, css, wait }
+import ../helpers { open_meadow, open_window }
+import ../meadow/census { Census }
+import ../meadow/terrarium { Terrarium }
 
 with test_tabs
 
-fn open_window(width: Int, height: Int, has_touch_screen: Bool) -> BrowserTab {
-  tab = open_blank_tab()
-  if has_touch_screen { tab.add_touch_screen() }
-  tab.resize(width, height)
-  tab.visit("/")
-  tab
+test "the census keeps up with a hurried world" {
+  set_time_limit(20m)
+  tab = open_meadow()
+  var world = Terrarium().world
+  expect tab.texts(css("main > header > *"))
+    == ["Spiderlings on the Air", "The meadow is paused.", "World 1"]
+  tab.click("10×")
+  expect tab.is_visible("Press and hold over a hillside to rub the balloon.")
+  wait(3s)
+  tab.press("p")
+  wait(1s)
+  for _ in 0..30 { world.advance(1) }
+
+  counted = Census(world.colony)
+  tallies = [counted.aloft, counted.silk_in_bodies, counted.silk_in_air, counted.silk_fallen]
+  expect tab.texts(css(".census dt"))
+    == ["Spiders adrift", "Silk in bodies", "Silk in the air", "Silk fallen"]
+  expect tab.texts(css(".census dd")) == tallies.map(count => count.with_commas())
+  expect tab.texts(css(".census tbody :is(td, th)")) == counted.populations.flat_map(one => {
+    boldness = one.boldness else panic("a place is empty")
+    temper = if boldness > 52 { "bold" } else if boldness > 43 { "wary" } else { "timid" }
+    ["{one.place.title}", "{one.spiders}", "{one.generation else 0}", "{boldness} {temper}"]
+  })
+
+  trend = tab.attribute(css(".census tbody tr:first-child polyline"), "points") else ""
+  expect trend.words().list().size == 9
+  name = tab.bounding_box(css(".island-name", text: "Pebble"))
+  expect name.x < 986.0 < name.x + name.width and 624.0 <= name.y < 640.0
 }
 
 fn is_inside(box: BoundingBox, width: Int, height: Int) -> Bool {
@@ -78,5 +103,42 @@ test "in any window from the smallest up, the page opens with its islands and fi
     tab.resize(width, height)
     tab.reload()
     expect_clear_opening(tab, width, height)
+  }
+}
+
+test "the panels fit a phone, where two fingers zoom" {
+  set_time_limit(5m)
+  tab = open_window(375, 740, has_touch_screen: true)
+  expect tab.bounding_boxes(css(".panel"))
+    .all(box => box.x >= 0.0 and box.x + box.width <= 375.0 and box.y > 540.0)
+
+  expect tab.is_disabled("Zoom out")
+  tab.finger_down(css("canvas"), 150.0, 400.0, finger: 1)
+  tab.finger_down(css("canvas"), 200.0, 400.0, finger: 2)
+  tab.finger_move(css("canvas"), 300.0, 400.0, finger: 2)
+  expect tab.is_enabled("Zoom out")
+}
+
+test "on a phone, neither the census nor a spider's card hides the islands' names" {
+  set_time_limit(5m)
+  (width, height) = each((375, 667), (320, 568), (390, 844))
+  tab = open_window(width, height, has_touch_screen: true)
+  name = tab.bounding_box(css(".island-name", text: "Long Holm"))
+  expect 0.0 < name.x and name.x + name.width < F64(width)
+  expect name.y + name.height < tab.bounding_box(css(".census")).y
+
+  tab.tap("Follow one")
+  expect name.y + name.height < tab.bounding_box(css(".followed")).y
+}
+
+test "on a phone on its side, the page opens with the names of all three islands in full view" {
+  set_time_limit(5m)
+  tab = open_window(667, 375, has_touch_screen: true)
+  (census, buttons) = (tab.bounding_box(css(".census")), tab.bounding_box(css(".controls")))
+  names = tab.bounding_boxes(css(".island-name"))
+  expect names.size == 3 and not tab.overflows_horizontally(css(".census"))
+  for name in names {
+    expect census.x + census.width + 5.0 < name.x and name.x + name.width < 667.0
+    expect 0.0 < name.y and name.y + name.height < buttons.y
   }
 }

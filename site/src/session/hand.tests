@@ -1,7 +1,9 @@
-// What the pointer and the keys do with the balloon.
+// What charges the balloon, and how the pointer and the keys pick a spider.
 import random { Rng }
 import test_tabs { BrowserTab, css, wait }
-import ../helpers { open_meadow, wave }
+import ../camera { Camera }
+import ../helpers { expect_ring_at, loneliest, open_meadow, point_at, wave }
+import ../meadow/terrarium { Terrarium }
 
 with test_tabs
 
@@ -140,4 +142,48 @@ test "a press of the pointer takes the balloon from the keys, and a move doesn't
   expect not tab.is_visible(line)
   tab.pointer_up()
   expect not tab.is_visible(line)
+}
+
+test "no click that asks for the browser's menu picks a spider" {
+  set_time_limit(20m)
+  tab = open_meadow()
+  point_at(tab, loneliest(Terrarium().world, _ => true).at)
+  if each(true, false) {
+    // This is how a Mac with one button asks.
+    tab.key_down("ctrl")
+    tab.pointer_down()
+    tab.pointer_up()
+    tab.key_up("ctrl")
+  } else {
+    tab.right_click(css("canvas"))
+  }
+
+  expect tab.count(css(".followed")) == 0
+
+  tab.pointer_down()
+  tab.pointer_up()
+  expect tab.count(css(".followed")) == 1
+}
+
+test "the keys reach the spiders that a pointer does, on each hillside and in the air" {
+  set_time_limit(20m)
+  (tab, world) = (open_meadow(), Terrarium().world)
+  for (across, down) in [(-16, 4), (0, 10), (6, 10), (11, 10), (18, 7), (-10, -6)] {
+    tab.press("b")
+    for _ in 0..across.abs() {
+      tab.press(if across < 0 { "left" } else { "right" })
+    }
+
+    for _ in 0..down.abs() {
+      tab.press(if down < 0 { "up" } else { "down" })
+    }
+
+    tab.press("f")
+
+    // Each press moves the balloon by a fortieth of the window.
+    place = Camera().to_world(vec2(F32(across), F32(down)) / 40 + 0.5)
+    wanted = world.bodies.min_by(one => ((one.at - place).length() * 1000).to_int_clamped())
+      else panic("there are spiders")
+    expect_ring_at(tab, wanted.at)
+  }
 }

@@ -1,4 +1,4 @@
-// The world that the viewer is studying, the latest records of it, and the notebook that shows them.
+// The world that the viewer is studying, its latest records, and the notebook that shows them.
 import shading { Vec2 }
 import ../meadow/balloon { Grip }
 import ../meadow/climate { Conditions }
