@@ -6,7 +6,7 @@ import ./draw/scene { Scene }
 import ./draw/silk
 import ./draw/sky
 import ./draw/specks
-import ./helpers { distances, loneliest, open_meadow, play_until, point_at, window }
+import ./helpers { distances, hurry, loneliest, open_meadow, play_until, point_at, window }
 import ./meadow/body { Body }
 import ./meadow/land
 import ./meadow/leap { Leap }
@@ -132,9 +132,7 @@ test "thick silk is drawn as a silver sheen" {
   set_time_limit(20m)
   tab = open_meadow()
   var terrarium = Terrarium()
-  tab.click("10×")
-  wait(4s)
-  tab.press("p")
+  hurry(tab, 40s)
   terrarium.advance(40s)
   draw_frame(tab)
 
@@ -163,9 +161,7 @@ test "at night the sky is dark but for the moon and stars, and the spiders still
   set_time_limit(20m)
   tab = open_meadow()
   var world = Terrarium().world
-  tab.click("10×")
-  wait(10s)
-  tab.press("p")
+  hurry(tab, 100s)
   for _ in 0..100 { world.advance(1) }
   draw_frame(tab)
 

@@ -32,13 +32,16 @@ pub fn open_meadow(width: Int = 1280, height: Int = 800) -> BrowserTab {
 
 // ## Time
 
-// Lets this much of the world's time pass, and then pauses until the figures have caught up.
-pub fn hurry(tab: BrowserTab, time: Duration) {
-  tab.press("3")
-  wait(time / 10)
+// Plays for this long at the speed of this key, and pauses until the figures have caught up.
+pub fn play_for(tab: BrowserTab, time: Duration, speed_key: Str) {
+  tab.press(speed_key)
+  wait(time)
   tab.press("p")
   wait(1s)
 }
+
+// Lets this much of the world's time pass, at 10×.
+pub fn hurry(tab: BrowserTab, time: Duration) { play_for(tab, time / 10, "3") }
 
 // Plays the page and the test's own world alike, a frame at a time, until `is_done`.
 pub fn play_until(tab: BrowserTab, edit world: World, is_done: fn(World) -> Bool) {

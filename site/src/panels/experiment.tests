@@ -1,7 +1,8 @@
 import test_tabs { css, open_tab, role, wait }
-import ../helpers { open_meadow }
+import ../helpers { hurry, open_meadow, play_for }
 import ../meadow/census { Census }
 import ../meadow/terrarium { Terrarium }
+import ../rules/place { Place }
 
 with test_tabs
 
@@ -14,14 +15,12 @@ test "each change of a condition marks every graph, and is named with the notebo
 
   tab.click("Strong")
   expect tab.texts(named) == ["Strong wind"]
-  tab.press("3")
-  wait(1s)
-  tab.press("p")
+  hurry(tab, 10s)
   tab.press_in("Calm", "enter")
-  for place in ["meadow", "holm", "tussock", "pebble"] {
+  for place in Place.all {
     // Two minutes are 280 wide, and the changes came at 14 and 24 seconds.
-    expect tab.count(css(".{place} .mark")) == 2
-    expect tab.attribute(css(".{place} .mark + .mark"), "x1") == "56"
+    expect tab.count(css(".{place.name} .mark")) == 2
+    expect tab.attribute(css(".{place.name} .mark + .mark"), "x1") == "56"
   }
 
   tab.press_in(role(:switch, "Seasons"), "space")
@@ -30,10 +29,7 @@ test "each change of a condition marks every graph, and is named with the notebo
   tab.press("n")
   expect tab.texts(named) == ["Calm", "Seasons off", "Fish off"]
 
-  tab.press("p")
-  wait(2s)
-  tab.press("p")
-  wait(1s)
+  hurry(tab, 20s)
   var terrarium = Terrarium()
   terrarium.set_conditions(Conditions { wind: :strong })
   terrarium.advance(10s)
@@ -113,17 +109,12 @@ test "world 7's graphs are the same at 1× and 30 frames a second as at 10× and
     tab.press("n")
     tab.type("World number", "7")
     tab.click("Start again")
-    for _ in 0..2 {
-      tab.press(key)
-      wait(half)
-      tab.press("p")
-      wait(1s)
-    }
+    for _ in 0..2 { play_for(tab, half, key) }
 
-    lines = ["meadow", "holm", "tussock", "pebble"].map(place => {
-      line = tab.attribute(css(".{place} .graph .world"), "d") else ""
+    lines = Place.all.map(place => {
+      line = tab.attribute(css(".{place.name} .graph .world"), "d") else ""
       expect line.words().list().size == 15
-      expect tab.attribute(css(".{place} .graph .control"), "d") == line
+      expect tab.attribute(css(".{place.name} .graph .control"), "d") == line
       line
     })
 

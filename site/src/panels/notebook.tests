@@ -28,10 +28,7 @@ test "the world runs on under the notebook, whose figures keep up with it and wi
   set_time_limit(20m)
   tab = open_meadow()
   tab.press("n")
-  tab.press("3")
-  wait(3s)
-  tab.press("p")
-  wait(1s)
+  hurry(tab, 30s)
 
   var terrarium = Terrarium()
   terrarium.advance(30s)
@@ -109,10 +106,7 @@ test "a graph has labeled axes, and lies on its control's until the balloon part
 
   tab.press("b")
   for _ in 0..12 { tab.press("left") }
-  tab.press("3")
-  wait(3s)
-  tab.press("p")
-  wait(1s)
+  hurry(tab, 30s)
 
   var untouched = Terrarium()
   untouched.advance(30s)

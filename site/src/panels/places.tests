@@ -1,6 +1,6 @@
 import random
-import test_tabs { BoundingBox, BrowserTab, css, wait }
-import ../helpers { open_meadow, open_window }
+import test_tabs { BoundingBox, BrowserTab, css }
+import ../helpers { hurry, open_meadow, open_window }
 import ../meadow/census { Census }
 import ../meadow/terrarium { Terrarium }
 
@@ -12,11 +12,7 @@ test "the census keeps up with a hurried world" {
   var world = Terrarium().world
   expect tab.texts(css("main > header > *"))
     == ["Spiderlings on the Air", "The meadow is paused.", "World 1"]
-  tab.click("10×")
-  expect tab.is_visible("Press and hold over a hillside to rub the balloon.")
-  wait(3s)
-  tab.press("p")
-  wait(1s)
+  hurry(tab, 30s)
   for _ in 0..30 { world.advance(1) }
 
   counted = Census(world.colony)

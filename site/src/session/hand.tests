@@ -4,17 +4,19 @@ import test_tabs { BrowserTab, css, wait }
 import ../camera { Camera }
 import ../helpers { expect_ring_at, loneliest, open_meadow, point_at, wave }
 import ../meadow/terrarium { Terrarium }
+import ../rules/place { Place }
 
 with test_tabs
 
 // The notebook has to be open.
 fn expect_undisturbed(tab: BrowserTab) {
   expect tab.count(css(".felt, .balloon-mark, .mark")) == 0
-  for place in ["meadow", "holm", "tussock", "pebble"] {
-    figures = tab.texts(css(".{place} .averages span")).map(text => Text(text.cut(' ').1 else ""))
+  for place in Place.all {
+    figures =
+      tab.texts(css(".{place.name} .averages span")).map(text => Text(text.cut(' ').1 else ""))
     expect figures[0] == figures[1]
-    expect tab.attribute(css(".{place} .graph .world"), "d")
-      == tab.attribute(css(".{place} .graph .control"), "d")
+    expect tab.attribute(css(".{place.name} .graph .world"), "d")
+      == tab.attribute(css(".{place.name} .graph .control"), "d")
   }
 }
 

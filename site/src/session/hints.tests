@@ -25,3 +25,10 @@ test "the hint moves on from the balloon to hurrying time, then to the notebook,
     expect tab.count(hint) == 0
   }
 }
+
+test "hurrying time first doesn't skip the hint about the balloon" {
+  set_time_limit(20m)
+  tab = open_meadow()
+  tab.click("10×")
+  expect tab.is_visible("Press and hold over a hillside to rub the balloon.")
+}
