@@ -4,6 +4,14 @@ import shading { Vec2, saturate }
 // The balloon's speed, for each unit that it lags behind the hand.
 const chasing: F32 = 10
 
+// The charge that it gains in a second. A wave gives more the faster it is, up to a limit.
+const pressing_rate: F32 = 1.5
+const waving_rate_per_speed: F32 = 0.007
+const highest_waving_rate: F32 = 0.6
+
+// The share of its charge that it loses in a second.
+const leaking_rate: F32 = 0.4
+
 // What a hand is doing with the balloon. One that only carries it gives it no charge. A wave
 // has how far the hand itself has just moved, which leaves out any movement of the camera.
 pub type Grip = carrying | waving(Vec2) | pressing
@@ -26,19 +34,21 @@ pub fn Balloon.follow(edit self, hand: Vec2?, grip: Grip, seconds: F32) {
     return
   }
 
-  // A balloon that has just appeared wasn't waved on its way here.
-  if @presence == 0 { @at = goal }
-  @swing = if @presence > 0 and grip is :waving(stroke) { @swing + stroke } else { Vec2.zero() }
+  is_new = @presence == 0
+  if is_new { @at = goal }
   @presence = saturate(@presence + seconds * 5)
   @velocity = (goal - @at) * chasing
   @at += @velocity * seconds
 
+  // A balloon that has just appeared wasn't waved on its way here.
+  swung = if not is_new and grip is :waving(stroke) { @swing + stroke } else { Vec2.zero() }
+  @swing = swung - swung * (chasing * seconds)
+
   rubbing: F32 = match grip {
     :carrying => 0
-    :waving(_) => min(@swing.length() * chasing * 0.007, 0.6)
-    :pressing => 1.5
+    :waving(_) => min(swung.length() * chasing * waving_rate_per_speed, highest_waving_rate)
+    :pressing => pressing_rate
   }
 
-  @swing -= @swing * (chasing * seconds)
-  @charge = saturate(@charge + (rubbing - @charge * 0.4) * seconds)
+  @charge = saturate(@charge + (rubbing - @charge * leaking_rate) * seconds)
 }
