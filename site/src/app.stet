@@ -68,7 +68,7 @@ task play {
       (min(now - last_frame, longest_frame_ms) * 1000.0).round().to_int_clamped() * 1us,
       F32(max(canvas.width, 1)) / F32(max(canvas.height, 1)),
     )
-    painter.draw(canvas, viewpoint.camera, study.seen)
+    painter.draw(canvas, viewpoint.camera, study.seen, study.terrarium.balloon)
     last_frame = now
   }
 }

@@ -4,6 +4,7 @@ import gpu { Buffer }
 import graphics { Frame, RenderPass, Texture }
 import shading { Rgb, Vec2, black, exp, transparent }
 import ../camera { Camera }
+import ../meadow/balloon as meadow_balloon { Balloon }
 import ../meadow/stems { Stem }
 import ../meadow/world { World }
 import ./balloon
@@ -28,7 +29,7 @@ pub fn Painter.new() -> Painter {
   Painter { blades: grass.sow(), plants: Buffer.of(stems.all), sparks: specks.scatter_sparks() }
 }
 
-pub fn Painter.draw(self, canvas: HTMLCanvasElement, camera: Camera, world: World) {
+pub fn Painter.draw(self, canvas: HTMLCanvasElement, camera: Camera, world: World, held: Balloon) {
   var frame = Frame.new(canvas)
   scene = Scene.new(camera, world.weather, frame.height)
   far = frame.render_to_texture(frame.width, frame.height, transparent, (edit pass) => {
@@ -39,6 +40,7 @@ pub fn Painter.draw(self, canvas: HTMLCanvasElement, camera: Camera, world: Worl
   near = frame.render_to_texture(frame.width, frame.height, transparent, (edit pass) => {
     pass.camera = scene.camera
     @draw_meadow(edit pass, scene, world)
+    balloon.draw(edit pass, scene, held)
   })
 
   frame.render_to_screen(black, (edit pass) => {
@@ -60,7 +62,6 @@ fn Painter.draw_meadow(self, edit pass: RenderPass, scene: Scene, world: World) 
   specks.draw_midges(edit pass, scene, world.pasture)
   silk.draw_airborne(edit pass, scene, world)
   spiders.draw(edit pass, scene, world)
-  balloon.draw(edit pass, scene, world.balloon)
 }
 
 fn compose(at: Vec2, scene: Scene, far: Texture, near: Texture) -> Rgb {

@@ -1,5 +1,6 @@
 // The viewer's balloon. Waving it about charges it, and holding it down rubs it hard.
 import shading { Vec2, saturate }
+import ./weather { PointCharge }
 
 // The balloon's speed, for each unit that it lags behind the hand.
 const chasing: F32 = 10
@@ -52,3 +53,5 @@ pub fn Balloon.follow(edit self, hand: Vec2?, grip: Grip, seconds: F32) {
 
   @charge = saturate(@charge + (rubbing - @charge * leaking_rate) * seconds)
 }
+
+pub fn Balloon.point_charge(self) -> PointCharge { PointCharge { at: @at, charge: @charge } }

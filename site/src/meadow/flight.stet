@@ -190,6 +190,6 @@ fn eddies(id: Int, weather: Weather) -> Vec2 {
 // distances. Its hold fails in the end, so nobody can keep a spider up for ever.
 fn tow(body: Body, weather: Weather) -> Vec2 {
   pull = weather.pull_at(body.at) * smoothstep(45, 25, body.elapsed)
-  gap = (weather.balloon_at - body.at).length() - 10 - F32(body.id % 16)
+  gap = (weather.balloon.at - body.at).length() - 10 - F32(body.id % 16)
   pull * clamp(gap * 3, -20, 30) + pull.perpendicular() * F32(body.id % 7 - 3) * 2
 }

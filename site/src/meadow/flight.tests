@@ -1,9 +1,9 @@
 import ../rules/flights { Flights }
-import ./balloon
 import ./climate { Climate, Conditions }
 import ./dice { Dice }
 import ./life
 import ./portrait { Portrait }
+import ./weather { PointCharge }
 
 // A world with one hungry spider in it, which has all the silk that it can hold.
 fn lone_spider(boldness: Int, x: F32) -> World {
@@ -152,9 +152,9 @@ test "a willing spider on tiptoe launches in a calm, but only under a charged ba
   charge: F32 = each(0, 1)
   var world = lone_spider(100, 22)
   world.climate = Climate(Conditions { wind: :calm })
-  world.balloon = balloon.Balloon { at: vec2(22, 60), charge }
+  balloon = PointCharge { at: vec2(22, 60), charge }
   stand_on_tiptoe(edit world)
-  while world.bodies[0].activity is :tiptoeing(_) { world.advance(0.1) }
+  while world.bodies[0].activity is :tiptoeing(_) { world.advance(0.1, balloon) }
   expect world.weather.air_at(world.bodies[0].at).breeze == 0
   expect world.colony.spiders[0].is_aloft() == (charge == 1)
 }

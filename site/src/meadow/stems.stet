@@ -2,7 +2,7 @@
 import shading { Vec2, random, sin, vec2 }
 import ../rules/spider { patch_count }
 import ./land
-import ./weather { Weather, angle_at }
+import ./weather { PointCharge, Weather, angle_at }
 
 pub data Stem { foot: Vec2, length: F32, lean: F32 }
 
@@ -67,10 +67,11 @@ pub fn Stem.point_at(self, along: F32, weather: Weather) -> Vec2 {
 test "a stem stands straight in a calm, and bends with the wind and toward the balloon" {
   stem = Stem { foot: vec2(0, 10), length: 10, lean: 0 }
   calm = Weather { ..Weather(0), wind: 0, gust_drift: 0 }
+  balloon = PointCharge { at: vec2(-30, 15.5), charge: 1 }
   (weather, tip) = each(
     (calm, vec2(0, 20)),
     (Weather { ..calm, wind: 1 }, vec2(1.751, 19.645)),
-    (Weather { ..calm, balloon_at: vec2(-30, 15.5), balloon_charge: 1 }, vec2(-1.72, 19.658)),
+    (Weather { ..calm, balloon }, vec2(-1.72, 19.658)),
   )
   expect (stem.tip(weather) - tip).length() < 0.01
   expect stem.point_at(0, weather) == stem.foot

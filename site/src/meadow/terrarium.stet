@@ -9,7 +9,7 @@ import ./census { Census, Recount }
 import ./climate { Conditions }
 import ./control { Control }
 import ./history { History }
-import ./weather { Weather }
+import ./weather { Weather, no_balloon }
 import ./world { World, WorldNumber, step_seconds }
 
 // The page opens on a world that has run just long enough for some spiders to be in the air.
@@ -20,8 +20,9 @@ pub data Mark { time: Duration, conditions: Conditions }
 
 // The world only takes whole steps, so that its history doesn't depend on the frames. It runs ahead
 // of the viewer by `lead`, which is less than a step. `earlier` is the weather of the step before.
-// `first_felt` is the time since the founders at which a step first began with a charged balloon.
-// Until then the world isn't told of the balloon at all.
+// The one balloon is kept here, since it moves at every frame, even during a pause. `first_felt` is
+// the time since the founders at which a step first began with it charged. From then on each step
+// is told its place and charge, and until then the world isn't told of it at all.
 pub type Terrarium {
   pub readonly world: World,
   pub readonly history: History,
@@ -85,9 +86,9 @@ pub fn Terrarium.advance(edit self, time: Duration) {
   @lead -= time
   while @lead < 0s {
     if @first_felt is none and @balloon.charge != 0 { @first_felt = @history.elapsed() }
-    if @first_felt is not none { @world.balloon = @balloon }
+    felt = if @first_felt is none { no_balloon } else { @balloon.point_charge() }
     @earlier = @world.weather
-    @world.advance(step_seconds)
+    @world.advance(step_seconds, balloon: felt)
     @history.note_step(@world.colony)
     @control.step()
     @lead += world.step_time
@@ -100,7 +101,6 @@ pub fn Terrarium.seen(self) -> World {
 
   share = F32(@lead.float_seconds()) / step_seconds
   var seen = copy @world
-  seen.balloon = @balloon
   seen.time -= @lead.float_seconds()
   seen.weather = @world.weather.rewound(@earlier, share, F32(seen.time % weather.cycle_seconds))
   for edit body in seen.bodies { body.rewind(share, step_seconds) }

@@ -94,12 +94,12 @@ test "world 7's graphs are the same at any pace, and its control's whatever the 
   expect Place.all.all(place => meddled.history.readings(place) != slow.history.readings(place))
 }
 
-test "a balloon is drawn at once, but only felt when time passes while it has some charge" {
+test "a balloon moves at once, but only felt when time passes while it has some charge" {
   var terrarium = Terrarium()
   hand = shading.vec2(50, 42)
   terrarium.move_balloon(hand, :carrying, 0.1)
   terrarium.advance(2s)
-  expect terrarium.seen().balloon.at == hand
+  expect terrarium.balloon.at == hand
 
   terrarium.move_balloon(hand, :pressing, 0.0001)
   terrarium.advance(0s)
@@ -107,13 +107,13 @@ test "a balloon is drawn at once, but only felt when time passes while it has so
 
   for _ in 0..2 {
     terrarium.advance(1s)
-    expect terrarium.first_felt == 16s and terrarium.world.weather.balloon_charge > 0
+    expect terrarium.first_felt == 16s and terrarium.world.weather.balloon.charge > 0
   }
 
   terrarium.move_balloon(none, :carrying, 0.1)
   terrarium.move_balloon(none, :carrying, 0.1)
   terrarium.advance(1s)
-  expect terrarium.first_felt == 16s and terrarium.world.weather.balloon_charge == 0
+  expect terrarium.first_felt == 16s and terrarium.world.weather.balloon.charge == 0
 }
 
 test "a reading is the census's average at each five seconds, from the founders on" {

@@ -13,17 +13,21 @@ const balloon_reach = 30.0
 // The time starts over after this long, before an F32 gets too coarse to hold it.
 pub const cycle_seconds = 100.0 * day_seconds
 
+// All that the air can feel of the balloon: where it is, and its charge, from 0 to 1.
+pub data PointCharge { at: Vec2 = Vec2.zero(), charge: F32 = 0 }
+
+pub const no_balloon = PointCharge {}
+
 // `sun` is where the sun is on its round, with a y of 0 at the horizon and 1 at noon. `wind` is the
-// prevailing one, which is positive toward the east. The balloon's charge runs from 0 to 1.
-// `wind_strength` and `seasons` are both 1 under ordinary conditions, and 0 when there's none.
+// prevailing one, which is positive toward the east. `wind_strength` and `seasons` are both 1 under
+// ordinary conditions, and 0 when there's none.
 pub data Weather {
   time: F32,
   sun: Vec2,
   wind: F32,
   gust_drift: F32,
   cloud_x: F32,
-  balloon_at: Vec2,
-  balloon_charge: F32,
+  balloon: PointCharge,
   wind_strength: F32,
   seasons: F32,
 }
@@ -32,8 +36,7 @@ pub data Weather {
 // and a thundercloud crosses the sky now and then.
 pub fn Weather.new(
   time: F32,
-  balloon_at: Vec2 = Vec2.zero(),
-  balloon_charge: F32 = 0,
+  balloon: PointCharge = no_balloon,
   wind_strength: F32 = 1,
   seasons: F32 = 1,
 ) -> Weather {
@@ -46,8 +49,7 @@ pub fn Weather.new(
     wind: (veer.y * 2.5).tanh() * (0.85 + 0.25 * sun.y) * wind_strength,
     gust_drift: veer.x * 230,
     cloud_x: fract(time / cloud_seconds + 0.1) * land.width * 2 - land.width / 2,
-    balloon_at,
-    balloon_charge,
+    balloon,
     wind_strength,
     seasons,
   }
@@ -57,8 +59,10 @@ pub fn Weather.new(
 pub fn Weather.rewound(self, earlier: Weather, share: F32, time: F32) -> Weather {
   Weather(
     time,
-    @balloon_at.mix(earlier.balloon_at, share),
-    mix(@balloon_charge, earlier.balloon_charge, share),
+    PointCharge {
+      at: @balloon.at.mix(earlier.balloon.at, share),
+      charge: mix(@balloon.charge, earlier.balloon.charge, share),
+    },
     mix(@wind_strength, earlier.wind_strength, share),
     mix(@seasons, earlier.seasons, share),
   )
@@ -86,8 +90,8 @@ pub fn Weather.wind_at(self, x: F32) -> F32 {
 
 // How much of the air's charge here comes from the balloon.
 pub fn Weather.balloon_field(self, at: Vec2) -> F32 {
-  spread = (at - @balloon_at).length_squared() / (balloon_reach * balloon_reach)
-  @balloon_charge * 1.3 / (1 + spread * spread)
+  spread = (at - @balloon.at).length_squared() / (balloon_reach * balloon_reach)
+  @balloon.charge * 1.3 / (1 + spread * spread)
 }
 
 // A charge of 1 is as much as a spider can feel.
@@ -106,6 +110,6 @@ pub fn Weather.air_at(self, at: Vec2) -> Air {
 
 // How the balloon tugs at something light, such as a thread or a blade of grass.
 pub fn Weather.pull_at(self, at: Vec2) -> Vec2 {
-  toward = @balloon_at - at
+  toward = @balloon.at - at
   toward / (toward.length() + 3) * @balloon_field(at)
 }

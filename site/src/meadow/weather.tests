@@ -1,6 +1,6 @@
 test "a rubbed balloon charges a hillside, and not the far shore" {
   plain = Weather(0)
-  rubbed = Weather(0, balloon_at: vec2(50, 40), balloon_charge: 1)
+  rubbed = Weather(0, balloon: PointCharge { at: vec2(50, 40), charge: 1 })
   expect plain.air_at(vec2(50, 25)).charge < 15
   expect rubbed.air_at(vec2(50, 25)).charge == 100
   expect rubbed.air_at(vec2(220, 25)).charge < 15
@@ -21,13 +21,14 @@ test "the wind blows both ways in a day" {
 // The launch rule's proof takes `air_at` on trust, so these are worked out by hand. With no drift,
 // the gust at x = 0 is one half, and the wind there is 3.25 times the prevailing one.
 test "the air that a spider feels is the wind and the charge where it is" {
-  calm = Weather { ..Weather(0), wind: 0, gust_drift: 0, cloud_x: 120, balloon_at: vec2(0, 90) }
+  calm = Weather { ..Weather(0), wind: 0, gust_drift: 0, cloud_x: 120 }
   expect calm.air_at(vec2(0, 15)) == Air { breeze: 0, charge: 8 }
   expect calm.air_at(vec2(0, 45)) == Air { breeze: 0, charge: 12 }
   expect calm.air_at(vec2(120, 45)) == Air { breeze: 0, charge: 54 }
   expect calm.air_at(vec2(141, 45)) == Air { breeze: 0, charge: 33 }
-  expect Weather { ..calm, balloon_charge: 0.5 }.air_at(vec2(0, 60))
-    == Air { breeze: 0, charge: 45 }
+  expect Weather { ..calm, balloon: PointCharge { at: vec2(0, 90), charge: 0.5 } }.air_at(
+    vec2(0, 60)
+  ) == Air { breeze: 0, charge: 45 }
 
   windy = Weather { ..calm, wind: each(-1, 1) }
   expect windy.air_at(vec2(0, 15)) == Air { breeze: 22, charge: 8 }

@@ -3,7 +3,6 @@
 import shading { Vec2, mix }
 import ../rules/colony { Colony, adds_fallen, loses_one }
 import ../rules/flights { keeps_outcomes }
-import ./balloon { Balloon }
 import ./body { Body }
 import ./climate { Climate, Conditions }
 import ./dice { Dice }
@@ -11,7 +10,7 @@ import ./land
 import ./leap { Leap }
 import ./life
 import ./pasture { Pasture }
-import ./weather { Weather }
+import ./weather { PointCharge, Weather, no_balloon }
 
 // Chances are worked out once a step, so a step has to be short.
 pub const step_time = 100ms
@@ -35,7 +34,6 @@ pub data World {
   pasture: Pasture = Pasture(),
   climate: Climate = Climate(climate.ordinary),
   weather: Weather = Weather(0),
-  balloon: Balloon = Balloon {},
   leaps: List<Leap> = [],
   drownings: List<Drowning> = [],
   time: F64 = 0.0,
@@ -53,7 +51,7 @@ pub fn World.new(seed: u32, conditions: Conditions = climate.ordinary) -> World 
   claim result.is_in_step() and result.climate.conditions == conditions
 
   var world = World { dice: Dice(seed), climate: Climate(conditions) }
-  world.weather = world.weather_now()
+  world.weather = world.weather_now(no_balloon)
   for patch in land.dry_patches {
     for _ in 0..founders_per_patch {
       index = world.bodies.size
@@ -72,16 +70,18 @@ pub fn World.new(seed: u32, conditions: Conditions = climate.ordinary) -> World 
   world
 }
 
-pub fn World.advance(edit self, seconds: F32) {
+// The world keeps no balloon. It feels the one that it's given, for just this long.
+pub fn World.advance(edit self, seconds: F32, balloon: PointCharge = no_balloon) {
   claim if old @is_in_step() { @is_in_step() }
   claim keeps_outcomes(old @colony.flights, @colony.flights)
   claim identical(@climate, old @climate)
+  claim before World.step(_, _, felt) { identical(felt, balloon) }
 
   steps = (seconds / step_seconds).ceil().to_int_clamped()
-  for _ in 0..steps { @step(seconds / F32(steps)) }
+  for _ in 0..steps { @step(seconds / F32(steps), balloon) }
 }
 
-fn World.step(edit self, seconds: F32) {
+fn World.step(edit self, seconds: F32, balloon: PointCharge) {
   claim if old @is_in_step() { @is_in_step() }
   claim keeps_outcomes(old @colony.flights, @colony.flights)
   claim identical(@climate, old @climate)
@@ -94,8 +94,7 @@ fn World.step(edit self, seconds: F32) {
       now.weather,
       Weather(
         F32(moment % weather.cycle_seconds),
-        old @balloon.at,
-        old @balloon.charge,
+        balloon,
         old @climate.wind_strength_at(moment),
         old @climate.seasons_at(moment),
       ),
@@ -103,7 +102,7 @@ fn World.step(edit self, seconds: F32) {
   }
 
   @time += seconds
-  @weather = @weather_now()
+  @weather = @weather_now(balloon)
   @pasture.step(@weather, seconds, edit @dice)
 
   for edit fish in @leaps { fish.age += seconds }
@@ -120,11 +119,10 @@ fn World.step(edit self, seconds: F32) {
   }
 }
 
-fn World.weather_now(self) -> Weather {
+fn World.weather_now(self, balloon: PointCharge) -> Weather {
   Weather(
     F32(@time % weather.cycle_seconds),
-    @balloon.at,
-    @balloon.charge,
+    balloon,
     @climate.wind_strength_at(@time),
     @climate.seasons_at(@time),
   )

@@ -1,5 +1,6 @@
 import ../rules/flights { Flights }
 import ../rules/place { Place, place_of }
+import ./balloon { Balloon }
 import ./climate { Wind }
 import ./stems
 import ./terrarium { Terrarium }
@@ -79,25 +80,28 @@ fn fliers_near(world: World, at: Vec2) -> Int {
 test "a rubbed balloon coaxes a hillside into the air, and tows it over the lake" {
   var plain = World.new(1)
   plain.advance(55)
-  var coaxed = copy plain
-  coaxed.balloon = Balloon { at: shading.vec2(50, 42), charge: 1 }
+  var coaxed = copy plain, balloon = PointCharge { at: shading.vec2(50, 42), charge: 1 }
   plain.advance(6)
-  coaxed.advance(6)
-  expect fliers_near(coaxed, coaxed.balloon.at) > fliers_near(plain, coaxed.balloon.at) + 40
+  coaxed.advance(6, balloon)
+  expect fliers_near(coaxed, balloon.at) > fliers_near(plain, balloon.at) + 40
 
   for _ in 0..100 {
-    coaxed.balloon.at.x += 1
-    coaxed.advance(0.1)
+    balloon.at.x += 1
+    coaxed.advance(0.1, balloon)
   }
 
-  expect fliers_near(coaxed, coaxed.balloon.at) > 40
+  expect fliers_near(coaxed, balloon.at) > 40
+}
+
+// It goes from the west edge out over the lake, again and again.
+fn sweeping_balloon(second: Int) -> PointCharge {
+  PointCharge { at: shading.vec2(F32(second % 25) * 6, 40), charge: 1 }
 }
 
 test "a viewer who keeps dropping spiders in the lake can't empty the meadow" {
   var world = World.new(1)
   for second in 0..300 {
-    world.balloon = Balloon { at: shading.vec2(F32(second % 25) * 6, 40), charge: 1 }
-    world.advance(1)
+    world.advance(1, balloon: sweeping_balloon(second))
     expect_bodies_to_match(world)
     expect world.bodies.size > 50
   }
@@ -105,9 +109,8 @@ test "a viewer who keeps dropping spiders in the lake can't empty the meadow" {
 
 test "every flight ends, even under a balloon that's never let go" {
   var world = World.new(1)
-  world.balloon = Balloon { at: shading.vec2(5, 70), charge: 1 }
   for _ in 0..150 {
-    world.advance(1)
+    world.advance(1, balloon: PointCharge { at: shading.vec2(5, 70), charge: 1 })
     expect_bodies_to_match(world)
     expect world.bodies.all(one => one.elapsed < 75)
   }
@@ -134,15 +137,16 @@ test "no spider jumps, even as it crosses from the low east edge to the high wes
 // A balloon tows fliers and whips stems about, so each spider is held to what's carrying it.
 test "no spider jumps under a balloon that's swung all over the world, and off it" {
   set_time_limit(5m)
-  var world = Terrarium().world, dice = Dice(5), hand = Vec2.zero(), fastest: F32 = 0
+  var world = Terrarium().world, dice = Dice(5), fastest: F32 = 0
+  var balloon = Balloon {}, hand = Vec2.zero()
   for step in 0..1500 {
     if step % 25 == 0 {
       hand = shading.vec2(dice.between(-20, 260), dice.between(-30, 90))
     }
 
-    world.balloon.follow(hand, :pressing, 0.1)
+    balloon.follow(hand, :pressing, 0.1)
     (before, earlier) = (Map.of(world.bodies, one => (one.id, one)), world.weather)
-    world.advance(0.1)
+    world.advance(0.1, balloon: balloon.point_charge())
     expect_bodies_to_match(world)
     for one in world.bodies {
       was = before.get(one.id) else continue
@@ -216,8 +220,7 @@ test "under any conditions and a balloon, bodies stay in place and flights end" 
   })
 
   for second in 0..110 {
-    world.balloon = Balloon { at: shading.vec2(F32(second % 25) * 6, 40), charge: 1 }
-    world.advance(1)
+    world.advance(1, balloon: sweeping_balloon(second))
     expect_bodies_to_match(world)
     expect world.bodies.size > 50 and world.bodies.all(one => one.elapsed < 75)
   }
