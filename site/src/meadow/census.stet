@@ -7,18 +7,26 @@ import ../rules/spider { Spider }
 
 pub const band_count = 10
 
-// The averages are none for a place that has no spiders.
-pub data Population { place: Place, spiders: Int, boldness: Int?, generation: Int? }
-pub Population is fields.Fields
-
 // The viewer began to count flights afresh at this time since the founders, when the colony had
 // counted these for each place.
 pub data Recount { time: Duration, flights: List<Flights> } where flights.size == Place.all.size
 
-// A closer look at one place. `bands` counts its spiders by boldness, from 0–9 up to 90–100, and
-// `adrift` counts those that have launched from it and are still in the air or on the lake.
-// `flights` leaves out those that ended before a recount.
-pub data Survey { bands: List<Int>, born_elsewhere: Int, flights: Flights, adrift: Int }
+// One place's figures. `boldness` and `generation` are averages, which are none if it has no
+// spiders. `bands` counts its spiders by boldness, from 0–9 up to 90–100, and `adrift` counts those
+// that have launched from it and are still in the air or on the lake. `flights` leaves out those
+// that ended before a recount.
+pub data Survey {
+  place: Place,
+  spiders: Int,
+  boldness: Int?,
+  generation: Int?,
+  bands: List<Int>,
+  born_elsewhere: Int,
+  flights: Flights,
+  adrift: Int,
+}
+
+pub Survey is fields.Fields
 
 spec fn stands_on(place: Place, one: Spider) -> Bool {
   one.patch is some(patch) and place_of(patch) == place
@@ -28,7 +36,8 @@ pub spec fn Survey.is_true_of(self, place: Place, colony: Colony, recount: Recou
   total = colony.flights[Int(place)]
   before = if recount is some(start) { start.flights[Int(place)] } else { Flights {} }
 
-  @bands.size == 10
+  @place == place
+    and @bands.size == 10
     and every band, count in @bands {
       highest = if band == 9 { 100 } else { band * 10 + 9 }
       count == colony.spiders.count(
@@ -45,9 +54,8 @@ pub spec fn Survey.is_true_of(self, place: Place, colony: Colony, recount: Recou
     and @flights.launched == @flights.same_place + @flights.elsewhere + @flights.lost + @adrift
 }
 
-// The lists have an item for each place.
+// There's a survey for each place, in order.
 pub data Census {
-  populations: List<Population>,
   surveys: List<Survey>,
   aloft: Int,
   silk_in_bodies: Int,
@@ -73,7 +81,6 @@ pub fn Census.new(colony: Colony, recount: Recount? = none) -> Census {
   claim result.surveys.sum(one => one.adrift) == result.aloft
 
   Census {
-    populations: Place.all.map(place => population_of(place, colony)),
     surveys: Place.all.map(place => survey_of(place, colony, recount)),
     aloft: colony.aloft(),
     silk_in_bodies: colony.spiders.sum(one => one.silk),
@@ -82,21 +89,16 @@ pub fn Census.new(colony: Colony, recount: Recount? = none) -> Census {
   }
 }
 
-pub fn population_of(place: Place, colony: Colony) -> Population {
-  residents = colony.spiders.filter(one => one.lives_on(place))
-  Population {
-    place,
-    spiders: residents.size,
-    boldness: average(residents.sum(one => one.boldness), residents.size),
-    generation: average(residents.sum(one => one.generation), residents.size),
-  }
-}
-
 fn survey_of(place: Place, colony: Colony, recount: Recount? = none) -> Survey {
   claim result.is_true_of(place, colony, recount)
 
+  residents = colony.spiders.filter(one => one.lives_on(place))
   total = colony.flights[Int(place)]
   Survey {
+    place,
+    spiders: residents.size,
+    boldness: average(residents, one => one.boldness),
+    generation: average(residents, one => one.generation),
     bands: List.filled_by(band_count, band => {
       colony.spiders.count(
         one => one.lives_on(place) and min(one.boldness / 10, band_count - 1) == band
@@ -108,6 +110,10 @@ fn survey_of(place: Place, colony: Colony, recount: Recount? = none) -> Survey {
   }
 }
 
-fn average(total: Int, count: Size) -> Int? {
-  if count == 0 { none } else { (total + count / 2) / count }
+pub fn average_boldness(place: Place, colony: Colony) -> Int? {
+  average(colony.spiders.filter(one => one.lives_on(place)), one => one.boldness)
+}
+
+fn average(spiders: [Spider], measure: fn(Spider) -> Int) -> Int? {
+  if spiders.is_empty() { none } else { (spiders.sum(measure) + spiders.size / 2) / spiders.size }
 }

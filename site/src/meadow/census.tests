@@ -13,8 +13,8 @@ test "a census counts each spider where it stands, and a flier nowhere" {
   expect colony.launch(0, Air { breeze: 30, charge: 50 })
 
   census = Census(colony)
-  expect census.populations.map(one => one.spiders) == [2, 0, 0, 1]
-  expect census.populations.map(one => one.boldness) == [some(66), none, none, some(20)]
+  expect census.surveys.map(one => one.spiders) == [2, 0, 0, 1]
+  expect census.surveys.map(one => one.boldness) == [some(66), none, none, some(20)]
   expect (census.aloft, census.silk_in_bodies, census.silk_in_air, census.silk_fallen)
     == (1, 2, 3, 0)
 }
@@ -25,7 +25,7 @@ test "a place's generation is the average of those who live there, to the neares
   colony.add_founder(50, 30)
   for _ in 0..4 { colony.feed(0) }
   expect colony.hatch(0, 0) and colony.hatch(0, 0)
-  expect Census(colony).populations.map(one => one.generation) == [none, some(2), some(1), none]
+  expect Census(colony).surveys.map(one => one.generation) == [none, some(2), some(1), none]
 }
 
 // The meadow's average swings with each thundercloud, so this looks over two whole minutes.
@@ -35,8 +35,7 @@ test "within ten minutes, the islands' spiders have grown more timid than the me
   world.advance(480)
   for _ in 0..12 {
     world.advance(10)
-    boldness =
-      Census(world.colony).populations.map(one => one.boldness else panic("a place is empty"))
+    boldness = Census(world.colony).surveys.map(one => one.boldness else panic("a place is empty"))
     meadow += boldness[0]
     islands += boldness[1..].sum() / 3
   }
@@ -52,7 +51,7 @@ test "boldness falls in ten bands, of which the last takes 100, and a flier is i
   send_up(edit colony, 5)
   expect survey_of(:pebble, colony).bands == [2, 1, 0, 0, 0, 0, 0, 0, 1, 1]
   expect survey_of(:tussock, colony).bands == List.filled(10, 0)
-  expect population_of(:tussock, colony).boldness is none
+  expect survey_of(:tussock, colony).boldness is none
 }
 
 test "a spider that lands on another place was born elsewhere, but not her young, nor once she's home" {

@@ -24,7 +24,7 @@ pub fn History.note_step(edit self, colony: Colony) {
 
 fn History.take_reading(edit self, colony: Colony) {
   for place in Place.all {
-    @boldness[Int(place)].push(census.population_of(place, colony).boldness)
+    @boldness[Int(place)].push(census.average_boldness(place, colony))
   }
 }
 

@@ -121,7 +121,7 @@ test "a reading is the census's average at each five seconds, from the founders 
   var grown = World.new(7)
   for k in 0..3 {
     expect Place.all.map(place => terrarium.history.readings(place)[k])
-      == census.Census(grown.colony).populations.map(one => one.boldness)
+      == census.Census(grown.colony).surveys.map(one => one.boldness)
     for _ in 0..50 { grown.advance(0.1) }
   }
 }
@@ -138,7 +138,7 @@ test "conditions that a world starts with apply from the founders on, and leave 
 }
 
 fn meadow_boldness(world: World) -> Int {
-  census.population_of(:meadow, world.colony).boldness else panic("the meadow is empty")
+  census.average_boldness(:meadow, world.colony) else panic("the meadow is empty")
 }
 
 test "with no seasons, in fifteen minutes the meadow grows more timid than its control" {

@@ -11,14 +11,13 @@ const width = 280.0
 // A long run has more readings than the plot has room for.
 const most_points = 280
 
-pub view Graph(place: Place) {
+pub view Graph(place: Place, boldness: Int?) {
   live span = span_of(study.latest.history.elapsed())
-  live boldness = study.latest.census.populations[Int(place)].boldness
-  live control = study.latest.control_census.populations[Int(place)].boldness
+  live control = study.latest.control_average(place)
 
   <p class="averages">
-    <span class={if @boldness is some(average) { temper(average) } else { "muted" }}>
-      "Average {figure(@boldness)}"
+    <span class={if boldness is some(average) { temper(average) } else { "muted" }}>
+      "Average {figure(boldness)}"
     </span>
     <span class="control">"Control {figure(@control)}"</span>
   </p>
@@ -43,7 +42,7 @@ pub view Graph(place: Place) {
     if study.latest.first_felt is some(time) { <BalloonMark x={x_of(time, @span)}/> }
     <path class="control" d={outline(study.latest.control_history.readings(place), @span)}/>
     <path
-      class="world {temper(@boldness else 50)}"
+      class="world {temper(boldness else 50)}"
       d={outline(study.latest.history.readings(place), @span)}
     />
   </svg>

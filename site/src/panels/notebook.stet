@@ -1,7 +1,6 @@
 // The notebook, which has a page for each place. The world goes on behind it, and can be reached.
 import icons { Icon }
-import ../meadow/census { band_count }
-import ../rules/place { Place }
+import ../meadow/census { Survey, band_count }
 import ../session/hand
 import ../session/study
 import ./controls { IconButton }
@@ -35,7 +34,9 @@ pub view Notebook() {
       "marks a change of conditions."
     </p>
     <div class="pages">
-      for place in Place.all { <PlacePage place={place}/> }
+      for survey in study.latest.census.surveys key survey.place.name {
+        <PlacePage survey={survey}/>
+      }
     </div>
   </section>
 }
@@ -49,24 +50,21 @@ fn press_key(event: KeyEvent) {
   }
 }
 
-view PlacePage(place: Place) {
-  live survey = study.latest.census.surveys[Int(place)]
-  live spiders = study.latest.census.populations[Int(place)].spiders
-
-  <article class={place.name} aria-label={place.title}>
-    <h3>{place.title}</h3>
-    <Graph place={place}/>
+view PlacePage(survey: Survey) {
+  <article class={survey.place.name} aria-label={survey.place.title}>
+    <h3>{survey.place.title}</h3>
+    <Graph place={survey.place} boldness={survey.boldness}/>
     <h4>
-      "{@spiders.with_noun("spider", "spiders")} by boldness, {@survey.born_elsewhere} born elsewhere"
+      "{survey.spiders.with_noun("spider", "spiders")} by boldness, {survey.born_elsewhere} born elsewhere"
     </h4>
-    <Bands counts={@survey.bands}/>
+    <Bands counts={survey.bands}/>
     <h4>{flights_heading(study.latest.counted_since)}</h4>
     <dl>
-      <Tally label="Launched" count={@survey.flights.launched}/>
-      <Tally label="Landed here" count={@survey.flights.same_place}/>
-      <Tally label="Landed elsewhere" count={@survey.flights.elsewhere}/>
-      <Tally label="Lost on the lake" count={@survey.flights.lost}/>
-      <Tally label="Still adrift" count={@survey.adrift}/>
+      <Tally label="Launched" count={survey.flights.launched}/>
+      <Tally label="Landed here" count={survey.flights.same_place}/>
+      <Tally label="Landed elsewhere" count={survey.flights.elsewhere}/>
+      <Tally label="Lost on the lake" count={survey.flights.lost}/>
+      <Tally label="Still adrift" count={survey.adrift}/>
     </dl>
   </article>
 }

@@ -2,6 +2,7 @@ import test_tabs { BrowserTab, css, open_tab, role, wait }
 import ../helpers { hurry, open_meadow, open_window, wave }
 import ../meadow/census { Census }
 import ../meadow/terrarium { Terrarium }
+import ../rules/place { Place }
 
 with test_tabs
 
@@ -120,7 +121,7 @@ test "a graph has labeled axes, and lies on its control's until the balloon part
     expect line_of(tab, ".{place.name} .graph .control")
       == "M{points[0]}h0 L{points[1..].join(" L")}"
     in_census = tab.texts(css(".census tbody td:last-child"))[Int(place)].cut(' ').0
-    control = Census(untouched.world.colony).populations[Int(place)].boldness else 0
+    control = Census(untouched.world.colony).surveys[Int(place)].boldness else 0
     expect tab.texts(css(".{place.name} .averages span"))
       == ["Average {in_census}", "Control {control}"]
   }

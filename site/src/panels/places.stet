@@ -1,7 +1,7 @@
 // The table of who lives where, and the names under the islands.
 import shading { vec2 }
 import extra/data_table { column }
-import ../meadow/census { Population }
+import ../meadow/census { Survey }
 import ../meadow/history { reading_time }
 import ../meadow/land
 import ../rules/place { Place }
@@ -16,16 +16,16 @@ const columns = [
 ]
 
 pub view CensusPanel() {
-  live rows = data_table.table(study.latest.census.populations, one => one.place.name, columns)
+  live rows = data_table.table(study.latest.census.surveys, one => one.place.name, columns)
 
   <section class="panel census">
     <data_table.Table table={@rows} label="Spiders by place" cards={false}>
-      view cell(population, field) {
+      view cell(survey, field) {
         match field {
-          "place" => "{population.place.title}"
-          "spiders" => "{population.spiders}"
-          "generation" => if population.generation is some(number) { "{number}" } else { "–" }
-          else => <Boldness population={population}/>
+          "place" => "{survey.place.title}"
+          "spiders" => "{survey.spiders}"
+          "generation" => if survey.generation is some(number) { "{number}" } else { "–" }
+          else => <Boldness survey={survey}/>
         }
       }
     </data_table.Table>
@@ -49,10 +49,10 @@ pub table temper(boldness: Int) -> Literal {
   else    => "bold"
 }
 
-view Boldness(population: Population) {
-  if population.boldness is some(boldness) {
+view Boldness(survey: Survey) {
+  if survey.boldness is some(boldness) {
     <span class={temper(boldness)}>
-      <Trend place={population.place}/>"{boldness} {temper(boldness)}"
+      <Trend place={survey.place}/>"{boldness} {temper(boldness)}"
     </span>
   } else {
     "–"

@@ -20,7 +20,7 @@ test "the census keeps up with a hurried world" {
   expect tab.texts(css(".census dt"))
     == ["Spiders adrift", "Silk in bodies", "Silk in the air", "Silk fallen"]
   expect tab.texts(css(".census dd")) == tallies.map(count => count.with_commas())
-  expect tab.texts(css(".census tbody :is(td, th)")) == counted.populations.flat_map(one => {
+  expect tab.texts(css(".census tbody :is(td, th)")) == counted.surveys.flat_map(one => {
     boldness = one.boldness else panic("a place is empty")
     temper = if boldness > 52 { "bold" } else if boldness > 43 { "wary" } else { "timid" }
     ["{one.place.title}", "{one.spiders}", "{one.generation else 0}", "{boldness} {temper}"]

@@ -2,6 +2,7 @@
 import ../meadow/census { Census }
 import ../meadow/history { History }
 import ../meadow/terrarium { Mark, Terrarium }
+import ../rules/place { Place }
 
 pub data Records {
   census: Census,
@@ -9,7 +10,7 @@ pub data Records {
   history: History,
   marks: List<Mark>,
   first_felt: Duration?,
-  control_census: Census,
+  control_averages: List<Int?>,
   control_history: History,
 }
 
@@ -20,7 +21,11 @@ pub fn Records.new(of: Terrarium) -> Records {
     history: of.history,
     marks: of.marks,
     first_felt: of.first_felt,
-    control_census: Census(of.control.world.colony),
+    control_averages: Place.all.map(
+      place => census.average_boldness(place, of.control.world.colony)
+    ),
     control_history: of.control.history,
   }
 }
+
+pub fn Records.control_average(self, place: Place) -> Int? { @control_averages[Int(place)] }
