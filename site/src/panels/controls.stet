@@ -10,6 +10,7 @@ import ../session/pace
 import ../session/study
 import ../session/viewpoint
 import ./guide { Guide }
+import ./parts { IconButton }
 
 const speeds = [1, 3, 10]
 
@@ -125,8 +126,4 @@ pub view Controls() {
       <button on.click={@shows_guide = false}>"Back to the meadow"</button>
     </dialog.Dialog>
   }
-}
-
-pub view IconButton(label: Str, children: view(), ...button) {
-  <button class="ghost icon small" aria-label={label} data-tip={label} ...>children()</button>
 }

@@ -2,8 +2,7 @@
 import icons { Icon }
 import ../meadow/portrait { Portrait }
 import ../session/viewpoint
-import ./controls { IconButton }
-import ./places { temper }
+import ./parts { IconButton, temper }
 
 pub view Marker(subject: Portrait) {
   point = viewpoint.camera.to_window(subject.body.at).to_f64() * 100.0

@@ -3,7 +3,7 @@ import ../meadow/climate { Conditions }
 import ../meadow/history { reading_time }
 import ../rules/place { Place }
 import ../session/study
-import ./places { temper }
+import ./parts { temper }
 
 // The plot is this wide, and as high as boldness goes.
 const width = 280.0

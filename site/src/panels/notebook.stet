@@ -3,10 +3,10 @@ import icons { Icon }
 import ../meadow/census { Survey, band_count }
 import ../session/hand
 import ../session/study
-import ./controls { IconButton }
+import ./controls
 import ./experiment { ConditionControls, CountAfresh, StartAgain }
 import ./graph { Graph }
-import ./places { Tally, temper }
+import ./parts { IconButton, Tally, temper }
 
 pub view Notebook() {
   <section

@@ -7,6 +7,7 @@ import ../meadow/land
 import ../rules/place { Place }
 import ../session/study
 import ../session/viewpoint
+import ./parts { Tally, temper }
 
 const columns = [
   column("place", "Place", sortable: false),
@@ -36,17 +37,6 @@ pub view CensusPanel() {
       <Tally label="Silk fallen" count={study.latest.census.silk_fallen}/>
     </dl>
   </section>
-}
-
-pub view Tally(label: Str, count: Int) {
-  <div><dt>{label}</dt><dd>{count.with_commas()}</dd></div>
-}
-
-// These bands match the spiders' colors.
-pub table temper(boldness: Int) -> Literal {
-  0..=43  => "timid"
-  44..=52 => "wary"
-  else    => "bold"
 }
 
 view Boldness(survey: Survey) {
