@@ -1,30 +1,13 @@
 import ../rules/flights { Flights }
 import ./climate { Climate, Conditions }
-import ./dice { Dice }
+import ./helpers { lone_spider, set_adrift }
 import ./life
 import ./portrait { Portrait }
 import ./weather { PointCharge }
 
-// A world with one hungry spider in it, which has all the silk that it can hold.
-fn lone_spider(boldness: Int, x: F32) -> World {
-  var world = World { dice: Dice(1) }
-  world.colony.add_founder(boldness, land.patch_at(x))
-  world.add_body(land.slope_at(x, 0.9))
-  for _ in 0..6 { world.colony.feed(0) }
-  world
-}
-
 fn stand_on_tiptoe(edit world: World) {
   stem = stems.nearest(world.bodies[0].at) else panic("it's on dry land")
   world.bodies[0].begin(:tiptoeing(stem))
-}
-
-// Puts the lone spider in the air on three threads.
-fn set_adrift(edit world: World, at: Vec2, activity: body.Activity) {
-  for _ in 0..3 { world.colony.pay_out(0) }
-  expect world.colony.launch(0, takeoff.Air { breeze: 50, charge: 50 })
-  world.bodies[0].at = at
-  world.bodies[0].begin(activity)
 }
 
 test "a bold spider climbs a stem, flies downwind, and leaves its threads where it lands" {
@@ -132,10 +115,7 @@ test "a spider whose breeze dies gives up, and the threads that it had out fall 
 
 test "a spider only sets out for a stem if it wants to leave and has two lengths to spend" {
   (boldness, lengths, sets_out) = each((100, 2, true), (100, 1, false), (5, 6, false))
-  var world = World { dice: Dice(1) }
-  world.colony.add_founder(boldness, 4)
-  world.add_body(land.slope_at(22, 0.9))
-  for _ in 0..lengths { world.colony.feed(0) }
+  var world = lone_spider(boldness, 22, meals: lengths)
   for _ in 0..1000 { consider(edit world, 0, 0.1) }
   expect (world.bodies[0].activity is :approaching(_)) == sets_out
 }

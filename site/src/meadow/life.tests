@@ -1,10 +1,9 @@
+import ./helpers { lone_spider }
+
 // A world with one grown spider in it, which has had this many meals.
 fn lone_mother(seed: u32, boldness: Int, meals: Int) -> World {
-  var world = World { dice: Dice(seed) }
-  world.colony.add_founder(boldness, land.patch_at(22))
-  world.add_body(land.slope_at(22, 0.5))
+  var world = lone_spider(boldness, 22, depth: 0.5, meals: meals, seed: seed)
   world.bodies[0].age = adult_age
-  for _ in 0..meals { world.colony.feed(0) }
   world
 }
 
@@ -56,9 +55,7 @@ test "a spider that starves or grows old leaves its silk on the grass where it w
 
 // How high a spider that has just come down here on the water's edge gets in five minutes.
 fn height_reached(x: F32) -> F32 {
-  var world = World { dice: Dice(1) }, highest: F32 = 0
-  world.colony.add_founder(50, land.patch_at(x))
-  world.add_body(vec2(x, 0))
+  var world = lone_spider(50, x, depth: 0, meals: 0), highest: F32 = 0
   for _ in 0..3000 {
     wander(edit world, 0, 0.1)
     expect land.is_dry(world.bodies[0].at.x)

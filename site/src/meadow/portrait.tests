@@ -1,5 +1,5 @@
 import shading { vec2 }
-import ./dice { Dice }
+import ./helpers { lone_spider, set_adrift }
 import ./terrarium { Terrarium }
 
 test "a portrait stays with one spider while others are born and die, and then outlives it" {
@@ -27,16 +27,8 @@ test "a tap picks the nearest spider, but none that's out of reach" {
 }
 
 test "an old spider that sails ashore and dies there, between two frames, wasn't taken by a fish" {
-  var world = World { dice: Dice(1) }
-  world.colony.add_founder(100, 4)
-  world.add_body(vec2(109.9, 0))
-  for _ in 0..3 {
-    world.colony.feed(0)
-    world.colony.pay_out(0)
-  }
-
-  expect world.colony.launch(0, takeoff.Air { breeze: 50, charge: 50 })
-  world.bodies[0].begin(:sailing)
+  var world = lone_spider(100, 22, meals: 3)
+  set_adrift(edit world, vec2(109.9, 0), :sailing)
   world.bodies[0].age = 60
   sailor = Portrait.of(world, world.bodies[0].id) else panic("it's in the world")
 

@@ -1,3 +1,4 @@
+import ./helpers { gap_between }
 import ./land
 import ./stems
 
@@ -33,9 +34,8 @@ test "spiders, fish and weather move a little at every frame, and not a lot at e
     bodies = Map.of(before.bodies, one => (one.id, one))
     for one in after.bodies {
       was = bodies.get(one.id) else continue
-      across = (one.at.x - was.at.x).abs()
-      if across > land.width / 2 { crossings += 1 }
-      moved = shading.vec2(min(across, land.width - across), one.at.y - was.at.y).length()
+      if (one.at.x - was.at.x).abs() > land.width / 2 { crossings += 1 }
+      moved = gap_between(was.at, one.at).length()
       expect moved < 0.4 and (one.heading - was.heading).length() < 0.2
       if was.activity is :flying(_) and one.activity is :flying(_) { expect moved > 0 }
     }

@@ -2,6 +2,7 @@ import ../rules/flights { Flights }
 import ../rules/place { Place, place_of }
 import ./balloon { Balloon }
 import ./climate { Wind }
+import ./helpers { gap_between }
 import ./stems
 import ./terrarium { Terrarium }
 
@@ -124,10 +125,10 @@ test "no spider jumps, even as it crosses from the low east edge to the high wes
     places = Map.of(world.bodies, one => (one.id, one.at))
     world.advance(0.1)
     for one in world.bodies {
-      moved = one.at - (places.get(one.id) else continue)
-      if moved.x < -land.width / 2 { crossings += 1 }
-      expect moved.y.abs() < 1.7
-      expect min(moved.x.abs(), land.width - moved.x.abs()) < 1.7
+      was_at = places.get(one.id) else continue
+      if one.at.x - was_at.x < -land.width / 2 { crossings += 1 }
+      moved = gap_between(was_at, one.at)
+      expect moved.x < 1.7 and moved.y < 1.7
     }
   }
 
@@ -150,8 +151,7 @@ test "no spider jumps under a balloon that's swung all over the world, and off i
     expect_bodies_to_match(world)
     for one in world.bodies {
       was = before.get(one.id) else continue
-      across = (one.at.x - was.at.x).abs()
-      moved = shading.vec2(min(across, land.width - across), one.at.y - was.at.y).length()
+      moved = gap_between(was.at, one.at).length()
       carried: F32 = match was.activity {
         :hunting | :approaching(_) | :sailing => 0.48
         :climbing(stem) | :tiptoeing(stem) | :descending(stem) =>
@@ -191,8 +191,8 @@ test "no spider jumps as the weather starts over" {
   places = Map.of(world.bodies, one => (one.id, one.at))
   world.advance(0.02)
   for one in world.bodies {
-    moved = one.at - (places.get(one.id) else continue)
-    expect min(moved.length(), land.width - moved.x.abs()) < 0.34
+    was_at = places.get(one.id) else continue
+    expect gap_between(was_at, one.at).length() < 0.34
   }
 }
 
@@ -226,7 +226,7 @@ test "under any conditions and a balloon, bodies stay in place and flights end" 
   }
 }
 
-// The ticket counted these before there were any conditions, so ordinary ones are as they were.
+// Almost any change to the history of an ordinary world would change these counts.
 test "in ten minutes of world 1, fish take the share of each place's fliers that the README says" {
   set_time_limit(5m)
   var world = World.new(1)
