@@ -1,135 +1,270 @@
 # Spiderlings on the Air
 
-A meadow by a lake with three small islands, drawn in the browser by WebGPU. A hungry or crowded
-spiderling climbs a stem, waits until the breeze and the air's charge could lift it, and lets out silk.
-It can't steer. Its threads silver the grass where it lands, and if it comes down on the lake, a fish
-will probably have it.
+This is a small world in which to watch spiders evolve, and to experiment on them. It's a meadow by
+a lake with three islands, drawn in the browser by WebGPU.
 
-Stretches of the meadow wither in turn, so leaving pays there. The islands stay green, and leaving one
-is riskier: in ten minutes of world 1, fish took 200 of 468 island fliers (43%), and 518 of the
-meadow's 3,071 (17%). Bold spiders are orange and timid ones are blue, and after a few minutes the
-islands tend to turn blue.
+A hungry or crowded spiderling climbs a stem, waits until the breeze and the air's charge could lift
+it, and lets out silk. It can't steer. Its threads silver the grass where it lands, and if it comes
+down on the lake, a fish will probably have it.
 
-- **Your pointer is a balloon.** Hold it down to charge it, or wave it while the notebook is closed. Lift a hillside's spiders, and tow them where you like.
-- **Only the pointer's own movement across the window is waving.** Zooming, panning and following add no charge under a still pointer.
-- **Tap a spider** to follow it, and see its urge against its fear, and its lift against its weight.
-- **Scroll or pinch** to zoom. To pan, use the arrow keys or two fingers, or hold the balloon at an edge.
-- **A pinch keeps following a spider, and a slide lets it go.** Two fingers slide once each is over 10 pixels from where it was when the second landed, in directions less than a right angle apart. Anything else is a pinch. A finger that's alone on the picture, even just before or after a pinch, presses the balloon.
-- **With only a keyboard,** press B to hold the balloon, move it with the arrow keys, and press F to follow the spider nearest to it.
-- **Hurry time** to watch the generations pass. If your browser asks for less motion, the page starts paused.
-- **Open the notebook,** with its button or N, to see why the islands turn timid and to ask "what if?".
+Stretches of the meadow wither in turn, so leaving pays there. The islands stay green, and leaving
+one is riskier. In the first ten minutes of world 1, fish take 200 of the islands' 468 fliers (43%),
+and 518 of the meadow's 3,071 (17%). Bold spiders are orange and timid ones are blue, and after a
+few minutes the islands tend to turn blue.
 
-The window should be at least 320×480, or at least 568×320. In any such window, with or without a touch
-screen, the page opens with every figure and button showing, and no panel over an island or its name.
-The shore is raised as far as the panels need. An upright window may show only part of the world.
+## Running it
 
-With high-contrast colors forced on, the panels use the system's colors, in a light theme or a dark
-one. A graph's lines and marks are then told apart by their shapes.
+Run `stet run` in this folder, and open http://127.0.0.1:8080 in a browser that has WebGPU. The
+page's field guide suggests things to try, and lists the keys.
 
-```sh
-stet run     # serves it at http://127.0.0.1:8080
-stet prove   # proves the rules
-stet test    # runs the tests, which takes a few minutes since some draw on a software GPU
-stet test --scripts   # also checks high-contrast colors, which needs Python
-```
+### An experiment: is it worth being bold in a meadow that never withers?
 
-## The notebook
+1. Press P to pause, unless the page is paused already, and N to open the notebook. From here on,
+   don't click on the picture or press B, which would disturb the spiders.
+2. Turn off "Seasons", leave the world number at 1, and click "Start again". The Meadow's graph
+   reads "Average 58" and "Control 57". Those are its spiders' boldness, out of 100, and the same
+   figure in a twin world that still has its seasons.
+3. Click "10×", and watch the Meadow's solid line sink below the dashed one. The graph's time axis
+   doubles as the run grows. When it ends at 16 minutes, which takes about 50 seconds, press P.
+4. Wherever you paused on that axis, the average now reads from 27 to 37, and the control from 49 to
+   57. Without seasons, the meadow has turned timid.
 
-For each place it shows the spread of boldness in ten bands, how many of its spiders were born
-elsewhere, how the flights from it have ended, and a graph of its average boldness.
+Chance alone can part a world from its twin, so try the same steps in worlds 2 and 3.
 
-- **A spider adrift belongs to no place,** and its flight counts for the place that it left. The meadow is one place, on both sides of the lake. Sailing ashore is landing, and being eaten or drowning is being lost.
-- **"Count afresh"** begins the flight counts of all four places again, and heads them with the world's time since the founders, as in "Flights from here since 8:32". The count goes on until the next press, or until the viewer starts again. It changes nothing in the world, its control, the graphs or the bands.
-- **A flight that's still adrift at the press carries over,** as launched and still adrift, and its end is counted when it comes. So a place only reads all zeros if none of its fliers is out.
-- **The wind** is calm (none), ordinary or strong (double). It moves the spiders, their eddies, the stems, the grass, the threads and the ripples. The clouds keep their pace.
-- **With the seasons off,** the whole meadow is as green as the islands. Wind and greenness ease to a new setting over three seconds of the world's time.
-- **With the fish off,** a spider on the lake sails until it's ashore, or drowns after 30 seconds on the water. If they come back, they take at once any that has been there for over three seconds.
-- **The control** is an unseen twin that grows from the same founders, under ordinary conditions and with no balloon.
-- **A graph** has a reading from every five seconds since the founders, so a place that's empty for less time may show no gap. Each change of a condition adds a mark, which is a plain upright line.
-- **While the notebook is open, waving doesn't charge the balloon.** Only pressing it, even for a tap, or holding it by the keys does. Any charge that it already had leaks away as usual.
-- **Once the world has taken a step with any charge on the balloon,** the notebook says so, as in "Balloon first felt at 2:05", and each graph gets a balloon on a dotted string at that time since the founders. Later uses add nothing, and only starting again clears them. Charge that comes and goes during a pause isn't felt.
-- **Starting again** takes a world number from 1 to 9999, in digits. Conditions, speed, pause and the camera are kept, following stops, and all records begin again. A world opens 14 seconds after its founders.
-- **The same number and conditions give the same history,** at any speed or frame rate, if there's no balloon and no condition changes.
+## The rules
 
-The hint under the title suggests the first thing that the viewer hasn't tried: rubbing the balloon,
-hurrying time, and then the notebook. Spiders are drawn smaller in an island's grass, and threads are
-drawn shorter and fainter where many huddle at the balloon. Neither changes what happens.
+The rules for launching, for counting silk and for inheriting boldness are under
+[What is proved](#what-is-proved).
 
-## Settled by the owner
+### The world and its conditions
 
-- Meals make silk, and weather wears it away.
-- The world's two edges may differ in height. A flier that's blown into the higher one lands where it meets the hillside.
-- The clouds' shapes, the ripples and the sparks may change in one frame when the weather's clock starts over, which is every 100 days.
-- "Launched" includes the flights that were adrift when "Count afresh" was pressed.
-- The open notebook may hide a followed spider.
-- At 10× the camera may trail a followed spider.
+- A world has a number from 1 to 9999, and opens 14 seconds after its founders. The same number and
+  conditions give the same history, at any speed or frame rate, if there's no balloon and no
+  condition changes.
+- Time can be paused, or hurried to 3× or 10×. If your browser asks for less motion, the page starts
+  paused.
+- Meals make silk, and weather wears it away. Threads count as in the air once they're let out, and
+  silk on the lake counts as on the ground.
+- The world's two edges may differ in height. A flier that's blown into the higher one lands where
+  it meets the hillside.
+- The wind is calm (none), ordinary or strong (double). It moves the spiders, their eddies, the
+  stems, the grass, the threads and the ripples. The clouds keep their pace.
+- With the seasons off, the whole meadow is as green as the islands. Wind and greenness ease to a
+  new setting over three seconds of the world's time.
+- With the fish off, a spider on the lake sails until it's ashore, or drowns after 30 seconds on the
+  water. If the fish come back, they take at once any that has been there for over three seconds.
 
-## The rules, which are proved
+### The balloon
 
-These hold under all conditions.
+- Your pointer is a balloon. Once it's charged, it lifts a hillside's spiders and tows them where
+  you like. With only a keyboard, press B to hold it, and move it with the arrow keys.
+- Pressing it charges it, even for a tap, and so does holding it by the keys. A finger that's alone
+  on the picture is a press, even just before or after a pinch.
+- Waving it charges it too, but only while the notebook is closed. Any charge that it already had
+  when the notebook opened leaks away as usual.
+- Only the pointer's own movement across the window is waving. Zooming, panning and following add no
+  charge under a still pointer.
+- The balloon is felt once the world takes a step with any charge on it, so charge that comes and
+  goes during a pause isn't felt. The notebook then gives that time since the founders, as in
+  "Balloon first felt at 2:05", and each graph marks it with a balloon on a dotted string. Later
+  uses add nothing, and only starting again clears the words and the marks.
 
-- **A spider launches only when it wants to leave and its threads can lift its weight.** One on tiptoe goes exactly when its urge is greater than its fear and its lift is at least its weight, in the air at its stem's tip at that moment. The crowd that it feels is the true count on its patch. Nothing else puts a spider in the air, and none is adrift that hasn't launched.
-- **Nothing flies for no reason.** No spider launches without silk, in still air that has no charge, with a boldness of 0, or when it's full and alone. More boldness, hunger, crowding or charge never makes one want to stay, and more threads, wind or charge never hold one down.
-- **Silk is counted in whole lengths.** Every length that was ever made is in a body, in the air or on the ground, or has worn away. Only a meal makes silk, one length at most, and once the founders have been fed, each length takes a midge. Only weathering takes silk away.
-- **A spider tests the air before it spends silk.** It only lets silk out on tiptoe, a length at a time, while it wants to go and the air at that moment could lift it on all the silk that it has. That it then does let some out is only tested.
-- **Silk falls where its spider is.** A flier keeps its threads until it lands, and then they all fall on that patch. A dead spider's silk falls on the patch where it dies.
-- **Offspring inherit their boldness with only small changes.** It runs from 0 to 100, and never changes in a spider's life. A spiderling has its mother's, plus a roll of its own from -6 to 6, as far as that range allows.
-- **One spider's turn changes no other's** meals, silk, boldness or patch.
-- **Every launch is counted once,** for the place that it left, and is under exactly one outcome: landed there, landed elsewhere, lost or still adrift. Those still adrift add up to the census's figure. Only a spider that's sailing is ever lost.
-- **Counting afresh drops just the flights that have ended.** From then on a place counts the flights that have ended since the press and those still adrift, which add up to its launches. No figure is below zero. Neither time nor a change of conditions begins a new count, and a new world has none.
-- **Pressing "Count afresh" leaves the world, its control, their readings and the marks exactly as they were.** That the world then goes on as it would have is only tested.
-- **A founder is born where it starts,** and a spiderling where its mother stands. A birthplace never changes. A place's ten bands and its count of those born elsewhere are the true ones, and leave out any spider that's adrift.
-- **Nothing that the viewer does alters the control's history, except starting again.** The control and its readings are exactly those of the world with that number, left alone under ordinary conditions.
-- **A world is exactly its control, and has the same readings,** if its conditions have always been ordinary and the balloon isn't recorded as felt. That record is made at the first step that begins with any charge on the balloon, has that step's time, and then never changes. That the notebook shows it is only tested, as is that any other world has its control's founders and keeps pace with it.
-- **With the fish off,** no fish comes for a sailing spider, and it isn't lost until it has sailed for 30 seconds. That it then drowns is only tested.
-- **The census's counts of silk and of spiders adrift are true.** The silk in bodies, in the air and fallen adds up to all that's left. The picture is handed one thread for each length in the air or on the ground. Each place's number of spiders and its averages are only tested.
-- **A followed spider's urge, fear, lift and weight are those of the launch rule,** and each bar is marked to light exactly when its half of the rule is met. That its card is kept up to date is only tested.
+### Looking around, and following a spider
 
-Threads count as in the air once they're let out, and silk on the lake counts as on the ground.
+- Scroll or pinch to zoom. To pan, use the arrow keys or two fingers, or hold the balloon at an
+  edge.
+- Tap a spider to follow it, and its card shows its urge against its fear, and its lift against its
+  weight. While the keys hold the balloon, F follows the spider that's nearest to it.
+- A pinch keeps following a spider, and a slide lets it go. Two fingers slide once each is over 10
+  pixels from where it was when the second landed, in directions less than a right angle apart.
+  Anything else is a pinch.
+- The open notebook may hide a followed spider, and at 10× the camera may trail it.
 
-### Where the proofs stop
+### The notebook
 
-- They take on trust the formulas for the weather, the air at a place, a stem's tip, the patch that a point is on and the place that a patch belongs to. The formulas for urge, fear, lift and weight are the launch rule itself, so the proofs only catch a wrong number in one if it breaks a limit such as "Nothing flies for no reason".
-- They're about the world as it's made and stepped. The page has its world in a `Terrarium`, through which it can only let time pass, move the balloon, change the conditions and count the flights afresh. The compiler checks that only the proved code can launch, feed, land, hatch or kill a spider, or spend its silk. That a step gives each spider one turn, and does nothing else to it, is only tested.
-- They don't cover where a flier comes down. That a spider only sails on the lake, and that its 30 seconds begin when it meets the water, are only tested.
-- They say nothing of a step that panics. Indexes, that a spider which sets out is on a patch with a stem, that none stands on open water, and that no chance is over 1 are checked at run time.
-- The picture and a followed spider's card are of a copy of the world, between its last two steps. That the copy has the same meals, silk and boldness is proved, and where it puts things is only tested.
-- They end at the figures and the lists. What the panels and the shaders make of those is only tested.
+- The notebook opens by its button or by N. For each place it shows the spread of boldness in ten
+  bands, how many of its spiders were born elsewhere, how the flights from it have ended, and a
+  graph of its average boldness beside the control's.
+- The control is an unseen twin that grows from the same founders, under ordinary conditions and
+  with no balloon.
+- A graph has a reading from every five seconds since the founders, so a place that's empty for less
+  time may show no gap. Each change of a condition adds a mark, which is a plain upright line.
+- The meadow is one place, on both sides of the lake. A spider that's adrift belongs to no place,
+  and its flight counts for the place that it left. Sailing ashore is landing, and being eaten or
+  drowning is being lost.
+- "Count afresh" begins the flight counts of all four places again, and heads them with the time
+  since the founders, as in "Flights from here since 8:32". The count goes on until the next press,
+  or until you start again, and no other record changes.
+- A flight that's adrift at that press carries over, under "Launched" and "Still adrift", and its
+  end is counted when it comes. So a place only reads all zeros if none of its fliers is out.
+- "Start again" takes a world's number, in digits. The conditions, the speed, the pause and the
+  camera are kept, following stops, and all records begin again.
 
-## What's only tested
+### The page and its picture
 
-- The air that a spider feels, a stem's tip and the edges of the patches, against figures worked out by hand.
-- That the dice are fair, so each change in boldness is as likely, and that every place starts with the same mix of spiders.
-- When a spider sets out, gives up, breeds and dies, that it can wander from any shore, and that each gets one turn in a step.
-- That silk wears away at the same rate when time is hurried, and that a spider's card says truly how it died.
-- That a flier can't steer, and that no spider jumps. Jumps are looked for in runs from one seed: with no balloon, with one that's swung about, and as the weather starts over.
-- That flights end, the spiders neither die out nor overrun the meadow, and the islands grow more timid than the meadow. These are runs of some minutes, from up to three seeds.
-- What each condition does, that it eases in, and that the meadow grows timid without seasons, in worlds 1 to 3.
-- That a world's history is the same at any speed and frame rate, and that motion is smooth between steps. It's not known to be the same from one browser or machine to another.
-- The averages, the graphs with their gaps and marks, starting again, the hints, and the notebook's keys and its fit on a phone.
-- The "Count afresh" button and its headings, that closing the notebook keeps the count, and that a world goes on as it would have without the press.
-- What charges the balloon: that crossing the picture with the notebook open doesn't, and nor does moving the camera under a still pointer. These are some fixed runs and some random ones.
-- The notebook's words about the balloon, and their marks.
-- That a pinch keeps following a spider, and a slide lets it go, with emulated fingers.
-- That the page opens with its islands in the clear, in about fifty sizes of window.
-- That the panels' words, shapes and chosen buttons show in forced colors. test/forced_colors.py measures them in Chromium's light and dark themes.
-- The weather, the midges, the balloon, the keys, the camera, the census's table, and the words and figures on the page.
-- The picture. Page tests look for the sky, sun, high clouds, reflections, waves, glitter, grass, stems, three kinds of flower head, spiders, silk in the air and on the grass, its sheen, thundercloud, sparks, midges, fish, their rings and the balloon, and at night for the dark, the moon and the stars. They also look for grass on the islands, a still lake in a calm, and no blot at the balloon. That flowers close and that silk silvers the grass are tested of the shaders' formulas, on the CPU.
+- The window should be at least 320×480, or at least 568×320. In any such window, with or without a
+  touch screen, the page opens with every figure and button showing, and with no panel over an
+  island or its name. The shore is raised as far as the panels need. An upright window may show only
+  part of the world.
+- With high-contrast colors forced on, the panels use the system's colors, in a light theme or a
+  dark one. A graph's lines and marks are then told apart by their shapes.
+- The hint under the title suggests the first thing that you haven't tried: rubbing the balloon,
+  hurrying time, and then the notebook.
+- Spiders are drawn smaller in an island's grass, and threads are drawn shorter and fainter where
+  many huddle at the balloon. Neither changes what happens.
+- The clouds' shapes, the ripples and the sparks may change in one frame when the weather's clock
+  starts over, which is every 100 days.
 
-It has only been run on a software GPU, so its frame rate on a real one is unmeasured.
+## What is proved
+
+`stet prove` proves all of this, under all conditions.
+
+**Launching**
+
+- A spider on tiptoe launches exactly when its urge is greater than its fear and its lift is at
+  least its weight, in the air at its stem's tip at that moment. The crowd that it feels is the true
+  count on its patch. Nothing else puts a spider in the air, and none is adrift that hasn't
+  launched.
+- No spider launches without silk, in still air that has no charge, with a boldness of 0, or when
+  it's full and alone. More boldness, hunger, crowding or charge never makes one want to stay, and
+  more threads, wind or charge never hold one down.
+- A spider only lets silk out on tiptoe, a length at a time, while it wants to go and the air at
+  that moment could lift it on all the silk that it has.
+- A followed spider's urge, fear, lift and weight are those of this launch rule, and each of its
+  bars is marked to light exactly when its half of the rule is met.
+
+**Silk**
+
+- Silk is counted in whole lengths. Every length that was ever made is in a body, in the air or on
+  the ground, or has worn away. Only a meal makes silk, one length at most, and once the founders
+  have been fed, each length takes a midge. Only weathering takes silk away.
+- A flier keeps its threads until it lands, and then they all fall on that patch. A dead spider's
+  silk falls on the patch where it dies.
+- The census's counts of the silk in bodies, in the air and fallen are true, and add up to all
+  that's left. The picture is handed one thread for each length in the air or on the ground.
+
+**Spiders and places**
+
+- Boldness runs from 0 to 100, and never changes in a spider's life. A spiderling has its mother's,
+  plus a roll of its own from -6 to 6, as far as that range allows.
+- One spider's turn changes no other's meals, silk, boldness or patch.
+- A founder is born where it starts, and a spiderling where its mother stands. A birthplace never
+  changes. A place's ten bands and its count of those born elsewhere are the true ones, and leave
+  out any spider that's adrift.
+
+**Flights**
+
+- Every launch is counted once, for the place that it left, and is under exactly one outcome: landed
+  there, landed elsewhere, lost or still adrift. Those still adrift add up to the census's figure,
+  which is the true one.
+- Only a spider that's sailing is ever lost. With the fish off, none comes for it, and it isn't lost
+  until it has sailed for 30 seconds.
+- Counting afresh drops just the flights that have ended, and leaves the world, its control, and the
+  graphs' readings and marks exactly as they were. A place's outcomes still add up to its launches,
+  and none is below zero. Neither time nor a change of conditions begins a new count, and a new
+  world has none.
+
+**The control**
+
+- The control and its readings are exactly those of the world with that number, left alone under
+  ordinary conditions. Nothing that you do alters its history, except starting again.
+- A world is exactly its control, and has the same readings, if its conditions have always been
+  ordinary and the balloon isn't recorded as felt. That record is made at the first step that begins
+  with any charge on the balloon, has that step's time, and then never changes.
+
+## Where the proofs stop
+
+- They take on trust the formulas for the weather, the air at a place, a stem's tip, the patch that
+  a point is on and the place that a patch belongs to. The formulas for urge, fear, lift and weight
+  are the launch rule itself, so a wrong number in one is only caught if it breaks a limit above,
+  such as that no spider launches in still air with no charge.
+- They're about the world as it's made and stepped. The page has its world in a `Terrarium`, through
+  which it can only let time pass, move the balloon, change the conditions and count the flights
+  afresh. The compiler checks that only the proved code can launch, feed, land, hatch or kill a
+  spider, or spend its silk.
+- They don't cover where a flier comes down.
+- They say nothing of a step that panics. Checks at run time see to it that indexes are in range,
+  that a spider which sets out is on a patch with a stem, that none stands on open water, and that
+  no chance is over 1.
+- They end at the figures and lists that the panels and shaders are given. The picture and a
+  spider's card are of a copy of the world, between its last two steps. The proofs say that the copy
+  has the same meals, silk and boldness, but not where it puts things.
+
+## What is only tested
+
+`stet test` runs these tests. It takes some minutes, since the page's tests run in Chromium.
+
+**The world**
+
+- The air that a spider feels, a stem's tip and the edges of the patches match figures that were
+  worked out by hand. The weather and the midges have tests too.
+- The dice are fair, so each change in boldness is as likely, and every place starts with the same
+  mix of spiders.
+- A step gives each spider one turn, and does nothing else to it. A spider sets out, lets out silk,
+  gives up, breeds and dies when it should, and can wander from any shore.
+- A flier can't steer. A spider only sails on the lake, its 30 seconds begin when it meets the
+  water, and with the fish off it then drowns.
+- No spider jumps. Jumps are looked for in runs from one seed: with no balloon, with one that's
+  swung about, and as the weather starts over.
+- Flights end, the spiders neither die out nor overrun the meadow, and the islands grow more timid
+  than the meadow. These are runs of some minutes, from up to three seeds.
+- Each condition does what it should, and eases in. Without seasons the meadow grows timid in worlds
+  1 to 3, and world 1 gives the figures of the experiment above.
+- A history is the same at any speed and frame rate, silk wears away at the same rate when time is
+  hurried, and motion is smooth between steps.
+- A world that differs from its control has the same founders, and keeps pace with it. After "Count
+  afresh", a world goes on as it would have without the press.
+
+**The page**
+
+- The panels show the right words and figures. That covers each place's number of spiders and its
+  averages, the census's table, the graphs with their gaps and marks, the hints, starting again, and
+  the notebook's words about the balloon.
+- The "Count afresh" button works and heads the counts, and closing the notebook keeps them.
+- A spider's card is kept up to date, and says truly how it died.
+- The keys, the speeds, the camera and the balloon work. Crossing the picture with the notebook open
+  doesn't charge the balloon, and nor does moving the camera under a still pointer, in some fixed
+  runs and some random ones. A pinch keeps following a spider, and a slide lets it go.
+- The page opens with its islands in the clear in about fifty sizes of window, and the notebook fits
+  a phone.
+- The panels' words, shapes and chosen buttons show in forced colors, in Chromium's light and dark
+  themes. `stet test --scripts` adds this test, which needs Python.
+
+**The picture**
+
+- Tests read its pixels for the sky by day and night, the weather, the lake, the plants, the
+  creatures, the silk and the balloon. They also look for grass on the islands, a still lake in a
+  calm, and no blot at the balloon.
+- That flowers close and that silk silvers the grass are tested of the shaders' formulas, on the
+  CPU.
+
+## Known limits
+
+- There's one open bug: holding down P, N or B switches it at every repeat of the key.
+- The page hasn't been tried on a real GPU, on a real phone, with a screen reader, or in any browser
+  but Chromium. So its frame rate is unmeasured, and the GPU, touches and forced colors were all
+  emulated.
+- A world's history isn't known to be the same from one browser or machine to another.
 
 ## The code
 
-| In site/src | |
+| In site/src | What it's for |
 |-|-|
-| rules/ | Meals, silk, boldness, places and the count of flights, in whole numbers. Other modules can only change them through a `Colony`. |
-| meadow/ | The land, the weather, and how spiders move. Start with world.stet. The page reaches it through terrarium.stet, which steps it and its control a tenth of a second at a time. |
-| draw/ | The shaders. Start with painter.stet. |
-| panels/, session.stet, fingers.stet, app.stet | The page, its state and its input. |
+| rules/ | It keeps meals, silk, boldness, places and the count of flights, in whole numbers, which other modules can only change through a `Colony`. |
+| meadow/ | It has the land, the weather, and how spiders move. Start with world.stet. The page reaches the world through terrarium.stet, which keeps the balloon, and steps the world and its control a tenth of a second at a time. |
+| session/ | It holds what the page knows. study.stet has the terrarium, its latest records and whether the notebook is open. hand.stet takes the pointer and the keys, viewpoint.stet has the camera and the followed spider, pace.stet has the speed, and hints.stet has the hint. |
+| session.stet | It says what happens at each frame, and on starting again. |
+| camera.stet | It works out which part of the world the window shows. |
+| panels/ | It has the words and buttons over the picture, which share parts.stet. |
+| draw/ | It has the shaders. Start with painter.stet. |
+| app.stet | It lays out the page, finds a GPU and runs the frames. |
 
-The page uses Stet's look, data table, icons, dialog, tooltips, shortcuts and gestures. It leaves out
-extra/zoomable, which would stretch the canvas's pixels and take the drag that rubs the balloon, and
-toasts, since the census already shows what changes. The notebook isn't a dialog or a sheet, which
-would shut off the speeds and the balloon while it's open. It has no tabs, so that the places can be
-compared, and no panes, since it floats over the picture. Each place's flights are a list on its page,
-and not a table.
+A file's tests are beside it, and those in app.tests look at the picture. What tests share is in the
+files named helpers.tests. The test of forced colors is test/forced_colors.py.
+
+The page uses Stet's look, data table, icons, dialog, tooltips, shortcuts and gestures. It leaves
+out extra/zoomable, which would stretch the canvas's pixels and take the drag that rubs the balloon,
+and toasts, since the census already shows what changes. The notebook isn't a dialog or a sheet,
+which would shut off the speeds and the balloon while it's open. It has no tabs, so that the places
+can be compared, and no panes, since it floats over the picture. Each place's flights are a list on
+its page, and not a table.

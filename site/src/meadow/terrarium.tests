@@ -152,6 +152,18 @@ test "with no seasons, in fifteen minutes the meadow grows more timid than its c
   }
 }
 
+// A graph's time axis ends at 16 minutes for all of this time.
+test "from 8 to 16 minutes, the README's experiment has averages in the ranges that it gives" {
+  set_time_limit(5m)
+  var terrarium = Terrarium(1, Conditions { has_seasons: false })
+  terrarium.advance(8m - opening)
+  for _ in 0..8m / 100ms {
+    terrarium.advance(100ms)
+    expect 27 <= meadow_boldness(terrarium.world) <= 37
+    expect 49 <= meadow_boldness(terrarium.control.world) <= 57
+  }
+}
+
 // Each place's flights, in the notebook's order.
 fn figures(terrarium: Terrarium) -> List<List<Int>> {
   terrarium.census().surveys.map(one => {

@@ -124,3 +124,19 @@ test "world 7's graphs are the same at 1× and 30 frames a second as at 10× and
 
   expect graphs[0] == graphs[1]
 }
+
+test "the README's experiment can be followed on the page" {
+  set_time_limit(20m)
+  (tab, figures) = (open_meadow(), css(".meadow .averages span"))
+  tab.press("n")
+  tab.click(role(:switch, "Seasons"))
+  tab.click("Start again")
+  expect tab.texts(figures) == ["Average 58", "Control 57"]
+
+  tab.click("10×")
+  wait(50s)
+  tab.press("p")
+  wait(1s)
+  expect tab.texts(css(".meadow text"))[5] == "16"
+  expect tab.texts(figures) == ["Average 36", "Control 52"]
+}
