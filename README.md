@@ -94,7 +94,7 @@ The rules for launching, for counting silk and for inheriting boldness are under
   drowning is being lost.
 - "Count afresh" begins the flight counts of all four places again, and heads them with the time
   since the founders, as in "Flights from here since 8:32". The count goes on until the next press,
-  or until you start again, and no other record changes.
+  or until you start again. The press changes nothing else.
 - A flight that's adrift at that press carries over, under "Launched" and "Still adrift", and its
   end is counted when it comes. So a place only reads all zeros if none of its fliers is out.
 - "Start again" takes a world's number, in digits. The conditions, the speed, the pause and the

@@ -94,7 +94,7 @@ test "world 7's graphs are the same at any pace, and its control's whatever the 
   expect Place.all.all(place => meddled.history.readings(place) != slow.history.readings(place))
 }
 
-test "a balloon moves at once, but only felt when time passes while it has some charge" {
+test "a balloon moves at once, but is only felt when time passes while it has some charge" {
   var terrarium = Terrarium()
   hand = shading.vec2(50, 42)
   terrarium.move_balloon(hand, :carrying, 0.1)
